@@ -1,0 +1,36 @@
+// Plants whose letters are lined up in columns. Rows and columns count from 0 in the code, and from
+// 1 on the screen.
+import ./letters { Letter }
+
+pub data Plant { name: Text, letters: List<Letter> }
+
+pub type Alignment { pub readonly plants: List<Plant>, pub readonly width: Size }
+  claim @plants.size > 0 and @width > 0
+  claim every plant in @plants { plant.letters.size == @width }
+
+pub type NotAligned =
+  | no_letters
+  | uneven(name: Text, width: Size, first_name: Text, first_width: Size)
+
+pub fn NotAligned.message(self) -> Text {
+  match self {
+    :no_letters => "it has no sequences"
+    :uneven(name, width, first_name, first_width) => {
+      columns = width.with_noun("column", "columns")
+      "it isn't aligned: {name} has {columns}, but {first_name} has {first_width}"
+    }
+  }
+}
+
+pub fn Alignment.new(take plants: List<Plant>) -> Alignment {
+  claim if succeeds { result.plants == old plants }
+
+  if plants.is_empty() { fail NotAligned.no_letters }
+  width = plants[0].letters.size
+  if plants.first_where(plant => plant.letters.size != width) is some(odd) {
+    fail NotAligned.uneven(odd.name, odd.letters.size, plants[0].name, width)
+  }
+
+  if width == 0 { fail NotAligned.no_letters }
+  Alignment { plants, width }
+}
