@@ -1,19 +1,74 @@
 // A Session runs the view with no terminal.
+import extra/tui
 import ./fasta
 
-fn frame_after(take state: App, keys: Str, size: (Int, Int)) -> tui.Frame {
+fn frame_after(take state: App, typed: Str, size: (Int, Int)) -> tui.Frame {
   var current = state, session = ui.Session.new(size)
-  session.send_keys(keys, uses_alt: false)
+  session.send_keys(typed, uses_alt: false)
   session.render((edit provider) => with ui.View = edit provider { show(edit current) })
 }
 
 // Returns the lines on the screen after these keys are typed.
-fn screen(take state: App, keys: Str, size: (Int, Int) = (80, 24)) -> List<Text> {
-  frame_after(state, keys, size).text().lines().map(line => "{line.trim_end()}")
+fn screen(take state: App, typed: Str, size: (Int, Int) = (80, 24)) -> List<Text> {
+  frame_after(state, typed, size).text().lines().map(line => "{line.trim_end()}")
 }
 
 fn opened(contents: Str) -> App { App.new("test.fasta", fasta.parse(contents)) }
 
 test "the heading names the file and its size" {
   expect screen(opened(">oak\nAC-T\n>ash\nACGT"), "")[0] == "test.fasta · 2 plants × 4 columns"
+}
+
+// Returns the plants p1, p2 and so on. Each has only As, but for a G in the column of its number.
+fn diagonal(plants: Size, width: Size) -> App {
+  var contents = ""
+  for row in 0..plants {
+    contents.add(">p{row + 1}\n{"A".repeat(row)}G{"A".repeat(width - row - 1)}\n")
+  }
+
+  opened(contents)
+}
+
+// Returns what's beside this name or label on the screen.
+fn beside(lines: [Text], name: Str) -> Text {
+  line = lines.first_where(line => line.starts_with("{name} ")) else panic("no {name} in {lines}")
+  line[name.size..].trim_start()
+}
+
+test "the names stay pinned while the letters pan" {
+  lines = screen(diagonal(30, 40), "L{"j".repeat(19)}", (24, 12))
+  expect beside(lines, "column") == "20" and beside(lines, "p20") == "AAAAAAAGAAAA"
+  expect not lines.any(line => line.starts_with("p1 "))
+}
+
+test "the cursor stops at each edge" {
+  expect ui.highlighted_text(frame_after(diagonal(30, 40), "hkHK", (40, 12))).starts_with("p1")
+  expect beside(screen(diagonal(40, 40), "G$ljLJ", (24, 12)), "p40") == "AAAAAAAAAAAG"
+  expect screen(diagonal(30, 40), "G$g0", (40, 12)) == screen(diagonal(30, 40), "", (40, 12))
+}
+
+test "the arrows do what the letter keys do" {
+  (arrow, letter) = each(
+    ("\x1b[A", "k"),
+    ("\x1b[B", "j"),
+    ("\x1b[C", "l"),
+    ("\x1b[D", "h"),
+    ("\x1b[1;2C", "L"),
+    ("\x1b[1;2D", "H"),
+    ("\x1b[5~", "K"),
+    ("\x1b[6~", "J"),
+    ("\x1b[H", "0"),
+    ("\x1b[F", "$"),
+  )
+  by_arrow = frame_after(diagonal(30, 40), "LJ{arrow}", (24, 12))
+  expect by_arrow.runs() == frame_after(diagonal(30, 40), "LJ{letter}", (24, 12)).runs()
+}
+
+test "a long name is cut short, and leaves the letters lined up" {
+  lines = screen(opened(">Quercus robur from the old wood\nAC\n>樫の木\nAG"), "", (45, 12))
+  expect lines.has("Quercus robur… AC") and lines.has("樫の木         AG")
+}
+
+test "a tiny window says so" {
+  expect screen(diagonal(3, 3), "lj", (12, 12)).join(" ").contains("The window is too small.")
 }

@@ -1,0 +1,32 @@
+// Which part of the alignment is on the screen.
+
+pub type Count = Size where it >= 1
+
+// How many cells the screen has for letters.
+pub data Room { columns: Count, rows: Count }
+
+// The items from `first` up to, but not including, `end`.
+pub data Span { first: Size, end: Size }
+
+pub data Window { columns: Span, rows: Span }
+
+// Returns the items to show out of `total`, starting as near to `wanted` as the cursor allows.
+pub fn visible(wanted: Int, cursor: Size, room: Count, total: Size) -> Span {
+  require cursor < total
+
+  // The cursor is in view, and no room is wasted.
+  claim result.first <= cursor < result.end <= total
+  claim result.end - result.first == min(room, total)
+
+  size = min(room, total)
+  first = wanted.clamp(max(cursor - size + 1, 0), min(cursor, total - size))
+  Span { first, end: first + size }
+}
+
+test "the window moves only as far as it has to" {
+  expect visible(20, 25, 10, 100) == Span { first: 20, end: 30 }
+  expect visible(20, 30, 10, 100) == Span { first: 21, end: 31 }
+  expect visible(20, 19, 10, 100) == Span { first: 19, end: 29 }
+  expect visible(98, 99, 10, 100) == Span { first: 90, end: 100 }
+  expect visible(-4, 1, 10, 3) == Span { first: 0, end: 3 }
+}
