@@ -1,5 +1,6 @@
 // What the user is looking at, and what she can do. This module knows nothing about the terminal.
 import ./alignment { Alignment, Plant }
+import ./numbering
 import ./window { Room, Window }
 
 pub type Direction = left | right | up | down
@@ -15,10 +16,9 @@ pub type App {
   pub readonly alignment: Frozen<Alignment>,
   pub readonly row: Size = 0,
   pub readonly column: Size = 0,
-  // Where the window should start. The room changes with the terminal, so `window` has the last
-  // word.
-  top: Int = 0,
-  left: Int = 0,
+  // Where the window last started. After a jump it's none, which puts the cursor in the middle.
+  top: Int? = none,
+  left: Int? = none,
 }
   // The cursor is always on a cell of the alignment.
   claim @row < @alignment.plants.size and @column < @alignment.width
@@ -44,11 +44,40 @@ pub fn App.apply(edit self, action: Action, room: Room) {
     :step(direction) => @move_cursor(direction.offset(1, 1))
     :page(direction) => {
       (across, down) = direction.offset(room.columns, room.rows)
-      (@left, @top) = (@left + across, @top + down)
+      (@left, @top) = (shown.columns.first + across, shown.rows.first + down)
       @move_cursor((across, down))
     }
     :edge(direction) => @move_cursor(direction.offset(@alignment.width, @alignment.plants.size))
   }
+}
+
+// Goes to a position in the current plant's own numbering. Returns false if it has no such
+// position.
+pub fn App.go_to_position(edit self, position: Int) -> Bool {
+  claim result == (1 <= position <= numbering.without_dashes((old self).plant().letters))
+  claim @row == old @row and identical(@alignment, old @alignment)
+  claim if result {
+    numbering.position_at(@plant().letters, @column) == position
+  } else {
+    @column == old @column
+  }
+
+  column = numbering.column_of(@plant().letters, position) else return false
+  @jump(column)
+  true
+}
+
+// Goes to a column as the ruler numbers it, from 1. Returns false if there's no such column.
+pub fn App.go_to_column_number(edit self, number: Int) -> Bool {
+  if not 1 <= number <= @alignment.width { return false }
+  @jump(number - 1)
+  true
+}
+
+fn App.jump(edit self, column: Size) {
+  require column < @alignment.width
+
+  (@column, @left) = (column, none)
 }
 
 fn Direction.offset(self, across: Size, down: Size) -> (Int, Int) {

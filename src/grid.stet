@@ -2,11 +2,13 @@
 import unicode
 import extra/tui { Frame, Style }
 import ./app { App }
+import ./numbering
 import ./theme
 import ./window { Count, Room, Span }
 
 // The rows above the plants are the ruler and a divider.
 const rows_above = 2
+const rows_below = 1
 const narrowest_names = 12
 const ruler_step = 10
 
@@ -17,7 +19,11 @@ pub data Layout { left: Size, top: Size, room: Room }
 pub fn lay_out(state: App, columns: Size, rows: Size) -> Layout? {
   longest = state.alignment.plants.map(plant => unicode.display_width(plant.name)).max()
   left = max(min((longest else panic("an alignment has plants")) + 1, columns / 3), narrowest_names)
-  room = Room { columns: try Count.of(columns - left), rows: try Count.of(rows - rows_above) }
+  room = Room {
+    columns: try Count.of(columns - left),
+    rows: try Count.of(rows - rows_above - rows_below),
+  }
+
   Layout { left, top: rows_above, room }
 }
 
@@ -25,6 +31,7 @@ pub fn draw(edit frame: Frame, state: App, layout: Layout) {
   shown = state.window(layout.room)
   draw_ruler(edit frame, layout, shown.columns)
   draw_divider(edit frame, state, layout, shown.columns)
+  draw_own_ruler(edit frame, state, layout, shown.columns)
   for row in shown.rows.first..shown.rows.end {
     draw_plant(edit frame, state, layout, shown.columns, row, layout.top + row - shown.rows.first)
   }
@@ -34,20 +41,37 @@ fn put_name(edit frame: Frame, layout: Layout, y: Int, name: Str, style: Style) 
   frame.put(0, y, unicode.truncate(name, layout.left - 1), style)
 }
 
-// Each number starts over the column that it names. One that doesn't fit whole is left out, since
-// a part of it would read as another number.
+// A number starts at the column that it names. One that doesn't fit whole is left out, since a part
+// of it would read as another number.
+fn put_number(edit frame: Frame, x: Int, y: Int, number: Size, style: Style) {
+  label = "{number}"
+  if x + label.size <= frame.columns { frame.put(x, y, label, style) }
+}
+
 fn draw_ruler(edit frame: Frame, layout: Layout, shown: Span) {
   put_name(edit frame, layout, 0, "column", theme.faint)
   for column in shown.first..shown.end {
     x = layout.left + column - shown.first
-    label = "{column + 1}"
-    if is_labeled(column) and x + label.size <= frame.columns {
-      frame.put(x, 0, label, theme.faint)
+    if is_labeled(column + 1) { put_number(edit frame, x, 0, column + 1, theme.faint) }
+  }
+}
+
+// The ruler under the plants is in the current plant's own numbering.
+fn draw_own_ruler(edit frame: Frame, state: App, layout: Layout, shown: Span) {
+  y = layout.top + layout.room.rows
+  frame.put(0, y, "position {"─".repeat(frame.columns)}", theme.faint)
+  cells = state.plant().letters
+  var position = numbering.length(cells[..shown.first])
+  for offset, cell in cells[shown.first..shown.end] {
+    if cell == :dash { continue }
+    position += 1
+    if is_labeled(position) {
+      put_number(edit frame, layout.left + offset, y, position, theme.plain)
     }
   }
 }
 
-fn is_labeled(column: Size) -> Bool { column == 0 or (column + 1) % ruler_step == 0 }
+fn is_labeled(number: Size) -> Bool { number == 1 or number % ruler_step == 0 }
 
 fn draw_divider(edit frame: Frame, state: App, layout: Layout, shown: Span) {
   y = layout.top - 1
@@ -56,7 +80,7 @@ fn draw_divider(edit frame: Frame, state: App, layout: Layout, shown: Span) {
     x = layout.left + column - shown.first
     if column == state.column {
       frame.put(x, y, "▼", theme.strong)
-    } else if is_labeled(column) {
+    } else if is_labeled(column + 1) {
       frame.put(x, y, "┴", theme.faint)
     }
   }

@@ -43,9 +43,10 @@ fn load(options: Options) -> App {
 }
 
 // Takes over the terminal, runs the view until it ends, and then puts the terminal back.
-fn run_on_screen(edit state: App) -> ui.Ending {
+fn run_on_screen(take state: App) -> ui.Ending {
+  var shown = view.Screen { state }
   (ending, received) = terminal.full_screen(time_to_stop, screen => with ScreenIo = screen.io() {
-    ui.run(edit state, screen_options, (edit draft, edit provider) => with ui.View = edit provider {
+    ui.run(edit shown, screen_options, (edit draft, edit provider) => with ui.View = edit provider {
       view.show(edit draft)
     })
   })
@@ -57,11 +58,11 @@ fn run_on_screen(edit state: App) -> ui.Ending {
 
 fn main() -> u8 {
   options = cli.read<Options>("seqview") catch e { return cli.report(e) }
-  var state = load(options) catch e {
+  state = load(options) catch e {
     return io.report(1, "seqview: {system.unquoted_line(e.message)}")
   }
 
-  ending = run_on_screen(edit state) catch e {
+  ending = run_on_screen(state) catch e {
     return io.report(1, "seqview: can't use the terminal: {e}")
   }
 

@@ -1,22 +1,40 @@
-// What the screen shows, and what each key does.
+// Puts the screen together, and passes each key to the part that handles it.
 import extra/term_ui as ui
 import ./app { App }
+import ./details
 import ./grid
 import ./keys
+import ./prompts { Prompt }
 import ./theme
 import ./window { Room }
 
+pub data Screen { state: App, prompt: Prompt = Prompt {} }
+
+const hints = "arrows pan  p position  c column  q quit"
+
 // This runs several times for each key, so change the state only inside a handler.
-pub fn show(edit state: App) {
-  ui.label(heading(state), style: theme.strong)
+pub fn show(edit screen: Screen) {
+  ui.label(heading(screen.state), style: theme.strong)
   ui.with_size((columns, rows) => {
-    layout = grid.lay_out(state, columns, rows) else return ui.text("The window is too small.")
-    ui.canvas((edit frame) => grid.draw(edit frame, state, layout))
-    handle_keys(edit state, layout.room)
+    layout = grid.lay_out(screen.state, columns, rows)
+    if layout is some(fitting) {
+      ui.canvas((edit frame) => grid.draw(edit frame, screen.state, fitting))
+    } else {
+      ui.text("The window is too small.")
+    }
+
+    room = layout?.room else Room { columns: 1, rows: 1 }
+    if screen.prompt.question is none { handle_keys(edit screen, room) }
   })
 
-  if ui.is_pressed(:char('q'), help: "quit") { ui.quit() }
-  ui.key_help()
+  ui.label(details.plant_line(screen.state))
+  if screen.prompt.question is some(question) {
+    prompts.show(edit screen.prompt, edit screen.state, question)
+  } else if screen.prompt.notice.is_empty() {
+    ui.label(hints, style: theme.faint)
+  } else {
+    ui.label(screen.prompt.notice, style: theme.notice)
+  }
 }
 
 fn heading(state: App) -> Text {
@@ -24,12 +42,20 @@ fn heading(state: App) -> Text {
   "{state.title} · {plants} × {state.alignment.width.with_noun("column", "columns")}"
 }
 
-fn handle_keys(edit state: App, room: Room) {
+fn handle_keys(edit screen: Screen, room: Room) {
   ui.on_event(event => {
     :key(key, mods) = event else return false
     if not mods is :plain | :shift { return false }
-    action = keys.action_for(key, mods.has_shift) else return false
-    state.apply(action, room)
+    screen.prompt.close()
+    match key {
+      :char('p') => screen.prompt.ask(:position)
+      :char('c') => screen.prompt.ask(:column)
+      :char('q') => ui.quit()
+      else => if keys.action_for(key, mods.has_shift) is some(action) {
+        screen.state.apply(action, room)
+      }
+    }
+
     true
   })
 }

@@ -3,7 +3,7 @@ import extra/tui
 import ./fasta
 
 fn frame_after(take state: App, typed: Str, size: (Int, Int)) -> tui.Frame {
-  var current = state, session = ui.Session.new(size)
+  var current = Screen { state }, session = ui.Session.new(size)
   session.send_keys(typed, uses_alt: false)
   session.render((edit provider) => with ui.View = edit provider { show(edit current) })
 }
@@ -71,4 +71,50 @@ test "a long name is cut short, and leaves the letters lined up" {
 
 test "a tiny window says so" {
   expect screen(diagonal(3, 3), "lj", (12, 12)).join(" ").contains("The window is too small.")
+}
+
+const gappy = ">oak\n--AC--GTACGTACGT--\n>ash\nTTACAAGTACGTACGTCC\n>elm\n------------------"
+
+test "the cursor's place is given in the plant's own numbering" {
+  (typed, line) = each(
+    ("", "dash before position 1 in oak"),
+    ("ll", "A at position 1 of 12 in oak"),
+    ("llll", "dash after position 2 of 12 in oak"),
+    ("llllj", "A at position 5 of 18 in ash"),
+    ("$", "dash after position 12 of 12 in oak"),
+    ("G", "only dashes in elm"),
+  )
+  expect screen(opened(gappy), typed).has(line)
+}
+
+test "p goes to a position of the current plant, and c to a column" {
+  expect screen(opened(gappy), "p3\r").has("G at position 3 of 12 in oak")
+  expect screen(opened(gappy), "p3\rj").has("G at position 7 of 18 in ash")
+  expect screen(opened(gappy), "c3\r").has("A at position 1 of 12 in oak")
+  expect screen(diagonal(1, 2000), "p 1,500 \r").has("A at position 1500 of 2000 in p1")
+}
+
+test "a jump puts the cursor in the middle" {
+  expect beside(screen(diagonal(50, 90), "Gc50\r", (23, 12)), "p50") == "AAAAAGAAAAA"
+}
+
+test "a position that the plant lacks is refused, and the cursor stays" {
+  answer = each("0", "13", "-1", "q", "99999999999999999999")
+  lines = screen(opened(gappy), "llp{answer}\r")
+  expect lines.has("There's no position {answer}. This plant has 12.")
+  expect lines.has("A at position 1 of 12 in oak")
+}
+
+test "a column past the end is refused, and the next key clears the notice" {
+  expect screen(opened(gappy), "c19\r").has("There's no column 19. The alignment has 18.")
+  expect screen(opened(gappy), "c19\rh") == screen(opened(gappy), "")
+}
+
+test "Esc or an empty answer drops the question" {
+  expect screen(opened(gappy), each("p5\x1b", "p\r")) == screen(opened(gappy), "")
+}
+
+test "the lower ruler skips the current plant's dashes" {
+  expect screen(opened(gappy), "", (32, 14)).has("position ─────1──────────10─────")
+  expect screen(opened(gappy), "j", (32, 14)).has("position ───1────────10─────────")
 }

@@ -10,8 +10,9 @@ pub data Span { first: Size, end: Size }
 
 pub data Window { columns: Span, rows: Span }
 
-// Returns the items to show out of `total`, starting as near to `wanted` as the cursor allows.
-pub fn visible(wanted: Int, cursor: Size, room: Count, total: Size) -> Span {
+// Returns the items to show out of `total`, starting as near to `wanted` as the cursor allows. If
+// nothing is wanted, the cursor goes in the middle.
+pub fn visible(wanted: Int?, cursor: Size, room: Count, total: Size) -> Span {
   require cursor < total
 
   // The cursor is in view, and no room is wasted.
@@ -19,9 +20,12 @@ pub fn visible(wanted: Int, cursor: Size, room: Count, total: Size) -> Span {
   claim result.end - result.first == min(room, total)
 
   size = min(room, total)
-  first = wanted.clamp(max(cursor - size + 1, 0), min(cursor, total - size))
+  first =
+    (wanted else (cursor - size / 2)).clamp(max(cursor - size + 1, 0), min(cursor, total - size))
   Span { first, end: first + size }
 }
+
+expect visible(none, 50, 10, 100) == Span { first: 45, end: 55 }
 
 test "the window moves only as far as it has to" {
   expect visible(20, 25, 10, 100) == Span { first: 20, end: 30 }
