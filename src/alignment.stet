@@ -34,3 +34,18 @@ pub fn Alignment.new(take plants: List<Plant>) -> Alignment {
   if width == 0 { fail NotAligned.no_letters }
   Alignment { plants, width }
 }
+
+pub fn Alignment.all_rows(self) -> List<Size> {
+  claim result.size == @plants.size and every index, row in result { row == index }
+
+  List.filled_by(@plants.size, row => row)
+}
+
+// Returns what the plants in these rows have in one column.
+pub fn Alignment.cells(self, rows: [Size], column: Size) -> List<Letter> {
+  require column < @width and every row in rows { row < @plants.size }
+  claim result.size == rows.size
+  claim every index, row in rows { result[index] == @plants[row].letters[column] }
+
+  rows.map(row => @plants[row].letters[column])
+}

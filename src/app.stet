@@ -1,5 +1,6 @@
 // What the user is looking at, and what she can do. This module knows nothing about the terminal.
 import ./alignment { Alignment, Plant }
+import ./consensus { Summary }
 import ./numbering
 import ./window { Room, Window }
 
@@ -9,11 +10,14 @@ pub type Action =
   | step(Direction)  // by one cell
   | page(Direction)  // by a screenful
   | edge(Direction)  // as far as it goes
+  | toggle_dimming
 
 // The state is copied for every key, so whatever is large is Frozen.
 pub type App {
   pub readonly title: Text,
   pub readonly alignment: Frozen<Alignment>,
+  pub readonly profile: Frozen<List<Summary>>,
+  pub readonly dims_matches: Bool = false,
   pub readonly row: Size = 0,
   pub readonly column: Size = 0,
   // Where the window last started. After a jump it's none, which puts the cursor in the middle.
@@ -24,7 +28,8 @@ pub type App {
   claim @row < @alignment.plants.size and @column < @alignment.width
 
 pub fn App.new(title: Str, take aligned: Alignment) -> App {
-  App { title, alignment: Frozen.of(aligned) }
+  profile = Frozen.of(consensus.profile(aligned, aligned.all_rows()))
+  App { title, alignment: Frozen.of(aligned), profile }
 }
 
 // The plant that the cursor is on.
@@ -48,6 +53,7 @@ pub fn App.apply(edit self, action: Action, room: Room) {
       @move_cursor((across, down))
     }
     :edge(direction) => @move_cursor(direction.offset(@alignment.width, @alignment.plants.size))
+    :toggle_dimming => @dims_matches = not @dims_matches
   }
 }
 

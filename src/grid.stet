@@ -2,12 +2,13 @@
 import unicode
 import extra/tui { Frame, Style }
 import ./app { App }
+import ./consensus { Summary }
 import ./numbering
 import ./theme
 import ./window { Count, Room, Span }
 
-// The rows above the plants are the ruler and a divider.
-const rows_above = 2
+// The rows above the plants are the ruler, the consensus and a divider.
+const rows_above = 3
 const rows_below = 1
 const narrowest_names = 12
 const ruler_step = 10
@@ -30,6 +31,8 @@ pub fn lay_out(state: App, columns: Size, rows: Size) -> Layout? {
 pub fn draw(edit frame: Frame, state: App, layout: Layout) {
   shown = state.window(layout.room)
   draw_ruler(edit frame, layout, shown.columns)
+  put_name(edit frame, layout, 1, "consensus", theme.strong)
+  draw_consensus(edit frame, state.profile.value, layout, shown.columns, 1)
   draw_divider(edit frame, state, layout, shown.columns)
   draw_own_ruler(edit frame, state, layout, shown.columns)
   for row in shown.rows.first..shown.rows.end {
@@ -73,6 +76,13 @@ fn draw_own_ruler(edit frame: Frame, state: App, layout: Layout, shown: Span) {
 
 fn is_labeled(number: Size) -> Bool { number == 1 or number % ruler_step == 0 }
 
+fn draw_consensus(edit frame: Frame, profile: [Summary], layout: Layout, shown: Span, y: Int) {
+  for offset, summary in profile[shown.first..shown.end] {
+    style = if summary.is_tie() { theme.tie } else { theme.letter_style(summary.letter) }
+    frame.put(layout.left + offset, y, summary.letter.symbol, style)
+  }
+}
+
 fn draw_divider(edit frame: Frame, state: App, layout: Layout, shown: Span) {
   y = layout.top - 1
   frame.put(0, y, "─".repeat(frame.columns), theme.faint)
@@ -92,8 +102,14 @@ fn draw_plant(edit frame: Frame, state: App, layout: Layout, shown: Span, row: S
   put_name(edit frame, layout, y, plant.name, if is_current { theme.selected } else { theme.plain })
   for column in shown.first..shown.end {
     letter = plant.letters[column]
-    is_cursor = is_current and column == state.column
-    style = if is_cursor { theme.selected } else { theme.letter_style(letter) }
+    style = if is_current and column == state.column {
+      theme.selected
+    } else if state.dims_matches and state.profile.value[column].matches(letter) {
+      theme.faint
+    } else {
+      theme.letter_style(letter)
+    }
+
     frame.put(layout.left + column - shown.first, y, letter.symbol, style)
   }
 }

@@ -27,5 +27,6 @@ pub table action_for(key: Key, is_shifted: Bool) -> Action? {
   :char('$') | _    => :edge(:right)
   :char('g') | _    => :edge(:up)
   :char('G') | _    => :edge(:down)
+  :char('d') | _    => :toggle_dimming
   _          | _    => none
 }

@@ -29,6 +29,46 @@ pub table Letter | symbol: Str | base: Base? {
   dash           | "-"         | none
 }
 
+// Whether this letter stands for this base, either alone or as one possibility.
+pub table Letter.may_be(self, base: Base) -> Bool {
+  :a             | :a             => true
+  :c             | :c             => true
+  :g             | :g             => true
+  :t or :u       | :t             => true
+  :r             | :a or :g       => true
+  :y             | :c or :t       => true
+  :s             | :c or :g       => true
+  :w             | :a or :t       => true
+  :k             | :g or :t       => true
+  :m             | :a or :c       => true
+  :b             | :c or :g or :t => true
+  :d             | :a or :g or :t => true
+  :h             | :a or :c or :t => true
+  :v             | :a or :c or :g => true
+  :n or :missing | _              => true
+  _              | _              => false
+}
+
+// Returns the letter that stands for exactly these bases.
+pub table code_for(has_a: Bool, has_c: Bool, has_g: Bool, has_t: Bool) -> Letter {
+  true  | false | false | false => :a
+  false | true  | false | false => :c
+  false | false | true  | false => :g
+  false | false | false | true  => :t
+  true  | false | true  | false => :r
+  false | true  | false | true  => :y
+  false | true  | true  | false => :s
+  true  | false | false | true  => :w
+  false | false | true  | true  => :k
+  true  | true  | false | false => :m
+  false | true  | true  | true  => :b
+  true  | false | true  | true  => :d
+  true  | true  | false | true  => :h
+  true  | true  | true  | false => :v
+  true  | true  | true  | true  => :n
+  false | false | false | false => :dash
+}
+
 const letters_by_byte: List<Letter?> = List.filled_by(256, byte => {
   Letter.all.first_where(letter => letter.symbol[0].lower_ascii() == u8(byte).lower_ascii())
 })

@@ -6,6 +6,7 @@ pub const plain = Style {}
 pub const strong = Style { bold: true }
 pub const faint = Style { dim: true }
 pub const selected = Style { bold: true, reverse: true }
+pub const tie = Style { color: :magenta, bold: true, reverse: true }
 pub const notice = Style { color: :yellow, bold: true }
 
 // These are the colors of a sequencing trace, with yellow for its black.

@@ -10,7 +10,7 @@ import ./window { Room }
 
 pub data Screen { state: App, prompt: Prompt = Prompt {} }
 
-const hints = "arrows pan  p position  c column  q quit"
+const hints = "arrows pan  p position  c column  d dim  q quit"
 
 // This runs several times for each key, so change the state only inside a handler.
 pub fn show(edit screen: Screen) {
@@ -28,6 +28,7 @@ pub fn show(edit screen: Screen) {
   })
 
   ui.label(details.plant_line(screen.state))
+  ui.label(details.column_line(screen.state))
   if screen.prompt.question is some(question) {
     prompts.show(edit screen.prompt, edit screen.state, question)
   } else if screen.prompt.notice.is_empty() {

@@ -118,3 +118,38 @@ test "the lower ruler skips the current plant's dashes" {
   expect screen(opened(gappy), "", (32, 14)).has("position ─────1──────────10─────")
   expect screen(opened(gappy), "j", (32, 14)).has("position ───1────────10─────────")
 }
+
+const tied = ">oak\nAAC-T\n>ash\nAAC-T\n>elm\nAGTNN\n>yew\nAGC--"
+
+// Returns the letters on a line of the screen that have this style, with a dot for each other cell.
+fn styled(frame: tui.Frame, name: Str, style: tui.Style) -> Text {
+  y = frame.text().lines().find_where(line => line.starts_with(name)) else panic("no {name}")
+  pieces = frame.runs()[y].map(run => {
+    run.text.char_list().map(char => if char == ' ' or run.style == style { "{char}" } else { "." })
+  })
+
+  "{pieces.flat_map(piece => piece).join("").words().last() else panic("the line is blank")}"
+}
+
+test "the consensus row marks a tie, and the column's line spells it out" {
+  expect beside(screen(opened(tied), ""), "consensus") == "ARC-T"
+  expect styled(frame_after(opened(tied), "", (80, 24)), "consensus", theme.tie) == ".R..."
+  (typed, line) = each(
+    ("", "column 1: 100% agree on A (A×4)"),
+    ("l", "column 2: tie between A and G (A×2 G×2)"),
+    ("ll", "column 3: 75% agree on C (C×3 T×1)"),
+    ("lll", "column 4: no known letter (-×3 N×1)"),
+  )
+  expect screen(opened(tied), typed).has(line)
+}
+
+test "one odd plant in 300 isn't rounded away" {
+  expect screen(diagonal(300, 300), "").has("column 1: 99% agree on A (A×299 G×1)")
+}
+
+test "d dims the letters that match the consensus, and no others" {
+  frame = frame_after(opened(tied), "d", (80, 24))
+  expect styled(frame, "ash", theme.faint) == "A.C.T"
+  expect styled(frame, "elm", theme.faint) == "A...."
+  expect styled(frame_after(opened(tied), each("", "dd"), (80, 24)), "ash", theme.faint) == "....."
+}

@@ -1,0 +1,62 @@
+// What the plants in a column have in common. Only known letters vote.
+import ./alignment { Alignment }
+import ./letters { Base, Letter }
+
+pub data Summary {
+  // The commonest letter. A tie is the IUPAC code for all the tied letters, and a dash means that
+  // no letter is known.
+  letter: Letter,
+  // How many plants have the commonest letter, or in a tie, any one of the tied letters.
+  agreeing: Size,
+  known: Size,
+}
+
+pub spec fn votes(cells: [Letter], base: Base) -> Int { cells.count(cell => cell.base == base) }
+
+// Whether some plant has this base, and no other base is more common.
+pub spec fn is_commonest(cells: [Letter], base: Base) -> Bool {
+  votes(cells, base) > 0 and every other: Base { votes(cells, other) <= votes(cells, base) }
+}
+
+pub fn count(cells: [Letter], base: Base) -> Size { cells.count(cell => cell.base == base) }
+
+pub fn summarize(cells: [Letter]) -> Summary {
+  claim every base: Base { result.letter.may_be(base) == is_commonest(cells, base) }
+
+  // No letter is shown as the winner unless it beats every other outright.
+  claim if result.letter.base is some(winner) {
+    every other: Base {
+      other == winner or votes(cells, other) < votes(cells, winner)
+    }
+  }
+
+  (a, c, g, t) = (count(cells, :a), count(cells, :c), count(cells, :g), count(cells, :t))
+  most = max(max(a, c), max(g, t))
+  if most == 0 { return Summary { letter: :dash, agreeing: 0, known: 0 } }
+  code = letters.code_for(a == most, c == most, g == most, t == most)
+  letter: Letter = if code == :t and not cells.has(:t) { :u } else { code }
+  Summary { letter, agreeing: most, known: a + c + g + t }
+}
+
+pub fn Summary.is_tie(self) -> Bool { @letter != :dash and @letter.base is none }
+
+// Whether this letter is the usual one, and so may be dimmed. A tie has no usual letter, and
+// dimming both sides of one would hide the columns that differ most.
+pub fn Summary.matches(self, letter: Letter) -> Bool {
+  letter.base is not none and letter.base == @letter.base
+}
+
+pub proof fn only_the_outright_winner_is_dimmed(cells: [Letter], letter: Letter) {
+  claim summarize(cells).matches(letter)
+    == (letter.base is some(base)
+      and every other: Base { other == base or votes(cells, other) < votes(cells, base) })
+}
+
+// Summarizes each column, for the plants in these rows.
+pub fn profile(aligned: Alignment, rows: [Size]) -> List<Summary> {
+  require every row in rows { row < aligned.plants.size }
+  claim result.size == aligned.width
+  claim every column, summary in result { summary == summarize(aligned.cells(rows, column)) }
+
+  List.filled_by(aligned.width, column => summarize(aligned.cells(rows, column)))
+}
