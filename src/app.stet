@@ -1,8 +1,9 @@
 // What the user is looking at, and what she can do. This module knows nothing about the terminal.
 import ./alignment { Alignment, Plant }
+import ./bands
 import ./consensus { Summary }
 import ./numbering
-import ./window { Room, Window }
+import ./window { Count, Room, Window }
 
 pub type Direction = left | right | up | down
 
@@ -10,6 +11,8 @@ pub type Action =
   | step(Direction)  // by one cell
   | page(Direction)  // by a screenful
   | edge(Direction)  // as far as it goes
+  | zoom_in
+  | zoom_out
   | toggle_dimming
 
 // The state is copied for every key, so whatever is large is Frozen.
@@ -18,6 +21,8 @@ pub type App {
   pub readonly alignment: Frozen<Alignment>,
   pub readonly profile: Frozen<List<Summary>>,
   pub readonly dims_matches: Bool = false,
+  // How many columns each cell of the screen stands for.
+  pub readonly scale: Count = 1,
   pub readonly row: Size = 0,
   pub readonly column: Size = 0,
   // Where the window last started. After a jump it's none, which puts the cursor in the middle.
@@ -35,24 +40,28 @@ pub fn App.new(title: Str, take aligned: Alignment) -> App {
 // The plant that the cursor is on.
 pub fn App.plant(self) -> read Plant { @alignment.plants[@row] }
 
+fn App.band_count(self) -> Size { @alignment.width.ceil_div(@scale) }
+
 pub fn App.window(self, room: Room) -> Window {
   Window {
-    columns: window.visible(@left, @column, room.columns, @alignment.width),
+    bands: window.visible(@left, @column / @scale, room.columns, @band_count()),
     rows: window.visible(@top, @row, room.rows, @alignment.plants.size),
   }
 }
 
 pub fn App.apply(edit self, action: Action, room: Room) {
   shown = @window(room)
-  (@left, @top) = (shown.columns.first, shown.rows.first)
+  (@left, @top) = (shown.bands.first, shown.rows.first)
   match action {
     :step(direction) => @move_cursor(direction.offset(1, 1))
     :page(direction) => {
       (across, down) = direction.offset(room.columns, room.rows)
-      (@left, @top) = (shown.columns.first + across, shown.rows.first + down)
+      (@left, @top) = (shown.bands.first + across, shown.rows.first + down)
       @move_cursor((across, down))
     }
-    :edge(direction) => @move_cursor(direction.offset(@alignment.width, @alignment.plants.size))
+    :edge(direction) => @move_cursor(direction.offset(@band_count(), @alignment.plants.size))
+    :zoom_in => if @scale > 1 { (@scale, @left) = (bands.narrower(@scale), none) }
+    :zoom_out => if @band_count() > room.columns { (@scale, @left) = (bands.wider(@scale), none) }
     :toggle_dimming => @dims_matches = not @dims_matches
   }
 }
@@ -80,10 +89,11 @@ pub fn App.go_to_column_number(edit self, number: Int) -> Bool {
   true
 }
 
+// A jump is to one column, so it zooms in to the letters.
 fn App.jump(edit self, column: Size) {
   require column < @alignment.width
 
-  (@column, @left) = (column, none)
+  (@column, @left, @scale) = (column, none, 1)
 }
 
 fn Direction.offset(self, across: Size, down: Size) -> (Int, Int) {
@@ -95,8 +105,8 @@ fn Direction.offset(self, across: Size, down: Size) -> (Int, Int) {
   }
 }
 
-// The cursor stops at the alignment's edges.
+// Moves by cells of the screen. The cursor stops at the alignment's edges.
 fn App.move_cursor(edit self, offset: (Int, Int)) {
-  @column = (@column + offset.0).clamp(0, @alignment.width - 1)
+  @column = (@column + offset.0 * @scale).clamp(0, @alignment.width - 1)
   @row = (@row + offset.1).clamp(0, @alignment.plants.size - 1)
 }

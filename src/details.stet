@@ -1,7 +1,10 @@
 // The lines under the grid, which say in words what's at the cursor.
+import extra/tui { Run }
 import ./app { App }
+import ./bands { Grade }
 import ./letters { Base, Letter }
 import ./numbering
+import ./theme
 
 // Where the cursor is, in the current plant's own numbering. The name is last, as it may be long.
 pub fn plant_line(state: App) -> Text {
@@ -45,4 +48,21 @@ fn census(cells: [Letter]) -> Text {
     .sorted_by(((_, count)) => -count)
     .map(((letter, count)) => "{letter.symbol}×{count}")
     .join(" ")
+}
+
+// Says what the bars mean.
+pub fn legend() -> List<Run> {
+  var runs = List<Run>()
+  for grade in Grade.all {
+    mark = theme.bar(grade)
+    share = match grade {
+      :perfect => "all agree"
+      :high | :fair | :low => "{grade.least_percent}%+"
+      :poor => "fewer"
+    }
+
+    runs.append([Run { text: mark.symbol, style: mark.style }, Run { text: " {share}  " }])
+  }
+
+  runs + [Run { text: "{theme.bar(none).symbol} no known letters" }]
 }

@@ -2,16 +2,16 @@
 import unicode
 import extra/tui { Frame, Style }
 import ./app { App }
-import ./consensus { Summary }
+import ./bands
 import ./numbering
-import ./theme
+import ./theme { Mark }
 import ./window { Count, Room, Span }
 
-// The rows above the plants are the ruler, the consensus and a divider.
-const rows_above = 3
+// The rows above the plants are the ruler, two that sum up each column, and a divider.
+const rows_above = 4
 const rows_below = 1
 const narrowest_names = 12
-const ruler_step = 10
+const cells_per_label = 10
 
 // The letters start at the cell (left, top).
 pub data Layout { left: Size, top: Size, room: Room }
@@ -28,88 +28,121 @@ pub fn lay_out(state: App, columns: Size, rows: Size) -> Layout? {
   Layout { left, top: rows_above, room }
 }
 
+// Where the columns are on the screen. Every row is drawn through this, so they all line up.
+type Strip { left: Size, scale: Count, cells: List<Span> }
+
 pub fn draw(edit frame: Frame, state: App, layout: Layout) {
   shown = state.window(layout.room)
-  draw_ruler(edit frame, layout, shown.columns)
-  put_name(edit frame, layout, 1, "consensus", theme.strong)
-  draw_consensus(edit frame, state.profile.value, layout, shown.columns, 1)
-  draw_divider(edit frame, state, layout, shown.columns)
-  draw_own_ruler(edit frame, state, layout, shown.columns)
+  cells = List.filled_by(shown.bands.end - shown.bands.first, offset => {
+    bands.columns_in(shown.bands.first + offset, state.scale, state.alignment.width)
+  })
+
+  strip = Strip { left: layout.left, scale: state.scale, cells }
+
+  draw_ruler(edit frame, strip, 0)
+  draw_summaries(edit frame, state, strip, 1)
+  draw_divider(edit frame, state, strip, layout.top - 1)
   for row in shown.rows.first..shown.rows.end {
-    draw_plant(edit frame, state, layout, shown.columns, row, layout.top + row - shown.rows.first)
+    draw_plant(edit frame, state, strip, row, layout.top + row - shown.rows.first)
+  }
+
+  draw_own_ruler(edit frame, state, strip, layout.top + layout.room.rows)
+}
+
+fn Strip.put_name(self, edit frame: Frame, y: Int, name: Str, style: Style) {
+  frame.put(0, y, unicode.truncate(name, @left - 1), style)
+}
+
+// Fills a row with a mark for the columns in each cell.
+fn Strip.put_marks(self, edit frame: Frame, y: Int, mark_for: fn(Span) -> Mark) {
+  for offset, columns in @cells {
+    mark = mark_for(columns)
+    frame.put(@left + offset, y, mark.symbol, mark.style)
   }
 }
 
-fn put_name(edit frame: Frame, layout: Layout, y: Int, name: Str, style: Style) {
-  frame.put(0, y, unicode.truncate(name, layout.left - 1), style)
+// Returns the round number, if any, in a cell that comes after the number `before` and ends with
+// `last`.
+fn Strip.label(self, before: Size, last: Size) -> Size? {
+  if before == 0 and last > 0 { return 1 }
+  round = last - last % (cells_per_label * @scale)
+  if round > before { round } else { none }
 }
 
-// A number starts at the column that it names. One that doesn't fit whole is left out, since a part
+// A number starts at the cell that it names. One that doesn't fit whole is left out, since a part
 // of it would read as another number.
 fn put_number(edit frame: Frame, x: Int, y: Int, number: Size, style: Style) {
-  label = "{number}"
-  if x + label.size <= frame.columns { frame.put(x, y, label, style) }
+  text = "{number}"
+  if x + text.size <= frame.columns { frame.put(x, y, text, style) }
 }
 
-fn draw_ruler(edit frame: Frame, layout: Layout, shown: Span) {
-  put_name(edit frame, layout, 0, "column", theme.faint)
-  for column in shown.first..shown.end {
-    x = layout.left + column - shown.first
-    if is_labeled(column + 1) { put_number(edit frame, x, 0, column + 1, theme.faint) }
+fn draw_ruler(edit frame: Frame, strip: Strip, y: Int) {
+  strip.put_name(edit frame, y, "column", theme.faint)
+  for offset, columns in strip.cells {
+    if strip.label(columns.first, columns.end) is some(number) {
+      put_number(edit frame, strip.left + offset, y, number, theme.plain)
+    }
   }
 }
 
 // The ruler under the plants is in the current plant's own numbering.
-fn draw_own_ruler(edit frame: Frame, state: App, layout: Layout, shown: Span) {
-  y = layout.top + layout.room.rows
+fn draw_own_ruler(edit frame: Frame, state: App, strip: Strip, y: Int) {
   frame.put(0, y, "position {"─".repeat(frame.columns)}", theme.faint)
-  cells = state.plant().letters
-  var position = numbering.length(cells[..shown.first])
-  for offset, cell in cells[shown.first..shown.end] {
-    if cell == :dash { continue }
-    position += 1
-    if is_labeled(position) {
-      put_number(edit frame, layout.left + offset, y, position, theme.plain)
+  own = state.plant().letters
+  var before = numbering.length(own[..strip.cells[0].first])
+  for offset, columns in strip.cells {
+    last = before + numbering.length(own[columns.first..columns.end])
+    if strip.label(before, last) is some(number) {
+      put_number(edit frame, strip.left + offset, y, number, theme.plain)
     }
+
+    before = last
   }
 }
 
-fn is_labeled(number: Size) -> Bool { number == 1 or number % ruler_step == 0 }
-
-fn draw_consensus(edit frame: Frame, profile: [Summary], layout: Layout, shown: Span, y: Int) {
-  for offset, summary in profile[shown.first..shown.end] {
-    style = if summary.is_tie() { theme.tie } else { theme.letter_style(summary.letter) }
-    frame.put(layout.left + offset, y, summary.letter.symbol, style)
+// Draws two rows. A band has no one letter, so zoomed out, coverage takes the consensus's place.
+fn draw_summaries(edit frame: Frame, state: App, strip: Strip, y: Int) {
+  profile = state.profile.value
+  if strip.scale == 1 {
+    strip.put_name(edit frame, y, "consensus", theme.strong)
+    strip.put_marks(edit frame, y, columns => theme.consensus_mark(profile[columns.first]))
+  } else {
+    strip.put_name(edit frame, y, "coverage", theme.strong)
+    strip.put_marks(edit frame, y, columns => {
+      theme.bar(bands.coverage(profile[columns.first..columns.end], state.alignment.plants.size))
+    })
   }
+
+  strip.put_name(edit frame, y + 1, "agreement", theme.strong)
+  strip.put_marks(edit frame, y + 1, columns => {
+    theme.bar(bands.agreement(profile[columns.first..columns.end]))
+  })
 }
 
-fn draw_divider(edit frame: Frame, state: App, layout: Layout, shown: Span) {
-  y = layout.top - 1
+fn draw_divider(edit frame: Frame, state: App, strip: Strip, y: Int) {
   frame.put(0, y, "─".repeat(frame.columns), theme.faint)
-  for column in shown.first..shown.end {
-    x = layout.left + column - shown.first
-    if column == state.column {
-      frame.put(x, y, "▼", theme.strong)
-    } else if is_labeled(column + 1) {
-      frame.put(x, y, "┴", theme.faint)
-    }
-  }
+  strip.put_marks(edit frame, y, columns => {
+    if columns.has(state.column) { return Mark { symbol: "▼", style: theme.strong } }
+    is_labeled = strip.label(columns.first, columns.end) is not none
+    Mark { symbol: if is_labeled { "┴" } else { "─" }, style: theme.faint }
+  })
 }
 
-fn draw_plant(edit frame: Frame, state: App, layout: Layout, shown: Span, row: Size, y: Int) {
+fn draw_plant(edit frame: Frame, state: App, strip: Strip, row: Size, y: Int) {
   plant = state.alignment.plants[row]
   is_current = row == state.row
-  put_name(edit frame, layout, y, plant.name, if is_current { theme.selected } else { theme.plain })
-  for column in shown.first..shown.end {
-    letter = plant.letters[column]
-    style = if is_current and column == state.column {
-      theme.selected
-    } else if state.dims_matches and state.profile.value[column].matches(letter) {
-      theme.faint
+  strip.put_name(edit frame, y, plant.name, if is_current { theme.selected } else { theme.plain })
+  strip.put_marks(edit frame, y, columns => {
+    own = plant.letters[columns.first..columns.end]
+    summaries = state.profile.value[columns.first..columns.end]
+    (mark, is_match, cursor_style) = if strip.scale == 1 {
+      (theme.letter_mark(own[0]), summaries[0].matches(own[0]), theme.selected)
     } else {
-      theme.letter_style(letter)
+      likeness = bands.likeness(own, summaries)
+      (theme.bar(likeness), likeness == :perfect, theme.selected_bar)
     }
 
-    frame.put(layout.left + column - shown.first, y, letter.symbol, style)
-  }
+    if is_current and columns.has(state.column) { return Mark { ..mark, style: cursor_style } }
+    if is_match and state.dims_matches { Mark { ..mark, style: theme.faint } } else { mark }
+  })
 }

@@ -27,6 +27,9 @@ pub table action_for(key: Key, is_shifted: Bool) -> Action? {
   :char('$') | _    => :edge(:right)
   :char('g') | _    => :edge(:up)
   :char('G') | _    => :edge(:down)
+  :char('+') | _    => :zoom_in
+  :char('=') | _    => :zoom_in
+  :char('-') | _    => :zoom_out
   :char('d') | _    => :toggle_dimming
   _          | _    => none
 }

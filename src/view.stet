@@ -10,7 +10,7 @@ import ./window { Room }
 
 pub data Screen { state: App, prompt: Prompt = Prompt {} }
 
-const hints = "arrows pan  p position  c column  d dim  q quit"
+const hints = "arrows pan  -/+ zoom  p position  c column  d dim  q quit"
 
 // This runs several times for each key, so change the state only inside a handler.
 pub fn show(edit screen: Screen) {
@@ -27,6 +27,7 @@ pub fn show(edit screen: Screen) {
     if screen.prompt.question is none { handle_keys(edit screen, room) }
   })
 
+  if screen.state.scale > 1 { ui.styled_text(details.legend(), wraps: false) }
   ui.label(details.plant_line(screen.state))
   ui.label(details.column_line(screen.state))
   if screen.prompt.question is some(question) {
@@ -38,9 +39,12 @@ pub fn show(edit screen: Screen) {
   }
 }
 
+// The file's name is last, as it may be long.
 fn heading(state: App) -> Text {
   plants = state.alignment.plants.size.with_noun("plant", "plants")
-  "{state.title} · {plants} × {state.alignment.width.with_noun("column", "columns")}"
+  columns = state.alignment.width.with_noun("column", "columns")
+  zoom = if state.scale > 1 { " · {state.scale} to a cell" } else { "" }
+  "{plants} × {columns}{zoom} · {state.title}"
 }
 
 fn handle_keys(edit screen: Screen, room: Room) {

@@ -16,7 +16,7 @@ fn screen(take state: App, typed: Str, size: (Int, Int) = (80, 24)) -> List<Text
 fn opened(contents: Str) -> App { App.new("test.fasta", fasta.parse(contents)) }
 
 test "the heading names the file and its size" {
-  expect screen(opened(">oak\nAC-T\n>ash\nACGT"), "")[0] == "test.fasta · 2 plants × 4 columns"
+  expect screen(opened(">oak\nAC-T\n>ash\nACGT"), "")[0] == "2 plants × 4 columns · test.fasta"
 }
 
 // Returns the plants p1, p2 and so on. Each has only As, but for a G in the column of its number.
@@ -152,4 +152,40 @@ test "d dims the letters that match the consensus, and no others" {
   expect styled(frame, "ash", theme.faint) == "A.C.T"
   expect styled(frame, "elm", theme.faint) == "A...."
   expect styled(frame_after(opened(tied), each("", "dd"), (80, 24)), "ash", theme.faint) == "....."
+}
+
+test "each column has a bar for how well it agrees" {
+  expect beside(screen(opened(tied), ""), "agreement") == "▇▁▃·▇"
+}
+
+fn patchy() -> App {
+  usual = "A".repeat(45)
+  odd = "{"A".repeat(10)}AAGAAAAGGA{"-".repeat(10)}{"A".repeat(14)}G"
+  opened(">oak\n{usual}\n>ash\n{usual}\n>elm\n{odd}")
+}
+
+test "zoomed out, the bands show where a plant differs and where it has no letters" {
+  lines = screen(patchy(), "--", (24, 16))
+  expect beside(lines, "oak") == "▇▇▇▇▇▇▇▇▇"
+  expect beside(lines, "elm") == "▇▇▃▁··▇▇▃"
+  expect beside(lines, "agreement") == "▇▇▄▄▇▇▇▇▄"
+  expect beside(lines, "coverage") == "▇▇▇▇▁▁▇▇▇"
+  expect styled(frame_after(patchy(), "--d", (24, 16)), "elm", theme.faint) == "▇▇..··▇▇."
+}
+
+test "zooming out stops once the whole alignment fits" {
+  lines = screen(diagonal(2, 1000), "-".repeat(20))
+  expect lines[0] == "2 plants × 1,000 columns · 20 to a cell · test.fasta"
+  expect beside(lines, "column") == "1        200       400       600       800       1000"
+  expect lines.has("▇ all agree  ▆ 95%+  ▄ 85%+  ▃ 70%+  ▁ fewer  · no known letters")
+}
+
+test "zooming keeps the cursor's column, and a step moves by a band" {
+  expect screen(diagonal(2, 1000), "c333\r----++++++") == screen(diagonal(2, 1000), "c333\r")
+  expect screen(diagonal(2, 1000), "---ll").has("A at position 21 of 1000 in p1")
+  expect screen(diagonal(2, 1000), "---$").has("A at position 1000 of 1000 in p1")
+}
+
+test "a jump zooms in to the letters" {
+  expect screen(diagonal(2, 1000), "---p333\r") == screen(diagonal(2, 1000), "p333\r")
 }

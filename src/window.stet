@@ -8,7 +8,10 @@ pub data Room { columns: Count, rows: Count }
 // The items from `first` up to, but not including, `end`.
 pub data Span { first: Size, end: Size }
 
-pub data Window { columns: Span, rows: Span }
+pub fn Span.has(self, item: Size) -> Bool { @first <= item < @end }
+
+// At a scale of 1, a band is a column.
+pub data Window { bands: Span, rows: Span }
 
 // Returns the items to show out of `total`, starting as near to `wanted` as the cursor allows. If
 // nothing is wanted, the cursor goes in the middle.
