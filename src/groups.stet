@@ -1,0 +1,52 @@
+// Named groups of plants, which come from a file or from a search of the plants' names.
+import unicode
+import ./alignment { Alignment }
+
+pub data Group { name: Text, rows: List<Size> }
+
+pub type BadLine = not_a_pair(line: Int) | no_such_plant(line: Int, name: Text)
+
+pub fn BadLine.message(self) -> Text {
+  match self {
+    :not_a_pair(line) => "line {line}: expected a plant's name, a tab or a comma, and a group"
+    :no_such_plant(line, name) => "line {line}: the alignment has no plant named {name}"
+  }
+}
+
+// Reads lines such as "Quercus_robur,oaks". A misspelled name is refused, since a plant that's
+// silently left out of its group could make a column seem to separate it.
+pub fn parse(contents: Str, aligned: Alignment) -> List<Group> {
+  var rows_by_group = Map<Text, Set<Size>>()
+  for index, line in contents.trim_prefix("\u{feff}").lines() {
+    if line.is_blank() or line.starts_with("#") { continue }
+    (plant, group) = split_pair(line) else fail BadLine.not_a_pair(index + 1)
+    rows = rows_named(aligned, plant)
+    if rows.is_empty() { fail BadLine.no_such_plant(index + 1, plant) }
+    rows_by_group.get_or_insert(group, Set()).extend(rows)
+  }
+
+  rows_by_group.map((name, rows) => Group { name, rows: rows.keys().sorted() })
+}
+
+// The last separator counts, since names from GenBank often have commas.
+fn split_pair(line: Str) -> (Str, Str)? {
+  (before, after) = line.trim().cut_last(if line.trim().has('\t') { '\t' } else { ',' })
+  (plant, group) = (before.trim(), (try after).trim())
+  if plant.is_empty() or group.is_empty() { none } else { (plant, group) }
+}
+
+// A plant goes by its whole name or, if none has that name, by the first word, which is FASTA's id.
+fn rows_named(aligned: Alignment, name: Str) -> List<Size> {
+  exact = aligned.all_rows().filter(row => aligned.plants[row].name == name)
+  if not exact.is_empty() { return exact }
+  aligned.all_rows().filter(row => aligned.plants[row].name.words().first() == name)
+}
+
+// Whether a name has this text in it, in any case.
+pub fn is_found(name: Str, text: Str) -> Bool { unicode.lower(name).contains(unicode.lower(text)) }
+
+// The plants whose names have this text in them.
+pub fn search(aligned: Alignment, text: Str) -> Group {
+  rows = aligned.all_rows().filter(row => is_found(aligned.plants[row].name, text))
+  Group { name: "*{text}*", rows }
+}

@@ -1,0 +1,30 @@
+import ./fasta
+
+fn trees() -> Alignment {
+  fasta.parse(">oak\nA\n>oak 2\nA\n>MK12.1 Ash, partial cds\nA\n>elm 1\nA\n>elm 2\nA\n>Érable\nA")
+}
+
+fn read_groups(contents: Str) -> List<Text> {
+  parse(contents, trees()).map(group => "{group.name} {group.rows}")
+}
+
+expect read_groups("oak 2,old\nelm 1\tyoung\noak , old\n") == ["old [0, 1]", "young [3]"]
+expect read_groups("\u{feff}# plant,group\r\n\r\noak,old\r\noak,old\r\n") == ["old [0]"]
+expect read_groups("").is_empty()
+
+test "a plant goes by its whole name, or else by its first word" {
+  expect read_groups(each("MK12.1,g", "MK12.1 Ash, partial cds,g")) == ["g [2]"]
+  expect read_groups("oak,g") == ["g [0]"]
+  expect read_groups("elm,g") == ["g [3, 4]"]
+}
+
+test "a plant may be in several groups" {
+  expect read_groups("oak\told, tall\noak\twild") == ["old, tall [0]", "wild [0]"]
+}
+
+expect read_groups("oak,old\noka,old") fails BadLine.no_such_plant(2, "oka")
+expect read_groups(each("oak", "oak,", ",old", "oak\t")) fails BadLine.not_a_pair(1)
+
+expect search(trees(), "OAK") == Group { name: "*OAK*", rows: [0, 1] }
+expect search(trees(), "éra").rows == [5]
+expect search(trees(), "yew").rows.is_empty()
