@@ -1,0 +1,95 @@
+// Finds the columns that tell two groups apart.
+import ./alignment { Alignment }
+import ./letters { Base, Letter }
+
+pub spec fn has_known(cells: [Letter]) -> Bool {
+  any cell in cells { cell.base is not none }
+}
+
+// The spec's rule: both groups have known letters, and they share none.
+pub spec fn known_letters_differ(first: [Letter], second: [Letter]) -> Bool {
+  has_known(first) and has_known(second) and every one in first {
+    every other in second { one.base is none or one.base != other.base }
+  }
+}
+
+// A code such as R, which narrows a letter down without settling it.
+pub spec fn is_ambiguous(letter: Letter) -> Bool {
+  letter.base is none and not letter is :n | :missing | :dash
+}
+
+// Whether there's any sign of this base. N and ? could be anything, so they're a sign of nothing.
+fn may_carry(cells: [Letter], base: Base) -> Bool {
+  cells.any(cell => cell.may_be(base) and not cell is :n | :missing)
+}
+
+// Takes what each group has in one column.
+pub fn separates(first: [Letter], second: [Letter]) -> Bool {
+  claim if result { known_letters_differ(first, second) }
+
+  // Nobody is offered a marker that an ambiguous plant may have on the wrong side.
+  claim if result {
+    every one in first {
+      every other in second {
+        every base: Base {
+          if one.may_be(base) and other.may_be(base) {
+            one is :n | :missing or other is :n | :missing
+          }
+        }
+      }
+    }
+  }
+
+  // Only an ambiguity code can rule out a column that meets the spec's rule.
+  claim if known_letters_differ(first, second) and not result {
+    (any cell in first { is_ambiguous(cell) }) or (any cell in second { is_ambiguous(cell) })
+  }
+
+  first.any(cell => cell.base is not none)
+    and second.any(cell => cell.base is not none)
+    and not Base.all.any(base => may_carry(first, base) and may_carry(second, base))
+}
+
+// Returns, for each column, whether it separates the plants in these two lists of rows.
+pub fn by_column(aligned: Alignment, first: [Size], second: [Size]) -> List<Bool> {
+  require every row in first { row < aligned.plants.size }
+  require every row in second { row < aligned.plants.size }
+  claim result.size == aligned.width
+  claim every column, is_separating in result {
+    is_separating == separates(aligned.cells(first, column), aligned.cells(second, column))
+  }
+
+  List.filled_by(aligned.width, column => {
+    separates(aligned.cells(first, column), aligned.cells(second, column))
+  })
+}
+
+pub type Heading = forward | backward
+
+// How many steps it takes to get from one column to another, going round at the alignment's end.
+// Getting back to the start takes a whole lap.
+pub spec fn steps(from: Int, to: Int, heading: Heading, width: Int) -> Int {
+  ahead = if heading is :forward { to - from } else { from - to }
+  if ahead > 0 { ahead } else { ahead + width }
+}
+
+// Returns the first separating column that's met on leaving `from`, or none if there isn't any.
+pub fn next(separating: [Bool], from: Size, heading: Heading) -> Size? {
+  require from < separating.size
+  claim (result is none) == not separating.has(true)
+  claim if result is some(found) {
+    found < separating.size and separating[found] and every column, is_separating in separating {
+      if is_separating {
+        steps(from, found, heading, separating.size)
+          <= steps(from, column, heading, separating.size)
+      }
+    }
+  }
+
+  match heading {
+    :forward =>
+      separating[from + 1..].find(true).map(offset => from + 1 + offset) else separating.find(true)
+    :backward =>
+      separating[..from].find_last_where(it => it) else separating.find_last_where(it => it)
+  }
+}
