@@ -89,6 +89,12 @@ pub fn App.go_to_column_number(edit self, number: Int) -> Bool {
   true
 }
 
+pub fn App.go_to_row(edit self, row: Size) {
+  require row < @alignment.plants.size
+
+  (@row, @top) = (row, none)
+}
+
 // A jump is to one column, so it zooms in to the letters.
 fn App.jump(edit self, column: Size) {
   require column < @alignment.width

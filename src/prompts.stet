@@ -1,12 +1,19 @@
 // The questions that the program asks, and the notice that says what came of an answer.
 import extra/term_ui as ui
 import ./app { App }
+import ./groups
 import ./numbering
 import ./theme
 
-pub type Question = position | column
+pub type Numbering = position | column
+pub type Question = number(Numbering) | plant
 
-pub data Prompt { question: Question? = none, typed: Text = "", notice: Text = "" }
+pub data Prompt {
+  question: Question? = none,
+  typed: Text = "",
+  selected: Size = 0,
+  notice: Text = "",
+}
 
 pub fn Prompt.ask(edit self, question: Question) { self = Prompt { question } }
 
@@ -14,15 +21,22 @@ pub fn Prompt.close(edit self, notice: Str = "") { self = Prompt { notice } }
 
 // Shows the question, and acts on the answer when Enter is pressed.
 pub fn show(edit prompt: Prompt, edit state: App, question: Question) {
-  last = match question {
+  match question {
+    :number(kind) => ask_number(edit prompt, edit state, kind)
+    :plant => ask_plant(edit prompt, edit state)
+  }
+}
+
+fn ask_number(edit prompt: Prompt, edit state: App, kind: Numbering) {
+  last = match kind {
     :position => numbering.length(state.plant().letters)
     :column => state.alignment.width
   }
 
   ui.row(gap: 1, () => {
-    ui.label("Go to {question.name} (1 to {last}):", style: theme.strong)
+    ui.label("Go to {kind.name} (1 to {last}):", style: theme.strong)
     if ui.text_input("number", edit prompt.typed) {
-      prompt.close(go_to(edit state, question, prompt.typed.trim(), last))
+      prompt.close(go_to(edit state, kind, prompt.typed.trim(), last))
     }
   })
 
@@ -30,14 +44,46 @@ pub fn show(edit prompt: Prompt, edit state: App, question: Question) {
 }
 
 // Returns a notice, which is empty unless the answer is refused.
-fn go_to(edit state: App, question: Question, typed: Str, last: Size) -> Text {
+fn go_to(edit state: App, kind: Numbering, typed: Str, last: Size) -> Text {
   if typed.is_empty() { return "" }
-  has_moved = typed.replace(",", "").to_int() is some(number) and match question {
+  has_moved = typed.replace(",", "").to_int() is some(number) and match kind {
     :position => state.go_to_position(number)
     :column => state.go_to_column_number(number)
   }
 
   if has_moved { return "" }
-  owner = if question is :position { "This plant" } else { "The alignment" }
-  "There's no {question.name} {typed}. {owner} has {last}."
+  owner = if kind is :position { "This plant" } else { "The alignment" }
+  "There's no {kind.name} {typed}. {owner} has {last}."
+}
+
+fn ask_plant(edit prompt: Prompt, edit state: App) {
+  rows = groups.search(state.alignment, prompt.typed.trim()).rows
+  names = rows.map(row => state.alignment.plants[row].name)
+  if pick(edit prompt, "Find a plant", "part of its name", names) is some(index) {
+    state.go_to_row(rows[index])
+    prompt.close()
+  }
+}
+
+// Shows an input over the choices that it has narrowed down. Returns the selected one at Enter.
+fn pick(edit prompt: Prompt, title: Str, placeholder: Str, choices: [Text]) -> Size? {
+  var picked: Size? = none
+  ui.dialog("picker", title, width: :percent(80), height: :percent(70), () => {
+    is_entered = ui.text_input("search", edit prompt.typed, placeholder: placeholder)
+    if ui.has_changed("typed", prompt.typed) { prompt.selected = 0 }
+    ui.separator()
+    if choices.is_empty() { ui.label("Nothing matches.", style: theme.faint) }
+    prompt.selected = ui.list(
+      "choices",
+      choices.size,
+      prompt.selected,
+      takes_focus: false,
+      index => { ui.label(choices[index]) },
+    )
+
+    if is_entered and not choices.is_empty() { picked = prompt.selected }
+    if ui.is_pressed(:escape) { prompt.close() }
+  })
+
+  picked
 }

@@ -10,7 +10,7 @@ import ./window { Room }
 
 pub data Screen { state: App, prompt: Prompt = Prompt {} }
 
-const hints = "arrows pan  -/+ zoom  p position  c column  d dim  q quit"
+const hints = "arrows pan  -/+ zoom  / plant  p position  c column  d dim  q quit"
 
 // This runs several times for each key, so change the state only inside a handler.
 pub fn show(edit screen: Screen) {
@@ -53,8 +53,9 @@ fn handle_keys(edit screen: Screen, room: Room) {
     if not mods is :plain | :shift { return false }
     screen.prompt.close()
     match key {
-      :char('p') => screen.prompt.ask(:position)
-      :char('c') => screen.prompt.ask(:column)
+      :char('p') => screen.prompt.ask(:number(:position))
+      :char('c') => screen.prompt.ask(:number(:column))
+      :char('/') => screen.prompt.ask(:plant)
       :char('q') => ui.quit()
       else => if keys.action_for(key, mods.has_shift) is some(action) {
         screen.state.apply(action, room)

@@ -189,3 +189,17 @@ test "zooming keeps the cursor's column, and a step moves by a band" {
 test "a jump zooms in to the letters" {
   expect screen(diagonal(2, 1000), "---p333\r") == screen(diagonal(2, 1000), "p333\r")
 }
+
+test "/ finds a plant by part of its name, and p then uses that plant's numbering" {
+  expect screen(opened(gappy), "/SH\rp3\r").has("A at position 3 of 18 in ash")
+  expect screen(diagonal(300, 300), "/p27\x1b[B\x1b[B\r").has("A at position 1 of 300 in p271")
+}
+
+test "typing more of a name starts again from the first match" {
+  expect screen(diagonal(300, 300), "/p2\x1b[B7\r").has("A at position 1 of 300 in p27")
+}
+
+test "a search with no match stays open until Esc" {
+  expect screen(opened(gappy), "/q\r").any(line => line.contains("Nothing matches."))
+  expect screen(opened(gappy), "/q\r\x1b") == screen(opened(gappy), "")
+}
