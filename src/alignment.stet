@@ -35,6 +35,10 @@ pub fn Alignment.new(take plants: List<Plant>) -> Alignment {
   Alignment { plants, width }
 }
 
+pub spec fn Alignment.has_rows(self, rows: [Size]) -> Bool {
+  every row in rows { row < @plants.size }
+}
+
 pub fn Alignment.all_rows(self) -> List<Size> {
   claim result.size == @plants.size and every index, row in result { row == index }
 

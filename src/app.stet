@@ -1,8 +1,11 @@
 // What the user is looking at, and what she can do. This module knows nothing about the terminal.
 import ./alignment { Alignment, Plant }
 import ./bands
+import ./comparison { Comparison, Side }
 import ./consensus { Summary }
+import ./groups { Group }
 import ./numbering
+import ./separation { Heading }
 import ./window { Count, Room, Window }
 
 pub type Direction = left | right | up | down
@@ -20,6 +23,8 @@ pub type App {
   pub readonly title: Text,
   pub readonly alignment: Frozen<Alignment>,
   pub readonly profile: Frozen<List<Summary>>,
+  pub readonly groups: Frozen<List<Group>>,
+  pub readonly comparison: Frozen<Comparison>,
   pub readonly dims_matches: Bool = false,
   // How many columns each cell of the screen stands for.
   pub readonly scale: Count = 1,
@@ -31,10 +36,23 @@ pub type App {
 }
   // The cursor is always on a cell of the alignment.
   claim @row < @alignment.plants.size and @column < @alignment.width
+  claim @comparison.is_up_to_date(@alignment)
 
-pub fn App.new(title: Str, take aligned: Alignment) -> App {
+// The first two groups start out being compared.
+pub fn App.new(title: Str, take aligned: Alignment, take named: List<Group> = []) -> App {
   profile = Frozen.of(consensus.profile(aligned, aligned.all_rows()))
-  App { title, alignment: Frozen.of(aligned), profile }
+  var compared = Comparison.new(aligned, none, none)
+  for index, group in named.first_items(2) {
+    compared = compared.choosing(aligned, Side.all[index], group)
+  }
+
+  App {
+    title,
+    alignment: Frozen.of(aligned),
+    profile,
+    groups: Frozen.of(named),
+    comparison: Frozen.of(compared),
+  }
 }
 
 // The plant that the cursor is on.
@@ -86,6 +104,23 @@ pub fn App.go_to_position(edit self, position: Int) -> Bool {
 pub fn App.go_to_column_number(edit self, number: Int) -> Bool {
   if not 1 <= number <= @alignment.width { return false }
   @jump(number - 1)
+  true
+}
+
+pub fn App.choose(edit self, side: Side, take group: Group) {
+  @comparison = Frozen.of(@comparison.choosing(@alignment, side, group))
+}
+
+// Returns false if no column separates the groups.
+pub fn App.go_to_separating(edit self, heading: Heading) -> Bool {
+  claim identical(@comparison, old @comparison) and identical(@alignment, old @alignment)
+  claim result == @comparison.separating.has(true)
+  claim if result {
+    @column == separation.next(@comparison.separating, old @column, heading)
+  }
+
+  column = separation.next(@comparison.separating, @column, heading) else return false
+  @jump(column)
   true
 }
 

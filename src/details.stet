@@ -40,6 +40,27 @@ pub fn column_line(state: App) -> Text {
   "column {state.column + 1}: {verdict} ({census(cells)})"
 }
 
+// Says whether this column separates the groups. Returns none until both are chosen.
+pub fn groups_line(state: App) -> Text? {
+  first = (try state.comparison.on(:first)).group
+  second = (try state.comparison.on(:second)).group
+  separating = state.comparison.separating
+  total = separating.count(it => it)
+  shared = first.rows.count(row => second.rows.has(row))
+  verdict = if separating[state.column] {
+    "◆ separates ({separating[..=state.column].count(it => it)} of {total})"
+  } else {
+    "doesn't separate ({total.with_noun("column does", "columns do")})"
+  }
+
+  overlap = if shared > 0 { ", {shared.with_noun("plant is", "plants are")} in both" } else { "" }
+  (one, other) = (
+    census(state.alignment.cells(first.rows, state.column)),
+    census(state.alignment.cells(second.rows, state.column)),
+  )
+  "{verdict}{overlap}: {first.name} {one} | {second.name} {other}"
+}
+
 // Counts each kind of letter, with the commonest first.
 fn census(cells: [Letter]) -> Text {
   Letter.all

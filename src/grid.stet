@@ -3,11 +3,13 @@ import unicode
 import extra/tui { Frame, Style }
 import ./app { App }
 import ./bands
+import ./comparison { Side }
 import ./numbering
 import ./theme { Mark }
 import ./window { Count, Room, Span }
 
-// The rows above the plants are the ruler, two that sum up each column, and a divider.
+// The rows above the plants are the ruler, two that sum up each column, and a divider. Each
+// chosen group adds one.
 const rows_above = 4
 const rows_below = 1
 const narrowest_names = 12
@@ -19,13 +21,13 @@ pub data Layout { left: Size, top: Size, room: Room }
 // Returns none if there's no room for a single letter.
 pub fn lay_out(state: App, columns: Size, rows: Size) -> Layout? {
   longest = state.alignment.plants.map(plant => unicode.display_width(plant.name)).max()
-  left = max(min((longest else panic("an alignment has plants")) + 1, columns / 3), narrowest_names)
-  room = Room {
-    columns: try Count.of(columns - left),
-    rows: try Count.of(rows - rows_above - rows_below),
-  }
+  chosen = Side.all.count(side => state.comparison.on(side) is not none)
+  tags = if chosen > 0 { 2 } else { 0 }
+  names = tags + (longest else panic("an alignment has plants")) + 1
+  (left, top) = (max(min(names, columns / 3), narrowest_names), rows_above + chosen)
+  room = Room { columns: try Count.of(columns - left), rows: try Count.of(rows - top - rows_below) }
 
-  Layout { left, top: rows_above, room }
+  Layout { left, top, room }
 }
 
 // Where the columns are on the screen. Every row is drawn through this, so they all line up.
@@ -41,6 +43,7 @@ pub fn draw(edit frame: Frame, state: App, layout: Layout) {
 
   draw_ruler(edit frame, strip, 0)
   draw_summaries(edit frame, state, strip, 1)
+  draw_groups(edit frame, state, strip, 3)
   draw_divider(edit frame, state, strip, layout.top - 1)
   for row in shown.rows.first..shown.rows.end {
     draw_plant(edit frame, state, strip, row, layout.top + row - shown.rows.first)
@@ -119,10 +122,44 @@ fn draw_summaries(edit frame: Frame, state: App, strip: Strip, y: Int) {
   })
 }
 
+// Draws a row for each chosen group, with its own consensus or, zoomed out, its own agreement.
+fn draw_groups(edit frame: Frame, state: App, strip: Strip, top: Int) {
+  var y = top
+  for side in Side.all {
+    chosen = state.comparison.on(side) else continue
+    strip.put_name(edit frame, y, "{side.tag} {chosen.group.name}", theme.strong)
+    strip.put_marks(edit frame, y, columns => {
+      summaries = chosen.profile[columns.first..columns.end]
+      if strip.scale == 1 {
+        theme.consensus_mark(summaries[0])
+      } else {
+        theme.bar(bands.agreement(summaries))
+      }
+    })
+
+    y += 1
+  }
+}
+
+// What goes before a plant's name, to say which chosen group it's in.
+fn group_tag(state: App, row: Size) -> Text {
+  if state.comparison.first is none and state.comparison.second is none { return "" }
+  match state.comparison.sides_of(row) {
+    [] => "  "
+    [side] => "{side.tag} "
+    else => "+ "
+  }
+}
+
 fn draw_divider(edit frame: Frame, state: App, strip: Strip, y: Int) {
   frame.put(0, y, "─".repeat(frame.columns), theme.faint)
   strip.put_marks(edit frame, y, columns => {
-    if columns.has(state.column) { return Mark { symbol: "▼", style: theme.strong } }
+    is_current = columns.has(state.column)
+    if state.comparison.separating[columns.first..columns.end].has(true) {
+      return Mark { symbol: "◆", style: Style { ..theme.separating, reverse: is_current } }
+    }
+
+    if is_current { return Mark { symbol: "▼", style: theme.strong } }
     is_labeled = strip.label(columns.first, columns.end) is not none
     Mark { symbol: if is_labeled { "┴" } else { "─" }, style: theme.faint }
   })
@@ -131,7 +168,8 @@ fn draw_divider(edit frame: Frame, state: App, strip: Strip, y: Int) {
 fn draw_plant(edit frame: Frame, state: App, strip: Strip, row: Size, y: Int) {
   plant = state.alignment.plants[row]
   is_current = row == state.row
-  strip.put_name(edit frame, y, plant.name, if is_current { theme.selected } else { theme.plain })
+  name = group_tag(state, row) + plant.name
+  strip.put_name(edit frame, y, name, if is_current { theme.selected } else { theme.plain })
   strip.put_marks(edit frame, y, columns => {
     own = plant.letters[columns.first..columns.end]
     summaries = state.profile.value[columns.first..columns.end]

@@ -1,4 +1,4 @@
-// seqview FILE
+// seqview FILE [--groups FILE]
 //
 // Reads an alignment, and shows it on the terminal until the user quits.
 import cli
@@ -10,12 +10,17 @@ import extra/term_ui as ui
 import ./alignment { Alignment }
 import ./app { App }
 import ./fasta
+import ./groups { Group }
 import ./view
 
 // Browses the aligned DNA or RNA sequences in a FASTA file.
-data Options { file: cli.File }
+data Options {
+  file: cli.File,
+  // a file with a line for each plant: its name, a tab or a comma, and its group
+  groups: cli.File?,
+}
 
-Options is cli.Cli { file as "FILE" }
+Options is cli.Cli { file as "FILE", groups as "-g --groups FILE" }
 
 // How long the program has to finish after a signal such as SIGTERM.
 const time_to_stop = 5s
@@ -37,9 +42,27 @@ fn read_alignment(path: Path) -> Alignment {
   }
 }
 
+fn read_groups(path: Path, aligned: Alignment) -> List<Group> {
+  groups.parse(io.read(path).utf8_lossy(), aligned) catch e {
+    message: Text = match e {
+      io.Error(error) => "{error.unquoted()}"
+      groups.BadLine(line) => "{path.display()}: {line.message()}"
+    }
+
+    fail Unreadable { message }
+  }
+}
+
 fn load(options: Options) -> App {
   path = options.file.path()
-  App.new(path.display(), read_alignment(path))
+  aligned = read_alignment(path)
+  named: List<Group> = if options.groups is some(file) {
+    read_groups(file.path(), aligned)
+  } else {
+    []
+  }
+
+  App.new(path.display(), aligned, named)
 }
 
 // Takes over the terminal, runs the view until it ends, and then puts the terminal back.

@@ -55,3 +55,20 @@ test "a missing file is reported" {
   Env.arguments = ["shrubs.fasta"]
   expect main() == 1 and Log.lines == ["seqview: shrubs.fasta: no such file or folder"]
 }
+
+test "the groups in a file are compared from the start" {
+  run_as_written()
+  Fs.files["groups.csv"] = copy "oak,old\nash,young\n".bytes
+  Env.arguments = ["trees.fasta", "--groups", "groups.csv"]
+  Stdin.after(1s, "n")
+  Stdin.after(2s, "q")
+  expect main() == 0 and Stdout.out.contains("separates (1 of 1): old T×1 | young A×1")
+}
+
+test "a misspelled plant in the groups file is refused" {
+  run_as_written()
+  Fs.files["groups.csv"] = copy "oak,old\nahs,young\n".bytes
+  Env.arguments = ["trees.fasta", "-g", "groups.csv"]
+  expect main() == 1
+  expect Log.lines == ["seqview: groups.csv: line 2: the alignment has no plant named ahs"]
+}

@@ -1,12 +1,13 @@
 // The questions that the program asks, and the notice that says what came of an answer.
 import extra/term_ui as ui
 import ./app { App }
+import ./comparison { Side }
 import ./groups
 import ./numbering
 import ./theme
 
 pub type Numbering = position | column
-pub type Question = number(Numbering) | plant
+pub type Question = number(Numbering) | plant | group(Side)
 
 pub data Prompt {
   question: Question? = none,
@@ -23,6 +24,7 @@ pub fn Prompt.close(edit self, notice: Str = "") { self = Prompt { notice } }
 pub fn show(edit prompt: Prompt, edit state: App, question: Question) {
   match question {
     :number(kind) => ask_number(edit prompt, edit state, kind)
+    :group(side) => ask_group(edit prompt, edit state, side)
     :plant => ask_plant(edit prompt, edit state)
   }
 }
@@ -65,6 +67,21 @@ fn ask_plant(edit prompt: Prompt, edit state: App) {
   }
 }
 
+// Offers the named groups that match what's typed, and then the plants whose names do.
+fn ask_group(edit prompt: Prompt, edit state: App, side: Side) {
+  typed = prompt.typed.trim()
+  var offered = state.groups.value.filter(group => groups.is_found(group.name, typed))
+  found = groups.search(state.alignment, typed)
+  if not typed.is_empty() and not found.rows.is_empty() { offered.push(found) }
+
+  labels = offered.map(group => "{group.name} ({group.rows.size.with_noun("plant", "plants")})")
+  placeholder = "a group's name, or text that its plants' names share"
+  if pick(edit prompt, "Choose group {side.tag}", placeholder, labels) is some(index) {
+    state.choose(side, offered[index])
+    prompt.close()
+  }
+}
+
 // Shows an input over the choices that it has narrowed down. Returns the selected one at Enter.
 fn pick(edit prompt: Prompt, title: Str, placeholder: Str, choices: [Text]) -> Size? {
   var picked: Size? = none
@@ -72,7 +89,10 @@ fn pick(edit prompt: Prompt, title: Str, placeholder: Str, choices: [Text]) -> S
     is_entered = ui.text_input("search", edit prompt.typed, placeholder: placeholder)
     if ui.has_changed("typed", prompt.typed) { prompt.selected = 0 }
     ui.separator()
-    if choices.is_empty() { ui.label("Nothing matches.", style: theme.faint) }
+    if choices.is_empty() and not prompt.typed.is_blank() {
+      ui.label("Nothing matches.", style: theme.faint)
+    }
+
     prompt.selected = ui.list(
       "choices",
       choices.size,

@@ -5,12 +5,13 @@ import ./details
 import ./grid
 import ./keys
 import ./prompts { Prompt }
+import ./separation { Heading }
 import ./theme
 import ./window { Room }
 
 pub data Screen { state: App, prompt: Prompt = Prompt {} }
 
-const hints = "arrows pan  -/+ zoom  / plant  p position  c column  d dim  q quit"
+const hints = "-/+ zoom  / plant  p position  1/2 groups  n next ◆  d dim  q quit"
 
 // This runs several times for each key, so change the state only inside a handler.
 pub fn show(edit screen: Screen) {
@@ -30,6 +31,7 @@ pub fn show(edit screen: Screen) {
   if screen.state.scale > 1 { ui.styled_text(details.legend(), wraps: false) }
   ui.label(details.plant_line(screen.state))
   ui.label(details.column_line(screen.state))
+  if details.groups_line(screen.state) is some(line) { ui.label(line) }
   if screen.prompt.question is some(question) {
     prompts.show(edit screen.prompt, edit screen.state, question)
   } else if screen.prompt.notice.is_empty() {
@@ -56,6 +58,10 @@ fn handle_keys(edit screen: Screen, room: Room) {
       :char('p') => screen.prompt.ask(:number(:position))
       :char('c') => screen.prompt.ask(:number(:column))
       :char('/') => screen.prompt.ask(:plant)
+      :char('1') => screen.prompt.ask(:group(:first))
+      :char('2') => screen.prompt.ask(:group(:second))
+      :char('n') => screen.prompt.close(seek(edit screen.state, :forward))
+      :char('N') => screen.prompt.close(seek(edit screen.state, :backward))
       :char('q') => ui.quit()
       else => if keys.action_for(key, mods.has_shift) is some(action) {
         screen.state.apply(action, room)
@@ -64,4 +70,19 @@ fn handle_keys(edit screen: Screen, room: Room) {
 
     true
   })
+}
+
+// Goes to the next separating column, and returns a notice, which is usually empty.
+fn seek(edit state: App, heading: Heading) -> Text {
+  if state.comparison.first is none or state.comparison.second is none {
+    return "Choose two groups first, with the keys 1 and 2."
+  }
+
+  from = state.column
+  if not state.go_to_separating(heading) { return "No column separates these groups." }
+  match heading {
+    :forward if state.column <= from => "There are no more, so this is the first one again."
+    :backward if state.column >= from => "There are none before that, so this is the last one."
+    else => ""
+  }
 }

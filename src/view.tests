@@ -1,6 +1,7 @@
 // A Session runs the view with no terminal.
 import extra/tui
 import ./fasta
+import ./groups
 
 fn frame_after(take state: App, typed: Str, size: (Int, Int)) -> tui.Frame {
   var current = Screen { state }, session = ui.Session.new(size)
@@ -202,4 +203,61 @@ test "typing more of a name starts again from the first match" {
 test "a search with no match stays open until Esc" {
   expect screen(opened(gappy), "/q\r").any(line => line.contains("Nothing matches."))
   expect screen(opened(gappy), "/q\r\x1b") == screen(opened(gappy), "")
+}
+
+fn woodland() -> App {
+  aligned =
+    fasta.parse(">oak1\nAAC-TAT\n>oak2\nAAC-CAT\n>ash1\nAGCAGGT\n>ash2\nAGTA-RT\n>yew\nCAC-TAT")
+  named = groups.parse("oak1,hill\noak2,hill\nash1,fen\nash2,fen\nyew,yard", aligned)
+  App.new("test.fasta", aligned, named)
+}
+
+test "the chosen groups have their own rows, and each separating column is marked" {
+  expect screen(woodland(), "", (19, 24))[4..12] == [
+    "1 hill      AAC-YAT",
+    "2 fen       AGYAGGT",
+    "────────────▼◆──◆──",
+    "1 oak1      AAC-TAT",
+    "1 oak2      AAC-CAT",
+    "2 ash1      AGCAGGT",
+    "2 ash2      AGTA-RT",
+    "  yew       CAC-TAT",
+  ]
+}
+
+test "n and N go from one separating column to the next" {
+  (typed, line) = each(
+    ("", "doesn't separate (2 columns do): hill A×2 | fen A×2"),
+    ("n", "◆ separates (1 of 2): hill A×2 | fen G×2"),
+    ("nn", "◆ separates (2 of 2): hill C×1 T×1 | fen G×1 -×1"),
+    ("nnN", "◆ separates (1 of 2): hill A×2 | fen G×2"),
+    ("nnn", "There are no more, so this is the first one again."),
+    ("N", "There are none before that, so this is the last one."),
+  )
+  expect screen(woodland(), typed).has(line)
+}
+
+test "choosing another group finds its separating columns afresh" {
+  expect screen(woodland(), "2yar\r").has("◆ separates (1 of 1): hill A×2 | yard C×1")
+  expect screen(woodland(), "1\x1b[B\x1b[B\r").has("◆ separates (1 of 3): yard C×1 | fen A×2")
+}
+
+test "without a groups file, a group is the plants whose names share some text" {
+  expect screen(opened(tied), "1a\r2e\rn").has("◆ separates (1 of 1): *a* A×2 | *e* G×2")
+}
+
+test "n says why it can't move" {
+  lines = screen(opened(tied), each("n", "1a\rn", "2a\rN"))
+  expect lines.has("Choose two groups first, with the keys 1 and 2.")
+  expect screen(opened(tied), "1oak\r2ash\rn").has("No column separates these groups.")
+}
+
+test "a plant that's in both groups is pointed out" {
+  lines = screen(woodland(), "2ak1\r")
+  expect lines.has("doesn't separate (0 columns do), 1 plant is in both: hill A×2 | *ak1* A×1")
+  expect beside(lines, "+ oak1") == "AAC-TAT"
+}
+
+test "zoomed out, a band is marked if any of its columns separates" {
+  expect screen(woodland(), "$-", (16, 24)).has("────────────◆─◆▼")
 }
