@@ -3,11 +3,12 @@ import extra/term_ui as ui
 import ./app { App }
 import ./comparison { Side }
 import ./groups
+import ./help
 import ./numbering
 import ./theme
 
 pub type Numbering = position | column
-pub type Question = number(Numbering) | plant | group(Side)
+pub type Question = number(Numbering) | plant | group(Side) | help
 
 pub data Prompt {
   question: Question? = none,
@@ -25,8 +26,18 @@ pub fn show(edit prompt: Prompt, edit state: App, question: Question) {
   match question {
     :number(kind) => ask_number(edit prompt, edit state, kind)
     :group(side) => ask_group(edit prompt, edit state, side)
+    :help => show_help(edit prompt)
     :plant => ask_plant(edit prompt, edit state)
   }
+}
+
+fn show_help(edit prompt: Prompt) {
+  ui.dialog("help", "Keys (Esc closes this)", width: :at_most(76), () => {
+    help.show()
+    if ui.is_pressed(:escape) or ui.is_pressed(:char('?')) or ui.is_pressed(:char('q')) {
+      prompt.close()
+    }
+  })
 }
 
 fn ask_number(edit prompt: Prompt, edit state: App, kind: Numbering) {

@@ -11,7 +11,7 @@ import ./window { Room }
 
 pub data Screen { state: App, prompt: Prompt = Prompt {} }
 
-const hints = "-/+ zoom  / plant  p position  1/2 groups  n next ◆  d dim  q quit"
+const hints = "-/+ zoom  / plant  p position  1/2 groups  n next ◆  d dim  ? help  q quit"
 
 // This runs several times for each key, so change the state only inside a handler.
 pub fn show(edit screen: Screen) {
@@ -62,6 +62,7 @@ fn handle_keys(edit screen: Screen, room: Room) {
       :char('2') => screen.prompt.ask(:group(:second))
       :char('n') => screen.prompt.close(seek(edit screen.state, :forward))
       :char('N') => screen.prompt.close(seek(edit screen.state, :backward))
+      :char('?') => screen.prompt.ask(:help)
       :char('q') => ui.quit()
       else => if keys.action_for(key, mods.has_shift) is some(action) {
         screen.state.apply(action, room)

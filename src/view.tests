@@ -261,3 +261,9 @@ test "a plant that's in both groups is pointed out" {
 test "zoomed out, a band is marked if any of its columns separates" {
   expect screen(woodland(), "$-", (16, 24)).has("────────────◆─◆▼")
 }
+
+test "? lists the keys, and they all fit on a standard terminal" {
+  text = screen(woodland(), "?").join("\n")
+  expect text.contains("own numbering") and text.contains("R=AG") and not text.contains("…")
+  expect screen(woodland(), each("?\x1b", "??", "?q")) == screen(woodland(), "")
+}

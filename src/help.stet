@@ -1,0 +1,34 @@
+// The list of keys and marks that ? opens.
+import extra/term_ui as ui
+import ./details
+import ./theme
+
+const entries = [
+  ("arrows, h j k l", "move"),
+  ("Shift-arrows, H J K L", "move by a screenful, as PgUp and PgDn do"),
+  ("Home End, 0 $", "first and last column"),
+  ("g G", "first and last plant"),
+  ("- +", "zoom out to bands, and back in to letters"),
+  ("d", "dim what matches the consensus"),
+  ("/", "find a plant by name"),
+  ("p", "go to a position in this plant's own numbering"),
+  ("c", "go to a column"),
+  ("1 2", "choose the two groups to compare"),
+  ("n N", "next and previous column that separates them (◆)"),
+  ("q", "quit"),
+]
+
+const ties = "A tied consensus is highlighted, and shown as the code for the tied letters: R=AG Y=CT S=CG W=AT K=GT M=AC B=CGT D=AGT H=ACT V=ACG N=ACGT."
+
+pub fn show() {
+  for (typed, effect) in entries {
+    ui.row(() => {
+      ui.label(typed, style: theme.strong, width: :fixed(23))
+      ui.label(effect)
+    })
+  }
+
+  ui.separator()
+  ui.text(ties)
+  ui.styled_text(details.legend())
+}
