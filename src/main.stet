@@ -1,4 +1,4 @@
-// seqview FILE [--groups FILE]
+// seqview FILE [--groups FILE], or seqview --demo
 //
 // Reads an alignment, and shows it on the terminal until the user quits.
 import cli
@@ -9,16 +9,19 @@ import terminal
 import extra/term_ui as ui
 import ./alignment { Alignment }
 import ./app { App }
+import ./demo
 import ./fasta
 import ./groups { Group }
 import ./view
 
 // Browses the aligned DNA or RNA sequences in a FASTA file.
 data Options {
-  file: cli.File,
-  // a file with a line for each plant: its name, a tab or a comma, and its group
-  groups: cli.File?,
+  file: cli.File?,
+  groups: cli.File?,  // a line for each plant: its name, a tab or a comma, and its group
+  demo: Bool,         // browse 300 made-up primroses in place of a file
 }
+  where demo == (file is none), "give either a FILE or --demo",
+    not demo or groups is none, "--demo has its own groups"
 
 Options is cli.Cli { file as "FILE", groups as "-g --groups FILE" }
 
@@ -54,7 +57,11 @@ fn read_groups(path: Path, aligned: Alignment) -> List<Group> {
 }
 
 fn load(options: Options) -> App {
-  path = options.file.path()
+  path = options.file?.path() else {
+    (primroses, habitats) = demo.primroses()
+    return App.new("made-up primroses", primroses, habitats)
+  }
+
   aligned = read_alignment(path)
   named: List<Group> = if options.groups is some(file) {
     read_groups(file.path(), aligned)

@@ -72,3 +72,17 @@ test "a misspelled plant in the groups file is refused" {
   expect main() == 1
   expect Log.lines == ["seqview: groups.csv: line 2: the alignment has no plant named ahs"]
 }
+
+test "the demo has 300 plants, and columns that separate its groups" {
+  run_as_written()
+  Env.arguments = ["--demo"]
+  Stdin.after(1s, "n")
+  Stdin.after(2s, "q")
+  expect main() == 0 and Stdout.out.contains("300 plants") and Stdout.out.contains("◆ separates")
+}
+
+test "it needs a file or the demo, but not both" {
+  run_as_written()
+  Env.arguments = each([], ["--demo", "trees.fasta"], ["--demo", "-g", "groups.csv"])
+  expect main() == 2
+}
