@@ -52,8 +52,11 @@ pub fn draw(edit frame: Frame, state: App, layout: Layout) {
   draw_own_ruler(edit frame, state, strip, layout.top + layout.room.rows)
 }
 
+// A name gets a frame of its own, since a tab or a control character is wider than it measures.
 fn Strip.put_name(self, edit frame: Frame, y: Int, name: Str, style: Style) {
-  frame.put(0, y, unicode.truncate(name, @left - 1), style)
+  var box = Frame.new((@left - 1, 1))
+  box.put(0, 0, unicode.truncate(name, box.columns), style)
+  frame.put_frame(0, y, box)
 }
 
 // Fills a row with a mark for the columns in each cell.

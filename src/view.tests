@@ -267,3 +267,89 @@ test "? lists the keys, and they all fit on a standard terminal" {
   expect text.contains("own numbering") and text.contains("R=AG") and not text.contains("…")
   expect screen(woodland(), each("?\x1b", "??", "?q")) == screen(woodland(), "")
 }
+
+test "tabs and control characters in a name don't spill past the names" {
+  lines = screen(opened(">a\tb\tc\td\nA\n>{"\x07".repeat(20)}\nC"), "", (30, 12))
+  expect lines[5].ends_with(" A") and lines[6].ends_with(" C")
+}
+
+// The tests from here on read the screen as a user would, and check it against the file's own text.
+
+type Symbol = Int where 0 <= it < 8
+
+// Returns the letters of six plants, p0 to p5. A long stretch is shared, so that there's room to
+// pan.
+fn six_plants(columns: [[Symbol; 6]]) -> List<Text> {
+  List.filled_by(6, row => {
+    own = columns.first_items(30).map(column => "{Char("AG-CTNAG"[column[row]])}").join("")
+    "{own}ACGTTGCAAC-GGTCA{own}"
+  })
+}
+
+fn opened_rows(rows: [Text]) -> App {
+  opened(
+    List
+      .filled_by(rows.size, row => ">p{row}{if row < 3 { "x" } else { "y" }}\n{rows[row]}\n")
+      .join("")
+  )
+}
+
+fn column_on(lines: [Text]) -> Int {
+  line = lines.last_where(line => line.starts_with("column ")) else panic("no column in {lines}")
+  line["column ".size..].cut(':').0.to_int() else panic("no number in {line}")
+}
+
+type Move = Int where 0 <= it < 18
+
+const moves = [
+  "h", "j", "k", "l", "H", "J", "K", "L", "0", "$", "g", "G", "d", "-", "+", "p17\r", "c9\r",
+  "/4\r",
+]
+
+test "each letter is beside its plant's name and under its column" (
+  columns: List<[Symbol; 6]>,
+  made: List<Move>,
+) {
+  rows = six_plants(columns)
+  typed = made.first_items(12).map(move => moves[move]).join("")
+  lines = screen(opened_rows(rows), "{typed}+++", (32, 12))
+  cursor = lines[4].char_list().find('▼') else panic("there's no cursor")
+  first = column_on(lines) - 1 - (cursor - 12)
+  for line in lines[5..8] {
+    whole = rows[Int(line[1] - '0')]
+    expect line[12..] == whole[first..min(first + 20, whole.size)]
+  }
+
+  for x in 12..lines[1].size {
+    if lines[1][x - 1] == ' ' and lines[1][x] != ' ' {
+      expect lines[1][x..].cut(' ').0 == "{first + x - 12 + 1}"
+    }
+  }
+}
+
+test "n visits every column that the spec says separates, in order" (columns: List<[Symbol; 6]>) {
+  rows = six_plants(columns.first_items(8))
+  var expected = List<Int>()
+  for column in 0..rows[0].size {
+    cells = rows.map(row => row[column])
+    (one, other) =
+      (cells[..3].filter(cell => "ACGT".has(cell)), cells[3..].filter(cell => "ACGT".has(cell)))
+    if one.size > 0 and other.size > 0 and not one.any(cell => other.has(cell)) {
+      expected.push(column + 1)
+    }
+  }
+
+  for visited, number in expected {
+    expect column_on(screen(opened_rows(rows), "1x\r2y\r${"n".repeat(visited + 1)}", (50, 14)))
+      == number
+  }
+
+  lines = screen(opened_rows(rows), "1x\r2y\rn", (50, 14))
+  expect lines.has("No column separates these groups.") == expected.is_empty()
+}
+
+test "no keys cause a panic, at any size" (choices: List<u8>, columns: u8, rows: u8) {
+  offered = "hjklHJKL0$gGd-+/pc12nN?ao9\r\r\r\x1b\x7f\t"
+  typed = choices.first_items(25).map(choice => "{Char(offered[choice % offered.size])}").join("")
+  _ = frame_after(woodland(), typed, (columns % 50, rows % 20))
+}
