@@ -1,4 +1,4 @@
-// seqview FILE [--groups FILE], or seqview --demo
+// seqview FILE [GROUPS], or seqview --demo
 //
 // Reads an alignment, and shows it on the terminal until the user quits.
 import cli
@@ -19,11 +19,9 @@ data Options {
   file: cli.File?,
   groups: cli.File?,  // a line for each plant: its name, a tab or a comma, and its group
   demo: Bool,         // browse 300 made-up primroses in place of a file
-}
-  where demo == (file is none), "give either a FILE or --demo",
-    not demo or groups is none, "--demo has its own groups"
+} where demo == (file is none), "give either a FILE or --demo"
 
-Options is cli.Cli { file as "FILE", groups as "-g --groups FILE" }
+Options is cli.Cli { file as "FILE", groups as "GROUPS" }
 
 // How long the program has to finish after a signal such as SIGTERM.
 const time_to_stop = 5s

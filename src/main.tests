@@ -59,7 +59,7 @@ test "a missing file is reported" {
 test "the groups in a file are compared from the start" {
   run_as_written()
   Fs.files["groups.csv"] = copy "oak,old\nash,young\n".bytes
-  Env.arguments = ["trees.fasta", "--groups", "groups.csv"]
+  Env.arguments = ["trees.fasta", "groups.csv"]
   Stdin.after(1s, "n")
   Stdin.after(2s, "q")
   expect main() == 0 and Stdout.out.contains("separates (1 of 1): old T×1 | young A×1")
@@ -68,7 +68,7 @@ test "the groups in a file are compared from the start" {
 test "a misspelled plant in the groups file is refused" {
   run_as_written()
   Fs.files["groups.csv"] = copy "oak,old\nahs,young\n".bytes
-  Env.arguments = ["trees.fasta", "-g", "groups.csv"]
+  Env.arguments = ["trees.fasta", "groups.csv"]
   expect main() == 1
   expect Log.lines == ["seqview: groups.csv: line 2: the alignment has no plant named ahs"]
 }
@@ -83,6 +83,6 @@ test "the demo has 300 plants, and columns that separate its groups" {
 
 test "it needs a file or the demo, but not both" {
   run_as_written()
-  Env.arguments = each([], ["--demo", "trees.fasta"], ["--demo", "-g", "groups.csv"])
+  Env.arguments = each([], ["--demo", "trees.fasta"], ["--demo", "trees.fasta", "groups.csv"])
   expect main() == 2
 }
