@@ -13,3 +13,18 @@
 5. The consensus is the commonest known letter, and a tie is shown as a tie, never as one winner.
 6. Dimming never hides a letter that differs from the consensus.
 7. Every letter on the screen is beside its own plant's name and under its own column.
+
+## Other rules
+- Letters may be in either case, and are shown in capitals. The IUPAC codes, ? and - are accepted. Anything else, such as a protein's letters or a dot, is refused with its line, and so are sequences of unequal length.
+- T and U are the same letter. The consensus says U if its column has U and no T.
+- N, ? and ambiguity codes count as positions. They never vote, never match the consensus and are never dimmed.
+- A column with no known letter has a dash as its consensus.
+- No letter matches in a tied column, so none is dimmed there, and each counts as a difference in its plant's band.
+- Percentages round down, so 100% means all.
+- A plant's name is its whole FASTA header. A line of the groups file means every plant with that name or, if there's none, every plant whose name has it as its first word. A name that matches no plant is refused. Blank lines and lines that start with # are skipped. There's no heading row and no quoting.
+- The file's first two groups are compared from the start.
+- A plant may be in several groups. The mark before its name is 1 or 2 for the chosen group that it's in, or + for both.
+- Searches of names ignore case.
+- `n` and `N` go round at the alignment's ends, and say so.
+- A jump to a position, a column or a separating column zooms in to the letters. Zooming out stops once the whole alignment fits.
+- No file is ever written. The exit code is 0 after `q`, 1 if a file or the terminal can't be used, 2 for a wrong command line and 130 after Ctrl-C.
