@@ -33,6 +33,7 @@ pub fn column_of(cells: [Letter], position: Int) -> Size? {
 
   var seen = 0
   for column, cell in cells {
+    // `seen` is the last position so far, and the one that is wanted is still to come.
     invariant seen == without_dashes(cells[..column]) and not 1 <= position <= seen
 
     if cell == :dash { continue }
