@@ -1,7 +1,7 @@
 # Notes
 
 ## Open questions
-- **Is an ambiguity code such as R (A or G) a "known letter"?** The spec doesn't say. Here only A, C, G, T and U are known. But a plant marked R may well carry a G, so it stops a column from separating its group from one that has G. That errs toward missing a marker, and never toward offering a false one. N, ? and dashes say nothing, and stop nothing.
+- **Is an ambiguity code such as R (A or G) a "known letter"?** The spec doesn't say. Here only A, C, G, T and U are known. But a plant marked R may well carry a G, so it stops a column from separating its group from one that has G, or a code such as S that may be G. That errs toward missing a marker, and never toward offering a false one. N, ? and dashes say nothing, and stop nothing.
 - **Can a dash be the usual letter?** The spec calls dashes missing letters, so they get no vote, and a stretch that only one group lacks doesn't separate the groups.
 - **Where do the named groups come from?** The spec doesn't say. They come from a second file, or from a piece of text that the plants' names share.
 

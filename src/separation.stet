@@ -18,6 +18,13 @@ pub spec fn is_ambiguous(letter: Letter) -> Bool {
   letter.base is none and not letter is :n | :missing | :dash
 }
 
+// Whether this is an ambiguity code that may be the same base as the other letter.
+pub spec fn casts_doubt(code: Letter, other: Letter) -> Bool {
+  is_ambiguous(code)
+    and (other.base is not none or is_ambiguous(other))
+    and any base: Base { code.may_be(base) and other.may_be(base) }
+}
+
 // Whether there's any sign of this base. N and ? could be anything, so they're a sign of nothing.
 fn may_carry(cells: [Letter], base: Base) -> Bool {
   cells.any(cell => cell.may_be(base) and not cell is :n | :missing)
@@ -40,9 +47,12 @@ pub fn separates(first: [Letter], second: [Letter]) -> Bool {
     }
   }
 
-  // Only an ambiguity code can rule out a column that meets the spec's rule.
+  // A column that meets the spec's rule is refused only for a code that may be the other group's
+  // letter.
   claim if known_letters_differ(first, second) and not result {
-    (any cell in first { is_ambiguous(cell) }) or (any cell in second { is_ambiguous(cell) })
+    any one in first {
+      any other in second { casts_doubt(one, other) or casts_doubt(other, one) }
+    }
   }
 
   first.any(cell => cell.base is not none)
