@@ -18,6 +18,14 @@ pub spec fn is_commonest(cells: [Letter], base: Base) -> Bool {
   votes(cells, base) > 0 and every other: Base { votes(cells, other) <= votes(cells, base) }
 }
 
+pub spec fn is_tied(cells: [Letter]) -> Bool {
+  any one: Base {
+    any other: Base {
+      one != other and is_commonest(cells, one) and is_commonest(cells, other)
+    }
+  }
+}
+
 pub fn count(cells: [Letter], base: Base) -> Size { cells.count(cell => cell.base == base) }
 
 pub fn summarize(cells: [Letter]) -> Summary {
@@ -29,6 +37,15 @@ pub fn summarize(cells: [Letter]) -> Summary {
       other == winner or votes(cells, other) < votes(cells, winner)
     }
   }
+
+  // The percentages and the bars come from these two counts.
+  claim result.known == cells.count(cell => cell.base is not none)
+  claim every base: Base { votes(cells, base) <= result.agreeing }
+  claim any base: Base { votes(cells, base) == result.agreeing }
+
+  claim result.is_tie() == is_tied(cells)
+  claim (result.letter == :dash) == (result.known == 0)
+  claim if result.letter.base == :t { (result.letter == :u) == not cells.has(:t) }
 
   (a, c, g, t) = (count(cells, :a), count(cells, :c), count(cells, :g), count(cells, :t))
   most = max(max(a, c), max(g, t))

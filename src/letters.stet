@@ -49,6 +49,13 @@ pub table Letter.may_be(self, base: Base) -> Bool {
   _              | _              => false
 }
 
+// The claims elsewhere read both tables, so the two must agree on what's known.
+claim every letter: Letter {
+  if letter.base is some(known) {
+    every base: Base { letter.may_be(base) == (base == known) }
+  }
+}
+
 // Returns the letter that stands for exactly these bases.
 pub table code_for(has_a: Bool, has_c: Bool, has_g: Bool, has_t: Bool) -> Letter {
   true  | false | false | false => :a
