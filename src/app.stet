@@ -36,6 +36,8 @@ pub type App {
 }
   // The cursor is always on a cell of the alignment.
   claim @row < @alignment.plants.size and @column < @alignment.width
+  // What's stored always belongs to the plants that it's shown for.
+  claim consensus.is_profile_of(@profile, @alignment, @alignment.all_rows())
   claim @comparison.is_up_to_date(@alignment)
 
 // The first two groups start out being compared.
@@ -108,6 +110,11 @@ pub fn App.go_to_column_number(edit self, number: Int) -> Bool {
 }
 
 pub fn App.choose(edit self, side: Side, take group: Group) {
+  claim @comparison.on(side) is some(chosen) and chosen.group == old group
+  claim every other: Side {
+    other == side or @comparison.on(other) == (old @comparison).on(other)
+  }
+
   @comparison = Frozen.of(@comparison.choosing(@alignment, side, group))
 }
 

@@ -13,25 +13,34 @@ pub data Chosen { group: Group, profile: List<Summary> }
 
 pub data Comparison { first: Chosen?, second: Chosen?, separating: List<Bool> }
 
-// Whether `separating` is right for these groups. No column separates until both are chosen.
+spec fn has_own_profile(choice: Chosen?, aligned: Alignment) -> Bool {
+  if choice is some(chosen) {
+    consensus.is_profile_of(chosen.profile, aligned, chosen.group.rows)
+  }
+}
+
+// Whether the profiles and `separating` are right for these groups. No column separates until both
+// are chosen.
 pub spec fn Comparison.is_up_to_date(self, aligned: Alignment) -> Bool {
-  @separating.size == aligned.width
+  has_own_profile(@first, aligned)
+    and has_own_profile(@second, aligned)
+    and @separating.size == aligned.width
     and if @first is some(one) and @second is some(other) {
-      aligned.has_rows(one.group.rows)
-        and aligned.has_rows(other.group.rows)
-        and every column, is_separating in @separating {
-          is_separating == separation.separates(
-            aligned.cells(one.group.rows, column),
-            aligned.cells(other.group.rows, column),
-          )
-        }
+      every column, is_separating in @separating {
+        is_separating == separation.separates(
+          aligned.cells(one.group.rows, column),
+          aligned.cells(other.group.rows, column),
+        )
+      }
     } else {
       not @separating.has(true)
     }
 }
 
 pub fn Comparison.new(aligned: Alignment, take first: Chosen?, take second: Chosen?) -> Comparison {
+  proved require has_own_profile(first, aligned) and has_own_profile(second, aligned)
   claim result.is_up_to_date(aligned)
+  claim result.first == old first and result.second == old second
 
   separating = if first is some(one) and second is some(other) {
     separation.by_column(aligned, one.group.rows, other.group.rows)
@@ -43,7 +52,10 @@ pub fn Comparison.new(aligned: Alignment, take first: Chosen?, take second: Chos
 }
 
 pub fn Comparison.choosing(self, aligned: Alignment, side: Side, take group: Group) -> Comparison {
+  proved require @is_up_to_date(aligned)
   claim result.is_up_to_date(aligned)
+  claim result.on(side) is some(chosen) and chosen.group == old group
+  claim every other: Side { other == side or result.on(other) == @on(other) }
 
   chosen = Chosen { profile: consensus.profile(aligned, group.rows), group }
   match side {

@@ -69,11 +69,17 @@ pub proof fn only_the_outright_winner_is_dimmed(cells: [Letter], letter: Letter)
       and every other: Base { other == base or votes(cells, other) < votes(cells, base) })
 }
 
+// Whether these are the summaries of every column, for all of the plants in these rows.
+pub spec fn is_profile_of(summaries: [Summary], aligned: Alignment, rows: [Size]) -> Bool {
+  aligned.has_rows(rows)
+    and summaries.size == aligned.width
+    and every column, summary in summaries { summary == summarize(aligned.cells(rows, column)) }
+}
+
 // Summarizes each column, for the plants in these rows.
 pub fn profile(aligned: Alignment, rows: [Size]) -> List<Summary> {
   require every row in rows { row < aligned.plants.size }
-  claim result.size == aligned.width
-  claim every column, summary in result { summary == summarize(aligned.cells(rows, column)) }
+  claim is_profile_of(result, aligned, rows)
 
   List.filled_by(aligned.width, column => summarize(aligned.cells(rows, column)))
 }
