@@ -1,0 +1,247 @@
+// A slow, plain model of the browser, written from SPEC.md, NOTES.md and README.md. It works on the
+// file's own text, and shares no code with the program, so that a slip there can't be in both.
+import random
+
+pub data Sequence { name: Text, letters: Text }
+
+// A group is the plants that have its tag in their names.
+pub data Group { name: Text, tag: Text }
+
+// Rows and columns count from 0.
+pub data Model {
+  plants: List<Sequence>,
+  groups: List<Group?> = [none, none],
+  row: Int = 0,
+  column: Int = 0,
+  scale: Int = 1,
+  is_dimming: Bool = false,
+}
+
+// Makes up from 2 to 45 plants. The even ones are tagged x and the odd ones y, and some of each are
+// also tagged z. Many columns follow those tags, so there are ties and columns that separate.
+pub fn made_up(seed: u16) -> List<Sequence> {
+  var rng = random.new(seed)
+  count = 2 + rng.below([5, 44][rng.below(2)])
+  width = 1 + rng.below([30, 150, 150][rng.below(3)])
+  alphabet = ["ACGT", "ACGU", "ACGTU"][rng.below(3)]
+  suffix = ["", " from the old wood"][rng.below(2)]
+  var plants = List.filled_by(count, row => {
+    tags = ["x", "y"][row % 2] + if row == 0 or rng.below(3) == 0 { "z" } else { "" }
+    Sequence { name: "p{row}:{tags}{suffix}", letters: "" }
+  })
+
+  for _ in 0..width {
+    usual = List.filled_by([1, 1, 2, 2, 3, 4][rng.below(6)], _ => any_of(edit rng, alphabet))
+    odd_percent = [0, 0, 5, 20, 60, 100][rng.below(6)]
+    odd = ["-", "-N?", alphabet, "RYSWKMBDHV", "ACGTURYSWKMBDHVN?-"][rng.below(5)]
+    for row in 0..count {
+      is_odd = rng.below(100) < odd_percent
+      letter = if is_odd { any_of(edit rng, odd) } else { usual[row % usual.size] }
+      plants[row].letters.add("{Char(letter)}")
+    }
+  }
+
+  plants
+}
+
+fn any_of(edit rng: random.Rng, letters: Str) -> u8 { letters[rng.below(letters.size)] }
+
+const codes = [
+  ("R", "AG"),
+  ("Y", "CT"),
+  ("S", "CG"),
+  ("W", "AT"),
+  ("K", "GT"),
+  ("M", "AC"),
+  ("B", "CGT"),
+  ("D", "AGT"),
+  ("H", "ACT"),
+  ("V", "ACG"),
+]
+
+// Keeps only the known letters, and reads U as T.
+pub fn known(letters: Str) -> Text {
+  var kept = ""
+  for letter in letters.chars {
+    if letter is 'A' | 'C' | 'G' | 'T' { kept.push_char(letter) }
+    if letter == 'U' { kept.add("T") }
+  }
+
+  kept
+}
+
+pub fn positions_in(letters: Str) -> Int { letters.replace("-", "").size }
+
+// The commonest known letters of a column, in alphabetical order.
+pub fn leaders(column: Str) -> Text {
+  votes = known(column)
+  bases = ["A", "C", "G", "T"]
+  bases
+    .filter(base => votes.contains(base) and bases.all(it => votes.count(it) <= votes.count(base)))
+    .join("")
+}
+
+pub fn agreeing(column: Str) -> Int {
+  if known(column).is_empty() { 0 } else { known(column).count(leaders(column)[..1]) }
+}
+
+// Writes T as U if the column has U and no T.
+pub fn as_spelled_in(column: Str, bases: Str) -> Text {
+  if column.contains("T") { bases } else { bases.replace("T", "U") }
+}
+
+pub fn consensus(column: Str) -> Text {
+  top = leaders(column)
+  match top.size {
+    0 => "-"
+    1 => as_spelled_in(column, top)
+    4 => "N"
+    else => (codes.first_where(code => code.1 == top) else panic("no code for {top}")).0
+  }
+}
+
+pub fn is_usual(letter: Str, column: Str) -> Bool {
+  not known(letter).is_empty() and known(letter) == leaders(column)
+}
+
+// The known letters, and all that the ambiguity codes may be.
+fn possible(column: Str) -> Text {
+  known(column) + codes.filter(code => column.contains(code.0)).map(code => code.1).join("")
+}
+
+pub fn bar(part: Int, whole: Int) -> Text {
+  if whole == 0 { return "·" }
+  percent = part * 100 / whole
+  match percent {
+    100 => "▇"
+    95..=99 => "▆"
+    85..=94 => "▄"
+    70..=84 => "▃"
+    else => "▁"
+  }
+}
+
+pub fn Model.width(self) -> Int { @plants[0].letters.size }
+
+// What the plants with this tag have in a column. Every plant has the empty tag.
+pub fn Model.letters_in(self, column: Int, tag: Str = "") -> Text {
+  var letters = ""
+  for plant in @plants {
+    if plant.name.contains(tag) { letters.add(plant.letters[column..=column]) }
+  }
+
+  letters
+}
+
+pub fn Model.separates(self, column: Int) -> Bool {
+  [some(first), some(second)] = @groups else return false
+  (one, other) = (@letters_in(column, first.tag), @letters_in(column, second.tag))
+  not known(one).is_empty()
+    and not known(other).is_empty()
+    and not possible(one).bytes.any(base => possible(other).has(base))
+}
+
+// The steps that take an item's number go round, so that any number will do.
+pub type Step =
+  | press(Key)
+  | find_plant(u8)
+  | go_to_position(u8)
+  | go_to_column(u8)
+  | choose(is_second: Bool, Tag)
+
+pub type Tag = x | y | z
+
+pub table Key | typed: Str {
+  left        | "h"
+  right       | "l"
+  up          | "k"
+  down        | "j"
+  page_left   | "H"
+  page_right  | "L"
+  page_up     | "K"
+  page_down   | "J"
+  home        | "0"
+  end         | "$"
+  top         | "g"
+  bottom      | "G"
+  zoom_in     | "+"
+  zoom_out    | "-"
+  dim         | "d"
+  next        | "n"
+  previous    | "N"
+}
+
+// Takes a step, and returns the keys that do the same in the program. `room` is how many cells the
+// screen has for letters, across and down.
+pub fn Model.follow(edit self, step: Step, room: (Int, Int)) -> Text {
+  match step {
+    :press(key) => {
+      @press(key, room)
+      key.typed
+    }
+    :find_plant(number) => {
+      @row = Int(number) % @plants.size
+      "/p{@row}:\r"
+    }
+    :go_to_position(number) => {
+      // One more than the plant has is refused.
+      own = @plants[@row].letters
+      position = 1 + Int(number) % (positions_in(own) + 1)
+      if indexes(0, own.size).first_where(at => positions_in(own[..=at]) == position) is some(at) {
+        (@column, @scale) = (at, 1)
+      }
+
+      "p{position}\r"
+    }
+    :go_to_column(number) => {
+      (@column, @scale) = (Int(number) % @width(), 1)
+      "c{@column + 1}\r"
+    }
+    :choose(is_second, tag) => {
+      side = if is_second { 1 } else { 0 }
+      @groups[side] = Group { name: "*{tag.name}*", tag: tag.name }
+      "{side + 1}{tag.name}\r"
+    }
+  }
+}
+
+const scales = [1, 2, 5, 10, 20, 50]
+
+fn Model.press(edit self, key: Key, room: (Int, Int)) {
+  zoom = scales.find(@scale) else panic("{@scale} isn't a scale")
+  match key {
+    :left => @column -= @scale
+    :right => @column += @scale
+    :up => @row -= 1
+    :down => @row += 1
+    :page_left => @column -= @scale * room.0
+    :page_right => @column += @scale * room.0
+    :page_up => @row -= room.1
+    :page_down => @row += room.1
+    :home => @column = 0
+    :end => @column = @width() - 1
+    :top => @row = 0
+    :bottom => @row = @plants.size - 1
+    :zoom_in => if zoom > 0 { @scale = scales[zoom - 1] }
+    :zoom_out => if @width() > @scale * room.0 { @scale = scales[zoom + 1] }
+    :dim => @is_dimming = not @is_dimming
+    :next => @seek(1)
+    :previous => @seek(-1)
+  }
+
+  (@row, @column) = (@row.clamp(0, @plants.size - 1), @column.clamp(0, @width() - 1))
+}
+
+fn Model.seek(edit self, direction: Int) {
+  for distance in 1..=@width() {
+    column = (@column + direction * distance).floor_mod(@width())
+    if @separates(column) {
+      (@column, @scale) = (column, 1)
+      return
+    }
+  }
+}
+
+pub fn indexes(first: Int, end: Int) -> List<Int> {
+  List.filled_by(end - first, offset => first + offset)
+}
