@@ -118,9 +118,72 @@ fn check_rulers(seen: Seen, truth: Model, bands: [List<Int>]) {
   check_ruler(seen, seen.bottom, positions, truth.scale)
 }
 
+// Checks a consensus row, of the plants with this tag.
+fn check_consensus(seen: Seen, truth: Model, bands: [List<Int>], tag: Str, y: Int) {
+  columns = bands.map(band => truth.letters_in(band[0], tag))
+  expect seen.marks(y) == columns.map(column => model.consensus(column)).join("")
+  expect seen.styled(y, style => style.reverse)
+    == model.indexes(0, columns.size).filter(at => model.leaders(columns[at]).size > 1)
+}
+
+fn check_agreement(seen: Seen, truth: Model, bands: [List<Int>], tag: Str, y: Int) {
+  bars = bands.map(band => {
+    columns = band.map(at => truth.letters_in(at, tag))
+    model.bar(columns.sum(column => model.agreeing(column)), model.known(columns.join("")).size)
+  })
+
+  expect seen.marks(y) == bars.join("")
+}
+
+fn check_coverage(seen: Seen, truth: Model, bands: [List<Int>], y: Int) {
+  bars = bands.map(band => {
+    known = band.sum(at => model.known(truth.letters_in(at)).size)
+    if known == 0 { "·" } else { model.bar(known, band.size * truth.plants.size) }
+  })
+
+  expect seen.marks(y) == bars.join("")
+}
+
+fn check_summaries(seen: Seen, truth: Model, bands: [List<Int>]) {
+  if truth.scale == 1 {
+    expect seen.name(2) == "consensus"
+    check_consensus(seen, truth, bands, "", 2)
+  } else {
+    expect seen.name(2) == "coverage"
+    check_coverage(seen, truth, bands, 2)
+  }
+
+  expect seen.name(3) == "agreement"
+  check_agreement(seen, truth, bands, "", 3)
+}
+
+fn check_groups(seen: Seen, truth: Model, bands: [List<Int>]) {
+  var y = 4
+  for side, choice in truth.groups {
+    group = choice else continue
+    expect seen.name(y) == "{side + 1} {group.name}"
+    if truth.scale == 1 {
+      check_consensus(seen, truth, bands, group.tag, y)
+    } else {
+      check_agreement(seen, truth, bands, group.tag, y)
+    }
+
+    y += 1
+  }
+
+  // The divider comes next.
+  expect y == seen.top - 1
+  for offset, cell in seen.lines[y][seen.left..] {
+    expect (cell.symbol == '◆')
+      == (bands.get(offset) is some(band) and band.any(at => truth.separates(at)))
+  }
+}
+
 fn check_screen(seen: Seen, truth: Model) {
   bands = bands_on(seen, truth)
   check_rulers(seen, truth, bands)
+  check_summaries(seen, truth, bands)
+  check_groups(seen, truth, bands)
   for line, row in rows_on(seen, truth) { check_plant(seen, truth, bands, row, seen.top + line) }
 }
 
