@@ -51,8 +51,26 @@ pub fn summarize(cells: [Letter]) -> Summary {
   most = max(max(a, c), max(g, t))
   if most == 0 { return Summary { letter: :dash, agreeing: 0, known: 0 } }
   code = letters.code_for(a == most, c == most, g == most, t == most)
-  letter: Letter = if code == :t and not cells.has(:t) { :u } else { code }
-  Summary { letter, agreeing: most, known: a + c + g + t }
+  Summary { letter: as_spelled_in(cells, code), agreeing: most, known: a + c + g + t }
+}
+
+// RNA has U in place of T.
+fn as_spelled_in(cells: [Letter], letter: Letter) -> Letter {
+  if letter == :t and not cells.has(:t) { :u } else { letter }
+}
+
+// Returns a column's commonest letters, of which a tie has several.
+pub fn commonest(cells: [Letter]) -> List<Letter> {
+  claim every base: Base {
+    result.any(letter => letter.base == base) == is_commonest(cells, base)
+  }
+
+  // No letter is named that the plants don't have.
+  claim every letter in result { letter.base is not none and cells.has(letter) }
+
+  code = summarize(cells).letter
+  bases: List<Letter> = [:a, :c, :g, as_spelled_in(cells, :t)]
+  bases.filter(letter => letter.base is some(base) and code.may_be(base))
 }
 
 pub fn Summary.is_tie(self) -> Bool { @letter != :dash and @letter.base is none }

@@ -2,7 +2,8 @@
 import extra/tui { Run }
 import ./app { App }
 import ./bands { Grade }
-import ./letters { Base, Letter }
+import ./consensus
+import ./letters { Letter }
 import ./numbering
 import ./theme
 
@@ -25,18 +26,17 @@ pub fn plant_line(state: App) -> Text {
 }
 
 pub fn column_line(state: App) -> Text {
+  cells = state.alignment.cells(state.alignment.all_rows(), state.column)
   summary = state.profile.value[state.column]
   verdict = if summary.known == 0 {
     "no known letter"
   } else if summary.is_tie() {
-    tied = Base.all.filter(base => summary.letter.may_be(base))
-    "tie between {tied.map(base => base.symbol).join(" and ")}"
+    "tie between {consensus.commonest(cells).map(letter => letter.symbol).join(" and ")}"
   } else {
     // This rounds down, so that 100% means all.
     "{summary.agreeing * 100 / summary.known}% agree on {summary.letter.symbol}"
   }
 
-  cells = state.alignment.cells(state.alignment.all_rows(), state.column)
   "column {state.column + 1}: {verdict} ({census(cells)})"
 }
 

@@ -86,7 +86,7 @@ pub fn agreeing(column: Str) -> Int {
 }
 
 // Writes T as U if the column has U and no T.
-pub fn as_spelled_in(column: Str, bases: Str) -> Text {
+fn as_spelled_in(column: Str, bases: Str) -> Text {
   if column.contains("T") { bases } else { bases.replace("T", "U") }
 }
 
@@ -139,6 +139,59 @@ pub fn Model.separates(self, column: Int) -> Bool {
   not known(one).is_empty()
     and not known(other).is_empty()
     and not possible(one).bytes.any(base => possible(other).has(base))
+}
+
+pub fn Model.plant_line(self) -> Text {
+  Sequence { name, letters } = @plants[@row]
+  (so_far, length) = (positions_in(letters[..=@column]), positions_in(letters))
+  if length == 0 { return "only dashes in {name}" }
+  if so_far == 0 { return "dash before position 1 in {name}" }
+  place = if letters[@column] == '-' { "dash after" } else { "{letters[@column..=@column]} at" }
+  "{place} position {so_far} of {length} in {name}"
+}
+
+fn census(column: Str) -> Text {
+  var counts = List<Text>()
+  for count in reverse 1..=column.size {
+    for letter in "ACGTURYSWKMBDHVN?-".chars {
+      if column.count("{letter}") == count { counts.push("{letter}×{count}") }
+    }
+  }
+
+  counts.join(" ")
+}
+
+pub fn Model.column_line(self) -> Text {
+  column = @letters_in(@column)
+  top = as_spelled_in(column, leaders(column))
+  verdict = match top.size {
+    0 => "no known letter"
+    1 => "{agreeing(column) * 100 / known(column).size}% agree on {top}"
+    else => "tie between {top.char_list().map(letter => "{letter}").join(" and ")}"
+  }
+
+  "column {@column + 1}: {verdict} ({census(column)})"
+}
+
+pub fn Model.groups_line(self) -> Text? {
+  [some(first), some(second)] = @groups else return none
+  separating = indexes(0, @width()).filter(column => @separates(column))
+  verdict = match separating.find(@column) {
+    some(index) => "◆ separates ({index + 1} of {separating.size})"
+    none if separating.size == 1 => "doesn't separate (1 column does)"
+    none => "doesn't separate ({separating.size} columns do)"
+  }
+
+  shared =
+    @plants.count(plant => plant.name.contains(first.tag) and plant.name.contains(second.tag))
+  overlap = match shared {
+    0 => ""
+    1 => ", 1 plant is in both"
+    else => ", {shared} plants are in both"
+  }
+
+  counts = [first, second].map(group => "{group.name} {census(@letters_in(@column, group.tag))}")
+  "{verdict}{overlap}: {counts.join(" | ")}"
 }
 
 // The steps that take an item's number go round, so that any number will do.

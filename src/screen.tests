@@ -179,11 +179,21 @@ fn check_groups(seen: Seen, truth: Model, bands: [List<Int>]) {
   }
 }
 
+fn check_details(seen: Seen, truth: Model) {
+  expected: List<Text?> = [truth.plant_line(), truth.column_line(), truth.groups_line()]
+
+  // Zoomed out, the legend comes first, and the last line is for hints and notices.
+  lines = seen.lines[seen.bottom + if truth.scale > 1 { 2 } else { 1 }..seen.lines.size - 1]
+  expect lines.map(line => "{text_of(line).trim_end()}")
+    == expected.filter_map(line => line.map(text => cut_short(text, seen.lines[0].size)))
+}
+
 fn check_screen(seen: Seen, truth: Model) {
   bands = bands_on(seen, truth)
   check_rulers(seen, truth, bands)
   check_summaries(seen, truth, bands)
   check_groups(seen, truth, bands)
+  check_details(seen, truth)
   for line, row in rows_on(seen, truth) { check_plant(seen, truth, bands, row, seen.top + line) }
 }
 
@@ -242,4 +252,9 @@ const tour: List<Step> = [
 test "on a tour that pans, zooms, dims and compares, the screen shows what the file says" {
   seed = each(0..24)
   browse(model.made_up(u16(seed)), seed % 2 == 0, (36, 17), tour)
+}
+
+test "on a screen that's wide enough for them whole, the details are right column after column" {
+  seed = each(0..12)
+  browse(model.made_up(u16(seed)), true, (200, 14), List.filled(40, Step.press(:right)))
 }

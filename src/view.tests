@@ -144,6 +144,16 @@ test "the consensus row marks a tie, and the column's line spells it out" {
   expect screen(opened(tied), typed).has(line)
 }
 
+test "a tie names every tied letter, as the plants spell it" {
+  (letters, line) = each(
+    ("TGA", "column 1: tie between A and G and T (A×1 G×1 T×1)"),
+    ("ACGT", "column 1: tie between A and C and G and T (A×1 C×1 G×1 T×1)"),
+    ("AU", "column 1: tie between A and U (A×1 U×1)"),
+    ("AATU", "column 1: tie between A and T (A×2 T×1 U×1)"),
+  )
+  expect screen(opened_rows(letters.char_list().map(letter => "{letter}")), "").has(line)
+}
+
 test "one odd plant in 300 isn't rounded away" {
   expect screen(diagonal(300, 300), "").has("column 1: 99% agree on A (A×299 G×1)")
 }
