@@ -70,6 +70,21 @@ pub fn likeness(cells: [Letter], summaries: [Summary]) -> Grade? {
   grade(matching, known)
 }
 
+// Whether one plant's band may be dimmed. A perfect likeness isn't enough, since that leaves out
+// letters such as Y, which may well differ from the consensus.
+pub fn is_usual(cells: [Letter], summaries: [Summary]) -> Bool {
+  require cells.size == summaries.size
+  claim result
+    == ((any cell in cells { cell != :dash })
+      and every index, cell in cells { cell == :dash or summaries[index].matches(cell) })
+
+  for index, cell in cells {
+    if cell != :dash and not summaries[index].matches(cell) { return false }
+  }
+
+  cells.any(cell => cell != :dash)
+}
+
 test "zooming in undoes zooming out" {
   scales = [1, 2, 5, 10, 20, 50, 100, 200, 500]
   index = each(1..scales.size)

@@ -176,14 +176,14 @@ fn draw_plant(edit frame: Frame, state: App, strip: Strip, row: Size, y: Int) {
   strip.put_marks(edit frame, y, columns => {
     own = plant.letters[columns.first..columns.end]
     summaries = state.profile.value[columns.first..columns.end]
-    (mark, is_match, cursor_style) = if strip.scale == 1 {
-      (theme.letter_mark(own[0]), summaries[0].matches(own[0]), theme.selected)
+    (mark, cursor_style) = if strip.scale == 1 {
+      (theme.letter_mark(own[0]), theme.selected)
     } else {
-      likeness = bands.likeness(own, summaries)
-      (theme.bar(likeness), likeness == :perfect, theme.selected_bar)
+      (theme.bar(bands.likeness(own, summaries)), theme.selected_bar)
     }
 
     if is_current and columns.has(state.column) { return Mark { ..mark, style: cursor_style } }
-    if is_match and state.dims_matches { Mark { ..mark, style: theme.faint } } else { mark }
+    is_dimmed = state.dims_matches and bands.is_usual(own, summaries)
+    if is_dimmed { Mark { ..mark, style: theme.faint } } else { mark }
   })
 }

@@ -90,7 +90,7 @@ fn check_plant(seen: Seen, truth: Model, bands: [List<Int>], row: Int, y: Int) {
     expect (cell.style.reverse or cell.style.background != :usual) == is_cursor
 
     // The dot for a band with no known letter is always faint.
-    is_dimmed = truth.is_dimming and 0 < usual == known
+    is_dimmed = truth.is_dimming and 0 < usual == model.positions_in(own)
     expect cell.style.dim == (not is_cursor and (is_dimmed or cell.symbol == '·'))
   }
 
