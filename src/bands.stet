@@ -42,12 +42,25 @@ pub fn grade(part: Size, whole: Size) -> Grade? {
   // However wide the band, one difference shows.
   claim (result == :perfect) == (0 < part == whole)
 
+  // It's the best grade that the share reaches.
+  claim (result is none) == (whole == 0)
+  claim if result is some(given) {
+    every level: Grade {
+      (part * 100 >= level.least_percent * whole) == (level.least_percent <= given.least_percent)
+    }
+  }
+
   if whole == 0 { return none }
   Grade.all.first_where(level => part * 100 >= level.least_percent * whole)
 }
 
 // How many of the known letters in these columns are their column's commonest.
 pub fn agreement(summaries: [Summary]) -> Grade? {
+  // A full bar never covers a column in which the plants disagree.
+  claim if result == :perfect {
+    every summary in summaries { summary.agreeing == summary.known }
+  }
+
   grade(summaries.sum(summary => summary.agreeing), summaries.sum(summary => summary.known))
 }
 
@@ -61,8 +74,19 @@ pub fn coverage(summaries: [Summary], plants: Size) -> Grade? {
 pub fn likeness(cells: [Letter], summaries: [Summary]) -> Grade? {
   require cells.size == summaries.size
 
+  // A full bar never covers a known letter that differs.
+  claim (result is none) == cells.all(cell => cell.base is none)
+  claim if result is some(given) {
+    (given == :perfect)
+      == every index, cell in cells { cell.base is none or summaries[index].matches(cell) }
+  }
+
   var matching = 0, known = 0
   for index, cell in cells {
+    invariant matching <= known
+    invariant (matching == known)
+      == every at in 0..index { cells[at].base is none or summaries[at].matches(cells[at]) }
+
     if cell.base is not none { known += 1 }
     if summaries[index].matches(cell) { matching += 1 }
   }

@@ -9,7 +9,7 @@ pub data Summary {
   // How many plants have the commonest letter, or in a tie, any one of the tied letters.
   agreeing: Size,
   known: Size,
-}
+} where agreeing <= known
 
 pub spec fn votes(cells: [Letter], base: Base) -> Int { cells.count(cell => cell.base == base) }
 
@@ -68,12 +68,26 @@ pub fn commonest(cells: [Letter]) -> List<Letter> {
   // No letter is named that the plants don't have.
   claim every letter in result { letter.base is not none and cells.has(letter) }
 
+  // A base that has a vote is in the column, in one spelling or the other.
+  prove every base: Base {
+    votes(cells, base) == 0 or any cell in cells { cell.base == base }
+  }
+
   code = summarize(cells).letter
   bases: List<Letter> = [:a, :c, :g, as_spelled_in(cells, :t)]
   bases.filter(letter => letter.base is some(base) and code.may_be(base))
 }
 
 pub fn Summary.is_tie(self) -> Bool { @letter != :dash and @letter.base is none }
+
+// The share of the known letters that are the commonest. It rounds down, so that 100% means all.
+pub fn Summary.percent(self) -> Int {
+  require @known > 0
+  claim result * @known <= @agreeing * 100 < (result + 1) * @known
+  claim (result == 100) == (@agreeing == @known)
+
+  @agreeing * 100 / @known
+}
 
 // Whether this letter is the usual one, and so may be dimmed. A tie has no usual letter, and
 // dimming both sides of one would hide the columns that differ most.

@@ -33,8 +33,7 @@ pub fn column_line(state: App) -> Text {
   } else if summary.is_tie() {
     "tie between {consensus.commonest(cells).map(letter => letter.symbol).join(" and ")}"
   } else {
-    // This rounds down, so that 100% means all.
-    "{summary.agreeing * 100 / summary.known}% agree on {summary.letter.symbol}"
+    "{summary.percent()}% agree on {summary.letter.symbol}"
   }
 
   "column {state.column + 1}: {verdict} ({census(cells)})"
