@@ -4,6 +4,7 @@ import extra/tui { Frame, Style }
 import ./app { App }
 import ./bands
 import ./comparison { Side }
+import ./marks
 import ./numbering
 import ./theme { Mark }
 import ./window { Count, Room, Span }
@@ -108,38 +109,25 @@ fn draw_own_ruler(edit frame: Frame, state: App, strip: Strip, y: Int) {
 
 // Draws two rows. A band has no one letter, so zoomed out, coverage takes the consensus's place.
 fn draw_summaries(edit frame: Frame, state: App, strip: Strip, y: Int) {
-  profile = state.profile.value
   if strip.scale == 1 {
     strip.put_name(edit frame, y, "consensus", theme.strong)
-    strip.put_marks(edit frame, y, columns => theme.consensus_mark(profile[columns.first]))
+    strip.put_marks(edit frame, y, columns => marks.for_consensus(state, columns.first))
   } else {
     strip.put_name(edit frame, y, "coverage", theme.strong)
-    strip.put_marks(edit frame, y, columns => {
-      theme.bar(bands.coverage(profile[columns.first..columns.end], state.alignment.plants.size))
-    })
+    strip.put_marks(edit frame, y, columns => marks.for_coverage(state, columns))
   }
 
   strip.put_name(edit frame, y + 1, "agreement", theme.strong)
-  strip.put_marks(edit frame, y + 1, columns => {
-    theme.bar(bands.agreement(profile[columns.first..columns.end]))
-  })
+  strip.put_marks(edit frame, y + 1, columns => marks.for_agreement(state, columns))
 }
 
-// Draws a row for each chosen group, with its own consensus or, zoomed out, its own agreement.
+// Draws a row for each chosen group.
 fn draw_groups(edit frame: Frame, state: App, strip: Strip, top: Int) {
   var y = top
   for side in Side.all {
     chosen = state.comparison.on(side) else continue
     strip.put_name(edit frame, y, "{side.tag} {chosen.group.name}", theme.strong)
-    strip.put_marks(edit frame, y, columns => {
-      summaries = chosen.profile[columns.first..columns.end]
-      if strip.scale == 1 {
-        theme.consensus_mark(summaries[0])
-      } else {
-        theme.bar(bands.agreement(summaries))
-      }
-    })
-
+    strip.put_marks(edit frame, y, columns => marks.for_group(state, side, columns))
     y += 1
   }
 }
@@ -169,21 +157,7 @@ fn draw_divider(edit frame: Frame, state: App, strip: Strip, y: Int) {
 }
 
 fn draw_plant(edit frame: Frame, state: App, strip: Strip, row: Size, y: Int) {
-  plant = state.alignment.plants[row]
-  is_current = row == state.row
-  name = group_tag(state, row) + plant.name
-  strip.put_name(edit frame, y, name, if is_current { theme.selected } else { theme.plain })
-  strip.put_marks(edit frame, y, columns => {
-    own = plant.letters[columns.first..columns.end]
-    summaries = state.profile.value[columns.first..columns.end]
-    (mark, cursor_style) = if strip.scale == 1 {
-      (theme.letter_mark(own[0]), theme.selected)
-    } else {
-      (theme.bar(bands.likeness(own, summaries)), theme.selected_bar)
-    }
-
-    if is_current and columns.has(state.column) { return Mark { ..mark, style: cursor_style } }
-    is_dimmed = state.dims_matches and bands.is_usual(own, summaries)
-    if is_dimmed { Mark { ..mark, style: theme.faint } } else { mark }
-  })
+  name = group_tag(state, row) + state.alignment.plants[row].name
+  strip.put_name(edit frame, y, name, if row == state.row { theme.selected } else { theme.plain })
+  strip.put_marks(edit frame, y, columns => marks.for_plant(state, row, columns))
 }

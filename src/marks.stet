@@ -1,0 +1,93 @@
+// What each cell of the grid shows. These functions are given the cell's columns and know nothing
+// of the window, so panning can't change an answer. Their claims go back to the plants' letters.
+import ./alignment { Alignment }
+import ./app { App }
+import ./bands
+import ./comparison { Side }
+import ./consensus
+import ./letters { Letter }
+import ./theme { Mark }
+import ./window { Span }
+
+// Whether this is the consensus of these letters, highlighted if and only if they tie.
+spec fn shows_consensus(mark: Mark, cells: [Letter]) -> Bool {
+  mark.symbol == consensus.summarize(cells).letter.symbol
+    and mark.style.reverse == consensus.is_tied(cells)
+}
+
+// Whether, in these columns, all the known letters of the plants in these rows are the commonest.
+spec fn is_unanimous(aligned: Alignment, rows: [Size], columns: Span) -> Bool {
+  every column in columns.first..columns.end {
+    summary = consensus.summarize(aligned.cells(rows, column))
+    summary.agreeing == summary.known
+  }
+}
+
+pub fn for_consensus(state: App, column: Size) -> Mark {
+  require column < state.alignment.width
+  claim shows_consensus(result, state.alignment.cells(state.alignment.all_rows(), column))
+
+  theme.consensus_mark(state.profile.value[column])
+}
+
+pub fn for_agreement(state: App, columns: Span) -> Mark {
+  require columns.first < columns.end <= state.alignment.width
+  claim if result == theme.bar(:perfect) {
+    is_unanimous(state.alignment, state.alignment.all_rows(), columns)
+  }
+
+  theme.bar(bands.agreement(state.profile.value[columns.first..columns.end]))
+}
+
+pub fn for_coverage(state: App, columns: Span) -> Mark {
+  summaries = state.profile.value[columns.first..columns.end]
+  theme.bar(bands.coverage(summaries, state.alignment.plants.size))
+}
+
+// A group's own consensus or, zoomed out, its own agreement.
+pub fn for_group(state: App, side: Side, columns: Span) -> Mark {
+  require columns.first < columns.end <= state.alignment.width
+  claim state.comparison.on(side) is some(chosen)
+    and if state.scale == 1 {
+      shows_consensus(result, state.alignment.cells(chosen.group.rows, columns.first))
+    } else {
+      result == theme.bar(bands.agreement(chosen.profile[columns.first..columns.end]))
+        and if result == theme.bar(:perfect) {
+          is_unanimous(state.alignment, chosen.group.rows, columns)
+        }
+    }
+
+  chosen = state.comparison.on(side) else panic("only a chosen group has a row")
+  if state.scale == 1 { return theme.consensus_mark(chosen.profile[columns.first]) }
+  theme.bar(bands.agreement(chosen.profile[columns.first..columns.end]))
+}
+
+// A plant's letter or, zoomed out, its likeness to the consensus.
+pub fn for_plant(state: App, row: Size, columns: Span) -> Mark {
+  require row < state.alignment.plants.size and columns.first < columns.end <= state.alignment.width
+  claim if state.scale == 1 {
+    result.symbol == state.alignment.plants[row].letters[columns.first].symbol
+  }
+
+  // Dimming never hides a letter that differs. The dot for a band with no known letter is faint
+  // whether dimming is on or not.
+  claim if result.style.dim and result != theme.bar(none) {
+    state.dims_matches and every column in columns.first..columns.end {
+      letter = state.alignment.plants[row].letters[column]
+      cells = state.alignment.cells(state.alignment.all_rows(), column)
+      letter == :dash or consensus.summarize(cells).matches(letter)
+    }
+  }
+
+  own = state.alignment.plants[row].letters[columns.first..columns.end]
+  summaries = state.profile.value[columns.first..columns.end]
+  (mark, cursor_style) = if state.scale == 1 {
+    (theme.letter_mark(own[0]), theme.selected)
+  } else {
+    (theme.bar(bands.likeness(own, summaries)), theme.selected_bar)
+  }
+
+  if row == state.row and columns.has(state.column) { return Mark { ..mark, style: cursor_style } }
+  is_dimmed = state.dims_matches and bands.is_usual(own, summaries)
+  if is_dimmed { Mark { ..mark, style: theme.faint } } else { mark }
+}
