@@ -6,7 +6,7 @@ import ./consensus { Summary }
 import ./groups { Group }
 import ./numbering
 import ./separation { Heading }
-import ./window { Count, Room, Window }
+import ./window { Count, Room, Span, Window }
 
 pub type Direction = left | right | up | down
 
@@ -67,6 +67,19 @@ pub fn App.window(self, room: Room) -> Window {
     bands: window.visible(@left, @column / @scale, room.columns, @band_count()),
     rows: window.visible(@top, @row, room.rows, @alignment.plants.size),
   }
+}
+
+// The columns that each cell across the window stands for.
+pub fn App.columns_shown(self, room: Room) -> List<Span> {
+  // They all fit, none is skipped or shown twice, and the cursor's is among them.
+  claim result.size <= room.columns and window.is_unbroken(result, @alignment.width)
+  claim result[0].first <= @column < result[result.size - 1].end
+  claim every columns in result { columns.end - columns.first <= @scale }
+
+  shown = @window(room).bands
+  List.filled_by(shown.end - shown.first, offset => {
+    bands.columns_in(shown.first + offset, @scale, @alignment.width)
+  })
 }
 
 pub fn App.apply(edit self, action: Action, room: Room) {

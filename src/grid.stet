@@ -2,10 +2,9 @@
 import unicode
 import extra/tui { Frame, Style }
 import ./app { App }
-import ./bands
 import ./comparison { Side }
 import ./marks
-import ./numbering
+import ./rulers
 import ./theme { Mark }
 import ./window { Count, Room, Span }
 
@@ -14,7 +13,6 @@ import ./window { Count, Room, Span }
 const rows_above = 4
 const rows_below = 1
 const narrowest_names = 12
-const cells_per_label = 10
 
 // The letters start at the cell (left, top).
 pub data Layout { left: Size, top: Size, room: Room }
@@ -36,11 +34,7 @@ type Strip { left: Size, scale: Count, cells: List<Span> }
 
 pub fn draw(edit frame: Frame, state: App, layout: Layout) {
   shown = state.window(layout.room)
-  cells = List.filled_by(shown.bands.end - shown.bands.first, offset => {
-    bands.columns_in(shown.bands.first + offset, state.scale, state.alignment.width)
-  })
-
-  strip = Strip { left: layout.left, scale: state.scale, cells }
+  strip = Strip { left: layout.left, scale: state.scale, cells: state.columns_shown(layout.room) }
 
   draw_ruler(edit frame, strip, 0)
   draw_summaries(edit frame, state, strip, 1)
@@ -68,14 +62,6 @@ fn Strip.put_marks(self, edit frame: Frame, y: Int, mark_for: fn(Span) -> Mark) 
   }
 }
 
-// Returns the round number, if any, in a cell that comes after the number `before` and ends with
-// `last`.
-fn Strip.label(self, before: Size, last: Size) -> Size? {
-  if before == 0 and last > 0 { return 1 }
-  round = last - last % (cells_per_label * @scale)
-  if round > before { round } else { none }
-}
-
 // A number starts at the cell that it names. One that doesn't fit whole is left out, since a part
 // of it would read as another number.
 fn put_number(edit frame: Frame, x: Int, y: Int, number: Size, style: Style) {
@@ -86,7 +72,7 @@ fn put_number(edit frame: Frame, x: Int, y: Int, number: Size, style: Style) {
 fn draw_ruler(edit frame: Frame, strip: Strip, y: Int) {
   strip.put_name(edit frame, y, "column", theme.faint)
   for offset, columns in strip.cells {
-    if strip.label(columns.first, columns.end) is some(number) {
+    if rulers.column_label(columns, strip.scale) is some(number) {
       put_number(edit frame, strip.left + offset, y, number, theme.plain)
     }
   }
@@ -94,16 +80,13 @@ fn draw_ruler(edit frame: Frame, strip: Strip, y: Int) {
 
 // The ruler under the plants is in the current plant's own numbering.
 fn draw_own_ruler(edit frame: Frame, state: App, strip: Strip, y: Int) {
+  proved require window.is_unbroken(strip.cells, state.alignment.width)
+
   frame.put(0, y, "position {"─".repeat(frame.columns)}", theme.faint)
-  own = state.plant().letters
-  var before = numbering.length(own[..strip.cells[0].first])
-  for offset, columns in strip.cells {
-    last = before + numbering.length(own[columns.first..columns.end])
-    if strip.label(before, last) is some(number) {
+  for offset, label in rulers.position_labels(state.plant().letters, strip.cells, strip.scale) {
+    if label is some(number) {
       put_number(edit frame, strip.left + offset, y, number, theme.plain)
     }
-
-    before = last
   }
 }
 
@@ -151,7 +134,7 @@ fn draw_divider(edit frame: Frame, state: App, strip: Strip, y: Int) {
     }
 
     if is_current { return Mark { symbol: "▼", style: theme.strong } }
-    is_labeled = strip.label(columns.first, columns.end) is not none
+    is_labeled = rulers.column_label(columns, strip.scale) is not none
     Mark { symbol: if is_labeled { "┴" } else { "─" }, style: theme.faint }
   })
 }

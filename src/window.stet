@@ -10,6 +10,13 @@ pub data Span { first: Size, end: Size }
 
 pub fn Span.has(self, item: Size) -> Bool { @first <= item < @end }
 
+// Whether there are spans, all within `total` items, and each starts where the one before it ends.
+pub spec fn is_unbroken(spans: [Span], total: Int) -> Bool {
+  spans.size > 0
+    and (every span in spans { span.first < span.end <= total })
+    and every index in 1..spans.size { spans[index].first == spans[index - 1].end }
+}
+
 // At a scale of 1, a band is a column.
 pub data Window { bands: Span, rows: Span }
 
