@@ -24,6 +24,10 @@ pub fn NotAligned.message(self) -> Text {
 
 pub fn Alignment.new(take plants: List<Plant>) -> Alignment {
   claim if succeeds { result.plants == old plants }
+  claim succeeds
+    == ((old plants).first() is some(first)
+      and first.letters.size > 0
+      and every plant in old plants { plant.letters.size == first.letters.size })
 
   if plants.is_empty() { fail NotAligned.no_letters }
   width = plants[0].letters.size

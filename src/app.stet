@@ -42,6 +42,8 @@ pub type App {
 
 // The first two groups start out being compared.
 pub fn App.new(title: Str, take aligned: Alignment, take named: List<Group> = []) -> App {
+  claim result.alignment.plants == (old aligned).plants
+
   profile = Frozen.of(consensus.profile(aligned, aligned.all_rows()))
   var compared = Comparison.new(aligned, none, none)
   for index, group in named.first_items(2) {
@@ -117,6 +119,9 @@ pub fn App.go_to_position(edit self, position: Int) -> Bool {
 
 // Goes to a column as the ruler numbers it, from 1. Returns false if there's no such column.
 pub fn App.go_to_column_number(edit self, number: Int) -> Bool {
+  claim result == (1 <= number <= (old @alignment).width)
+  claim @row == old @row and @column == if result { number - 1 } else { old @column }
+
   if not 1 <= number <= @alignment.width { return false }
   @jump(number - 1)
   true

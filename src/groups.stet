@@ -47,6 +47,8 @@ pub fn is_found(name: Str, text: Str) -> Bool { unicode.lower(name).contains(uni
 
 // The plants whose names have this text in them.
 pub fn search(aligned: Alignment, text: Str) -> Group {
+  claim every row, plant in aligned.plants { result.rows.has(row) == is_found(plant.name, text) }
+
   rows = aligned.all_rows().filter(row => is_found(aligned.plants[row].name, text))
   Group { name: "*{text}*", rows }
 }

@@ -22,6 +22,24 @@ test "a plant may be in several groups" {
   expect read_groups("oak\told, tall\noak\twild") == ["old, tall [0]", "wild [0]"]
 }
 
+type Member = Int where 0 <= it < 6
+type Habitat = hill | fen | yard
+
+// A plant that was left out could make a column seem to separate, and one that was in twice would
+// vote twice.
+test "each group has just the plants that are listed for it, once each" (
+  lines: List<(Member, Habitat)>,
+) {
+  aligned = trees()
+  contents = lines.map(((row, habitat)) => "{aligned.plants[row].name},{habitat.name}\n").join("")
+  var in_order = List<Habitat>()
+  for (_, habitat) in lines { _ = in_order.push_unique(habitat) }
+  expect parse(contents, aligned) == in_order.map(habitat => Group {
+    name: habitat.name,
+    rows: aligned.all_rows().filter(row => lines.any(line => line.0 == row and line.1 == habitat)),
+  })
+}
+
 expect read_groups("oak,old\noka,old") fails BadLine.no_such_plant(2, "oka")
 expect read_groups(each("oak", "oak,", ",old", "oak\t")) fails BadLine.not_a_pair(1)
 
