@@ -70,43 +70,41 @@ pub fn coverage(summaries: [Summary], plants: Size) -> Grade? {
   if known == 0 { none } else { grade(known, summaries.size * plants) }
 }
 
-// How many of one plant's known letters match the consensus.
-pub fn likeness(cells: [Letter], summaries: [Summary]) -> Grade? {
+// How one plant's band compares with the consensus.
+pub data Likeness {
+  // How many of its known letters match.
+  grade: Grade?,
+  // Whether it may be dimmed. A perfect grade isn't enough, since that leaves out letters such as
+  // Y, which may well differ.
+  is_usual: Bool,
+}
+
+// Zoomed all the way out, this reads every letter of every plant in view, so it makes one pass.
+pub fn likeness(cells: [Letter], summaries: [Summary]) -> Likeness {
   require cells.size == summaries.size
 
   // A full bar never covers a known letter that differs.
-  claim (result is none) == cells.all(cell => cell.base is none)
-  claim if result is some(given) {
+  claim (result.grade is none) == cells.all(cell => cell.base is none)
+  claim if result.grade is some(given) {
     (given == :perfect)
       == every index, cell in cells { cell.base is none or summaries[index].matches(cell) }
   }
 
-  var matching = 0, known = 0
-  for index, cell in cells {
-    invariant matching <= known
-    invariant (matching == known)
-      == every at in 0..index { cells[at].base is none or summaries[at].matches(cells[at]) }
-
-    if cell.base is not none { known += 1 }
-    if summaries[index].matches(cell) { matching += 1 }
-  }
-
-  grade(matching, known)
-}
-
-// Whether one plant's band may be dimmed. A perfect likeness isn't enough, since that leaves out
-// letters such as Y, which may well differ from the consensus.
-pub fn is_usual(cells: [Letter], summaries: [Summary]) -> Bool {
-  require cells.size == summaries.size
-  claim result
+  claim result.is_usual
     == ((any cell in cells { cell != :dash })
       and every index, cell in cells { cell == :dash or summaries[index].matches(cell) })
 
+  var matching = 0, known = 0, has_unknown = false
   for index, cell in cells {
-    if cell != :dash and not summaries[index].matches(cell) { return false }
+    // The two counts stay equal until a known letter differs.
+    invariant (matching == known)
+      == every at in 0..index { cells[at].base is none or summaries[at].matches(cells[at]) }
+
+    if cell.base is not none { known += 1 } else if cell != :dash { has_unknown = true }
+    if summaries[index].matches(cell) { matching += 1 }
   }
 
-  cells.any(cell => cell != :dash)
+  Likeness { grade: grade(matching, known), is_usual: 0 < matching == known and not has_unknown }
 }
 
 test "zooming in undoes zooming out" {

@@ -80,14 +80,13 @@ pub fn for_plant(state: App, row: Size, columns: Span) -> Mark {
   }
 
   own = state.alignment.plants[row].letters[columns.first..columns.end]
-  summaries = state.profile.value[columns.first..columns.end]
+  likeness = bands.likeness(own, state.profile.value[columns.first..columns.end])
   (mark, cursor_style) = if state.scale == 1 {
     (theme.letter_mark(own[0]), theme.selected)
   } else {
-    (theme.bar(bands.likeness(own, summaries)), theme.selected_bar)
+    (theme.bar(likeness.grade), theme.selected_bar)
   }
 
   if row == state.row and columns.has(state.column) { return Mark { ..mark, style: cursor_style } }
-  is_dimmed = state.dims_matches and bands.is_usual(own, summaries)
-  if is_dimmed { Mark { ..mark, style: theme.faint } } else { mark }
+  if state.dims_matches and likeness.is_usual { Mark { ..mark, style: theme.faint } } else { mark }
 }
