@@ -36,11 +36,22 @@ Press `n`, and the cursor goes to column 6, which is position 4 of oak_1. Withou
 
 ## What's proved
 For every alignment:
-- A plant's own positions never count its dashes. Going from a position to a column and back gives the same position, and so does the reverse. A jump to a position lands on it, and is refused only if the plant doesn't have it.
-- A column separates two groups only if both have known letters there and share none. Every such column does, unless an ambiguity code like R is in it (see NOTES.md).
-- The separating columns are never stale after a change of groups, and the search for the next or previous one never skips any.
-- A column's consensus stands for exactly its commonest known letters, so a tie never has one winner. A letter counts as matching only if it's the outright winner.
-- The cursor is always on a cell of the alignment.
+- **Positions.** A plant's own positions never count its dashes. Going from a position to a column and back gives the same position, and so does the reverse. A jump to a position or a column lands on it, and is refused only if there's no such place.
+- **Separating columns.** A column separates two groups only if both have known letters there and share none. Every such column does, unless an ambiguity code in one group may be a letter of the other (see NOTES.md). The search for the next or previous one never skips any.
+- **Consensus.** It stands for exactly a column's commonest known letters, so a tie never has one winner. The list of tied letters has them all, and no letter that the plants lack. The counts of known and agreeing letters are right, and a percentage rounds down.
+- **Nothing is stale or partial.** The stored consensus and counts, of the whole alignment and of each chosen group, come from all of its plants, and the separating columns are those of the groups now chosen. Choosing a group leaves the other one alone.
+- **What a cell shows, given its columns.** Zoomed in, a plant's cell has that plant's letter, and a consensus cell, a group's too, has the right letter and is highlighted exactly when it's a tie. At any zoom, a letter or a bar is dimmed only if every letter under it is its column's outright winner, dashes aside. A full agreement bar, a group's too, never covers a column whose known letters disagree.
+- **The window and the rulers.** The cursor is always on a cell of the alignment. The window's columns include the cursor's, and none is skipped or repeated. A number on the upper ruler is one of its cell's columns, and one on the lower ruler is a position that the plant has in that cell.
+
+These proofs stop at the answer for each cell or number. Putting it in its place on the screen is only tested. They also take the table of IUPAC codes as given, and are about calls that return: a bad index or an overflow that the compiler can't rule out is checked at run time, and would panic.
 
 ## What's only tested
-Reading the two files, which plants end up in a group, the keys, the bars and percentages, and all of the drawing, including that the proved answers are the ones on the screen. Tests on generated alignments read the screen and compare it with the file. A script browses 500 sequences of 150,000 letters in the built program. At that size it starts in about two seconds, and a key takes up to 0.2 s when zoomed all the way out.
+- Reading the two files, which plants a groups file puts in a group, and how a name is matched.
+- The keys, and reading what's typed.
+- Placing everything on the screen, including that each letter is beside its plant's name and under its column.
+- The ◆ marks, the lines under the grid, and which numbers the rulers pick.
+- That matching letters do get dimmed, and that each bar's height comes from the right counts, beyond what's said above.
+
+src/screen.tests takes generated steps on made-up alignments of up to 45 plants and 150 columns. After each step it compares the grid's letters, bars, rulers, highlights and dimming, and the lines under it, with src/model.tests, a plain model that shares no code with the program. It doesn't check the colors.
+
+A script browses 500 sequences of 150,000 letters in the built program. At that size it starts in about two seconds, and a key takes up to 0.2 s when zoomed all the way out.
