@@ -86,3 +86,12 @@ test "it needs a file or the demo, but not both" {
   Env.arguments = each([], ["--demo", "trees.fasta"], ["--demo", "trees.fasta", "groups.csv"])
   expect main() == 2
 }
+
+test "groups that a spreadsheet saved in Latin-1 stay apart" {
+  run_as_written()
+  Fs.files["groups.csv"] = concat(["oak,", [0xc5], "land\nash,", [0xd6], "land\n"])
+  Env.arguments = ["trees.fasta", "groups.csv"]
+  Stdin.after(1s, "n")
+  Stdin.after(2s, "q")
+  expect main() == 0 and Stdout.out.contains("separates (1 of 1): Åland T×1 | Öland A×1")
+}
