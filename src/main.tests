@@ -95,3 +95,37 @@ test "groups that a spreadsheet saved in Latin-1 stay apart" {
   Stdin.after(2s, "q")
   expect main() == 0 and Stdout.out.contains("separates (1 of 1): Åland T×1 | Öland A×1")
 }
+
+type Encoding = utf8 | utf8_with_mark | latin1
+
+fn saved(lines: [Text], encoding: Encoding) -> List<u8> {
+  text = lines.map(line => "{line}\n").join("")
+  match encoding {
+    :utf8 => copy text.bytes
+    :utf8_with_mark => concat(["\u{feff}", text])
+    :latin1 => text.char_list().map(char => u8(Int(char)))
+  }
+}
+
+// The letters from À to ÿ, which every one of those encodings has.
+type Initial = Int where 0xc0 <= it <= 0xff
+
+test "plants and groups keep their own names, however each file was saved" (
+  initials: List<(Initial, Initial)>,
+  encodings: (Encoding, Encoding),
+) {
+  run_as_written()
+  if initials.is_empty() { return }
+  members = initials.map(((plant, group)) => ("{Char(u8(plant))}ak", "{Char(u8(group))}land"))
+  plants = Set.of(members.map(member => member.0)).keys()
+  Fs.files["trees.fasta"] = saved(plants.flat_map(name => [">{name}", "A"]), encodings.0)
+  Fs.files["groups.csv"] = saved(members.map(((plant, group)) => "{plant},{group}"), encodings.1)
+
+  aligned = read_alignment("trees.fasta")
+  expect aligned.plants.map(plant => plant.name) == plants
+  expect read_groups("groups.csv", aligned)
+    == Set.of(members.map(member => member.1)).keys().map(name => Group {
+      name,
+      rows: aligned.all_rows().filter(row => members.has((plants[row], name))),
+    })
+}
