@@ -2,6 +2,7 @@
 // letters.
 import ./alignment { Alignment, Plant }
 import ./letters { Letter }
+import ./text_file
 
 pub type BadLine = no_name(line: Int) | not_a_letter(line: Int, byte: u8)
 
@@ -16,13 +17,13 @@ pub fn BadLine.message(self) -> Text {
 }
 
 pub fn parse(contents: [u8]) -> Alignment {
-  var plants = List<Plant>(), line_number = 0
-  for untrimmed in (contents.strip_prefix("\u{feff}") else contents).split('\n') {
-    line_number += 1
+  var plants = List<Plant>()
+  for index, untrimmed in text_file.lines(contents) {
+    line_number = index + 1
     line = untrimmed.trim()
     if line.strip_prefix(">") is some(name) {
       if name.is_empty() { fail BadLine.no_name(line_number) }
-      plants.push(Plant { name: name.trim().utf8_lossy(), letters: [] })
+      plants.push(Plant { name: text_file.decode(name.trim()), letters: [] })
     } else if not line.is_empty() {
       if plants.is_empty() { fail BadLine.no_name(line_number) }
       add_letters(edit plants[plants.size - 1].letters, line, line_number)

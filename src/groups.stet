@@ -1,6 +1,7 @@
 // Named groups of plants, which come from a file or from a search of the plants' names.
 import unicode
 import ./alignment { Alignment }
+import ./text_file
 
 pub data Group { name: Text, rows: List<Size> }
 
@@ -15,9 +16,10 @@ pub fn BadLine.message(self) -> Text {
 
 // Reads lines such as "Quercus_robur,oaks". A misspelled name is refused, since a plant that's
 // silently left out of its group could make a column seem to separate it.
-pub fn parse(contents: Str, aligned: Alignment) -> List<Group> {
+pub fn parse(contents: [u8], aligned: Alignment) -> List<Group> {
   var rows_by_group = Map<Text, Set<Size>>()
-  for index, line in contents.trim_prefix("\u{feff}").lines() {
+  for index, bytes in text_file.lines(contents) {
+    line = text_file.decode(bytes)
     if line.is_blank() or line.starts_with("#") { continue }
     (plant, group) = split_pair(line) else fail BadLine.not_a_pair(index + 1)
     rows = rows_named(aligned, plant)

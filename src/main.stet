@@ -44,7 +44,7 @@ fn read_alignment(path: Path) -> Alignment {
 }
 
 fn read_groups(path: Path, aligned: Alignment) -> List<Group> {
-  groups.parse(io.read(path).utf8_lossy(), aligned) catch e {
+  groups.parse(io.read(path), aligned) catch e {
     message: Text = match e {
       io.Error(error) => "{error.unquoted()}"
       groups.BadLine(line) => "{path.display()}: {line.message()}"
