@@ -6,6 +6,7 @@ fn rows(contents: [u8]) -> List<Text> {
 
 expect rows(">oak\nAC-T\n>ash tree\nacgu") == ["oak=AC-T", "ash tree=ACGU"]
 expect rows("\u{feff}\r\n> oak \r\nAC GT\r\n\r\nN?\r\n") == ["oak=ACGTN?"]
+expect rows(">oak\rAC\r>ash\rAG\r") == ["oak=AC", "ash=AG"]
 expect rows(concat([">caf", [0xe9], "\nA"])) == ["café=A"]
 
 expect parse(each("", "\n\n", ">oak\n>ash\n")) fails alignment.NotAligned.no_letters

@@ -10,6 +10,7 @@ fn read_groups(contents: Str) -> List<Text> {
 
 expect read_groups("oak 2,old\nelm 1\tyoung\noak , old\n") == ["old [0, 1]", "young [3]"]
 expect read_groups("\u{feff}# plant,group\r\n\r\noak,old\r\noak,old\r\n") == ["old [0]"]
+expect read_groups("# plant,group\roak,old\relm 1,young\r") == ["old [0]", "young [3]"]
 expect read_groups("").is_empty()
 
 test "a plant goes by its whole name, or else by its first word" {
