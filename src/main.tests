@@ -98,9 +98,17 @@ test "groups that a spreadsheet saved in Latin-1 stay apart" {
 
 type Encoding = utf8 | utf8_with_mark | latin1
 
-fn saved(lines: [Text], encoding: Encoding) -> List<u8> {
-  text = lines.map(line => "{line}\n").join("")
-  match encoding {
+table LineEnd | text: Str {
+  lf          | "\n"
+  cr_lf       | "\r\n"
+  cr          | "\r"
+}
+
+data Format { encoding: Encoding, line_end: LineEnd }
+
+fn saved(lines: [Text], format: Format) -> List<u8> {
+  text = lines.map(line => "{line}{format.line_end.text}").join("")
+  match format.encoding {
     :utf8 => copy text.bytes
     :utf8_with_mark => concat(["\u{feff}", text])
     :latin1 => text.char_list().map(char => u8(Int(char)))
@@ -112,14 +120,14 @@ type Initial = Int where 0xc0 <= it <= 0xff
 
 test "plants and groups keep their own names, however each file was saved" (
   initials: List<(Initial, Initial)>,
-  encodings: (Encoding, Encoding),
+  formats: (Format, Format),
 ) {
   run_as_written()
   if initials.is_empty() { return }
   members = initials.map(((plant, group)) => ("{Char(u8(plant))}ak", "{Char(u8(group))}land"))
   plants = Set.of(members.map(member => member.0)).keys()
-  Fs.files["trees.fasta"] = saved(plants.flat_map(name => [">{name}", "A"]), encodings.0)
-  Fs.files["groups.csv"] = saved(members.map(((plant, group)) => "{plant},{group}"), encodings.1)
+  Fs.files["trees.fasta"] = saved(plants.flat_map(name => [">{name}", "A"]), formats.0)
+  Fs.files["groups.csv"] = saved(members.map(((plant, group)) => "{plant},{group}"), formats.1)
 
   aligned = read_alignment("trees.fasta")
   expect aligned.plants.map(plant => plant.name) == plants
@@ -128,4 +136,12 @@ test "plants and groups keep their own names, however each file was saved" (
       name,
       rows: aligned.all_rows().filter(row => members.has((plants[row], name))),
     })
+}
+
+test "a mistake is reported on its own line, however the file was saved" (format: Format) {
+  run_as_written()
+  Fs.files["trees.fasta"] = saved([">oak", "", "AC", "GE"], format)
+  expect read_alignment("trees.fasta") fails Unreadable {
+    message: "trees.fasta: line 4: 'E' isn't a DNA or RNA letter, or a dash",
+  }
 }
