@@ -16,7 +16,7 @@
 
 ## Other rules
 - Letters may be in either case, and are shown in capitals. The IUPAC codes, ? and - are accepted. Anything else, such as a protein's letters or a dot, is refused with its line, and so are sequences of unequal length.
-- A name or a line of the groups file that isn't UTF-8 is read as Latin-1. In another old encoding its letters look wrong, but different names stay different.
+- In either file, lines may end in LF, CR LF or CR. A name or a line of the groups file that isn't UTF-8 is read as Latin-1. In another old encoding its letters look wrong, but different names stay different.
 - T and U are the same letter. The consensus, and a tie that's spelled out, say U if the column has U and no T.
 - N, ? and ambiguity codes count as positions. They never vote, never match the consensus and are never dimmed.
 - A column with no known letter has a dash as its consensus.

@@ -1,7 +1,13 @@
 // What the alignment's file and the groups' file have in common: lines, with names in them.
 
+// A line ends in LF, CR LF or CR.
 pub fn lines(contents: [u8]) -> List<[u8]> {
-  (contents.strip_prefix("\u{feff}") else contents).split('\n').list()
+  var found = List<[u8]>()
+  for piece in (contents.strip_prefix("\u{feff}") else contents).split('\n') {
+    for line in (piece.strip_suffix("\r") else piece).split('\r') { found.push(line) }
+  }
+
+  found
 }
 
 // What isn't UTF-8 is read as Latin-1, which has a character for every byte, so that names which
