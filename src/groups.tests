@@ -23,6 +23,16 @@ test "a plant may be in several groups" {
   expect read_groups("oak\told, tall\noak\twild") == ["old, tall [0]", "wild [0]"]
 }
 
+test "a plant whose name starts with # isn't taken for a comment" {
+  expect parse("#12,hill\noak,hill", fasta.parse(">#12\nG\n>oak\nA"))
+    == [Group { name: "hill", rows: [0, 1] }]
+}
+
+test "a tab in a plant's name isn't taken for the start of its group" {
+  aligned = fasta.parse(">oak\tKew\nA\n>elm\tWisley\nG")
+  expect parse("oak\tKew,hill\nelm\tWisley,hill", aligned) == [Group { name: "hill", rows: [0, 1] }]
+}
+
 type Member = Int where 0 <= it < 6
 type Habitat = hill | fen | yard
 
