@@ -51,6 +51,30 @@ test "each group has just the plants that are listed for it, once each" (
   })
 }
 
+// What means something to one of the two files, and two ordinary letters.
+const name_parts = "#\t, >\"ab"
+
+type NamePart = Int where 0 <= it < 8
+
+test "whatever is in a plant's name, its line puts it in its group" (
+  lines: List<([NamePart; 3], Habitat)>,
+  uses_tabs: Bool,
+) {
+  if lines.is_empty() { return }
+  names = List.filled_by(lines.size, row => {
+    "{lines[row].0.map(part => "{Char(name_parts[part])}").join("").trim_start()}{row}"
+  })
+
+  aligned = fasta.parse(names.map(name => ">{name}\nA\n").join(""))
+  separator = if uses_tabs { "\t" } else { "," }
+  listed = List.filled_by(lines.size, row => "{names[row]}{separator}{lines[row].1.name}\n")
+  expect parse(listed.join(""), aligned)
+    == Set.of(lines.map(line => line.1.name)).keys().map(name => Group {
+      name,
+      rows: aligned.all_rows().filter(row => lines[row].1.name == name),
+    })
+}
+
 expect read_groups("oak,old\noka,old") fails BadLine.no_such_plant(2, "oka")
 expect read_groups(each("oak", "oak,", ",old", "oak\t")) fails BadLine.not_a_pair(1)
 
