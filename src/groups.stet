@@ -18,10 +18,11 @@ pub fn BadLine.message(self) -> Text {
 // silently left out of its group could make a column seem to separate it.
 pub fn parse(contents: [u8], aligned: Alignment) -> List<Group> {
   var rows_by_group = Map<Text, Set<Size>>()
+  has_comments = not aligned.plants.any(plant => plant.name.starts_with("#"))
   for index, bytes in text_file.lines(contents) {
     line = text_file.decode(bytes)
-    if line.is_blank() or line.starts_with("#") { continue }
-    (plant, group) = split_pair(line) else fail BadLine.not_a_pair(index + 1)
+    if line.is_blank() or (has_comments and line.starts_with("#")) { continue }
+    (plant, group) = split_pair(line.trim(), aligned) else fail BadLine.not_a_pair(index + 1)
     rows = rows_named(aligned, plant)
     if rows.is_empty() { fail BadLine.no_such_plant(index + 1, plant) }
     rows_by_group.get_or_insert(group, Set()).extend(rows)
@@ -31,10 +32,17 @@ pub fn parse(contents: [u8], aligned: Alignment) -> List<Group> {
 }
 
 // The last separator counts, since names from GenBank often have commas.
-fn split_pair(line: Str) -> (Str, Str)? {
-  (before, after) = line.trim().cut_last(if line.trim().has('\t') { '\t' } else { ',' })
+fn split_pair(line: Str, aligned: Alignment) -> (Str, Str)? {
+  (before, after) = line.cut_last(if is_tab_separated(line, aligned) { '\t' } else { ',' })
   (plant, group) = (before.trim(), (try after).trim())
   if plant.is_empty() or group.is_empty() { none } else { (plant, group) }
+}
+
+// A tab comes before the group, unless it's inside a plant's whole name, which a comma follows.
+fn is_tab_separated(line: Str, aligned: Alignment) -> Bool {
+  if not line.has('\t') { return false }
+  (name, some(rest)) = line.cut_last(',') else return true
+  rest.has('\t') or not aligned.plants.any(plant => plant.name == name.trim())
 }
 
 // A plant goes by its whole name or, if none has that name, by the first word, which is FASTA's id.

@@ -28,6 +28,13 @@ test "a plant whose name starts with # isn't taken for a comment" {
     == [Group { name: "hill", rows: [0, 1] }]
 }
 
+test "where a name starts with #, a misspelled one is refused and not skipped" {
+  expect parse("oak,hill\n#21,hill", fasta.parse(">#12\nG\n>oak\nA")) fails BadLine.no_such_plant(
+    2,
+    "#21",
+  )
+}
+
 test "a tab in a plant's name isn't taken for the start of its group" {
   aligned = fasta.parse(">oak\tKew\nA\n>elm\tWisley\nG")
   expect parse("oak\tKew,hill\nelm\tWisley,hill", aligned) == [Group { name: "hill", rows: [0, 1] }]
