@@ -88,3 +88,11 @@ expect read_groups(each("oak", "oak,", ",old", "oak\t")) fails BadLine.not_a_pai
 expect search(trees(), "OAK") == Group { name: "*OAK*", rows: [0, 1] }
 expect search(trees(), "éra").rows == [5]
 expect search(trees(), "yew").rows.is_empty()
+
+test "a no-break space after a group's name doesn't make another group" {
+  expect read_groups("oak,hill\nelm 1,hill\u{a0}") == ["hill [0, 3]"]
+}
+
+test "a search finds an accent whether it was saved as one character or two" {
+  expect search(fasta.parse(">H\u{f6}he 1\nA\n>Ho\u{308}he 2\nG"), "h\u{f6}he").rows == [0, 1]
+}
