@@ -96,3 +96,38 @@ test "a no-break space after a group's name doesn't make another group" {
 test "a search finds an accent whether it was saved as one character or two" {
   expect search(fasta.parse(">H\u{f6}he 1\nA\n>Ho\u{308}he 2\nG"), "h\u{f6}he").rows == [0, 1]
 }
+
+// A piece of a name, and another way to save it that looks the same.
+table Piece | plain: Str | twin: Str {
+  letter    | "o"        | "o"
+  umlaut    | "\u{f6}"   | "o\u{308}"
+  ring      | "\u{c5}"   | "\u{212b}"
+  space     | " x"       | "\u{a0}x"
+  spaces    | " y"       | " \u{2009}y"
+}
+
+// Returns a name as it's usually typed, and then as it may have been saved.
+fn spellings(pieces: [(Piece, Bool)]) -> (Text, Text) {
+  typed = pieces.map(((piece, _)) => piece.plain).join("")
+  saved = pieces.map(((piece, is_twin)) => if is_twin { piece.twin } else { piece.plain }).join("")
+  ("H{typed}", "H{saved}")
+}
+
+test "names that read the same are one group, in a file or a search, and others aren't" (
+  pieces: List<(Piece, Bool)>,
+  other_pieces: List<(Piece, Bool)>,
+) {
+  (typed, saved) = spellings(pieces)
+  (other_typed, other_saved) = spellings(other_pieces)
+  margin = each("", " ", "\u{a0}", "\u{3000}")
+  expect read_groups("oak,{margin}{saved}{margin}\nelm 1,{typed}\nelm 2,{other_saved}")
+    == if typed == other_typed {
+      ["{typed} [0, 3, 4]"]
+    } else {
+      ["{typed} [0, 3]", "{other_typed} [4]"]
+    }
+
+  aligned = fasta.parse(">{typed}\nA\n>{saved}\nA\n>{other_saved}\nA")
+  expect search(aligned, each(typed, saved)).rows
+    == if other_typed.contains(typed) { [0, 1, 2] } else { [0, 1] }
+}
