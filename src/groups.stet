@@ -32,9 +32,9 @@ pub fn parse(contents: [u8], aligned: Alignment) -> List<Group> {
 }
 
 // The last separator counts, since names from GenBank often have commas.
-fn split_pair(line: Str, aligned: Alignment) -> (Str, Str)? {
+fn split_pair(line: Str, aligned: Alignment) -> (Str, Text)? {
   (before, after) = line.cut_last(if is_tab_separated(line, aligned) { '\t' } else { ',' })
-  (plant, group) = (before.trim(), (try after).trim())
+  (plant, group) = (before.trim(), as_read(try after))
   if plant.is_empty() or group.is_empty() { none } else { (plant, group) }
 }
 
@@ -52,8 +52,13 @@ fn rows_named(aligned: Alignment, name: Str) -> List<Size> {
   aligned.all_rows().filter(row => aligned.plants[row].name.words().first() == name)
 }
 
+// Evens out what a reader can't tell apart: kinds of spacing, and the ways to save an accent.
+fn as_read(name: Str) -> Text { unicode.nfc(unicode.words(name).join(" ")) }
+
 // Whether a name has this text in it, in any case.
-pub fn is_found(name: Str, text: Str) -> Bool { unicode.lower(name).contains(unicode.lower(text)) }
+pub fn is_found(name: Str, text: Str) -> Bool {
+  unicode.name_key(as_read(name)).contains(unicode.name_key(as_read(text)))
+}
 
 // The plants whose names have this text in them.
 pub fn search(aligned: Alignment, text: Str) -> Group {

@@ -87,7 +87,8 @@ expect read_groups(each("oak", "oak,", ",old", "oak\t")) fails BadLine.not_a_pai
 
 expect search(trees(), "OAK") == Group { name: "*OAK*", rows: [0, 1] }
 expect search(trees(), "éra").rows == [5]
-expect search(trees(), "yew").rows.is_empty()
+expect search(trees(), each("yew", "era", "rablé")).rows.is_empty()
+expect search(fasta.parse(">Ho\u{308}he\nA"), "ho").rows.is_empty()
 
 test "a no-break space after a group's name doesn't make another group" {
   expect read_groups("oak,hill\nelm 1,hill\u{a0}") == ["hill [0, 3]"]
