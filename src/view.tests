@@ -253,6 +253,17 @@ test "n and N go from one separating column to the next" {
   expect screen(woodland(), typed).has(line)
 }
 
+test "long names don't push a group's counts off the screen" {
+  aligned = fasta.parse(">a\nA\n>b\nA\n>c\nG\n>d\nN\n>e\nN")
+  named = [
+    groups.Group { name: "Primula veris subsp. macrocalyx", rows: [0, 1] },
+    groups.Group { name: "Primula veris subsp. columnae", rows: [2, 3, 4] },
+  ]
+
+  line = beside(screen(App.new("test.fasta", aligned, copy named), ""), "◆ separates")
+  expect line.contains(" A×2 | ") and line.ends_with(" N×2 G×1")
+}
+
 test "choosing another group finds its separating columns afresh" {
   expect screen(woodland(), "2yar\r").has("◆ separates (1 of 1): hill A×2 | yard C×1")
   expect screen(woodland(), "1\x1b[B\x1b[B\r").has("◆ separates (1 of 3): yard C×1 | fen A×2")
