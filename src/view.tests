@@ -264,6 +264,21 @@ test "long names don't push a group's counts off the screen" {
   expect line.contains(" A×2 | ") and line.ends_with(" N×2 G×1")
 }
 
+test "whatever the groups are called, both have their counts whole on any screen with room" (
+  names: (Text, Text),
+  extra_columns: u8,
+) {
+  aligned = fasta.parse(">a\nA\n>b\nA\n>c\nG\n>d\nN\n>e\nN")
+  named: List<groups.Group> = [
+    groups.Group { name: "hill {names.0} side", rows: [0, 1] },
+    groups.Group { name: "fen {names.1} edge", rows: [2, 3, 4] },
+  ]
+
+  columns = "◆ separates (1 of 1): … A×2 | … N×2 G×1".char_count() + Int(extra_columns) % 60
+  line = beside(screen(App.new("test.fasta", aligned, named), "", (columns, 14)), "◆ separates")
+  expect line.contains(" A×2 | ") and line.ends_with(" N×2 G×1")
+}
+
 test "choosing another group finds its separating columns afresh" {
   expect screen(woodland(), "2yar\r").has("◆ separates (1 of 1): hill A×2 | yard C×1")
   expect screen(woodland(), "1\x1b[B\x1b[B\r").has("◆ separates (1 of 3): yard C×1 | fen A×2")
