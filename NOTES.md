@@ -26,6 +26,7 @@
 - A plant's name is its whole FASTA header. A line of the groups file means every plant with that name or, if there's none, every plant whose name has it as its first word. A name that matches no plant is refused. Blank lines are skipped, and so are lines that start with #, unless some plant's name does too. The group follows a line's last tab, or its last comma if it has no tab outside a plant's whole name. There's no heading row and no quoting.
 - The file's first two groups are compared from the start.
 - A plant may be in several groups. The mark before its name is 1 or 2 for the chosen group that it's in, or + for both.
+- If the line with the groups' counts is too long, their names are shortened before any count is cut.
 - Searches of names ignore case. They, and the names of groups, also ignore the kind and amount of space between words, and whether an accent was saved as one character or two.
 - `n` and `N` go round at the alignment's ends, and say so.
 - A jump to a position, a column or a separating column zooms in to the letters. Zooming out stops once the whole alignment fits.

@@ -39,8 +39,9 @@ pub fn column_line(state: App) -> Text {
   "column {state.column + 1}: {verdict} ({census(cells)})"
 }
 
-// Says whether this column separates the groups. Returns none until both are chosen.
-pub fn groups_line(state: App) -> Text? {
+// Says whether this column separates the groups. Returns none until both are chosen. If the line is
+// too long, the names give way, since the counts say how much a marker rests on.
+pub fn groups_line(state: App, columns: Size) -> Text? {
   first = (try state.comparison.on(:first)).group
   second = (try state.comparison.on(:second)).group
   separating = state.comparison.separating
@@ -57,7 +58,18 @@ pub fn groups_line(state: App) -> Text? {
     census(state.alignment.cells(first.rows, state.column)),
     census(state.alignment.cells(second.rows, state.column)),
   )
-  "{verdict}{overlap}: {first.name} {one} | {second.name} {other}"
+  spare = columns - tui.display_width("{verdict}{overlap}:  {one} |  {other}")
+  (first_name, second_name) = fit_names(first.name, second.name, spare)
+  "{verdict}{overlap}: {first_name} {one} | {second_name} {other}"
+}
+
+// Each name gets half of the columns, and whatever the other doesn't need, but at least one.
+fn fit_names(first: Str, second: Str, columns: Int) -> (Text, Text) {
+  // How wide a tab is depends on where it falls.
+  (one, other) = (first.replace("\t", " "), second.replace("\t", " "))
+  half = max(columns / 2, 1)
+  shortened = tui.truncate(other, max(columns - tui.display_width(one), half))
+  (tui.truncate(one, max(columns - tui.display_width(shortened), 1)), shortened)
 }
 
 // Counts each kind of letter, with the commonest first.

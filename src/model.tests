@@ -173,7 +173,12 @@ pub fn Model.column_line(self) -> Text {
   "column {@column + 1}: {verdict} ({census(column)})"
 }
 
-pub fn Model.groups_line(self) -> Text? {
+pub fn cut_short(text: Str, width: Int) -> Text {
+  if text.char_count() <= width { return text }
+  text.char_list()[..width - 1].map(char => "{char}").join("") + "…"
+}
+
+pub fn Model.groups_line(self, columns: Int) -> Text? {
   [some(first), some(second)] = @groups else return none
   separating = indexes(0, @width()).filter(column => @separates(column))
   verdict = match separating.find(@column) {
@@ -190,8 +195,15 @@ pub fn Model.groups_line(self) -> Text? {
     else => ", {shared} plants are in both"
   }
 
-  counts = [first, second].map(group => "{group.name} {census(@letters_in(@column, group.tag))}")
-  "{verdict}{overlap}: {counts.join(" | ")}"
+  // The longer name loses a letter at a time, until the line fits or neither has any to lose.
+  var names = [first.name, second.name]
+  counts = [first, second].map(group => census(@letters_in(@column, group.tag)))
+  loop {
+    line = "{verdict}{overlap}: {names[0]} {counts[0]} | {names[1]} {counts[1]}"
+    longer = if names[0].char_count() > names[1].char_count() { 0 } else { 1 }
+    if line.char_count() <= columns or names[longer].char_count() == 1 { return line }
+    names[longer] = cut_short(names[longer], names[longer].char_count() - 1)
+  }
 }
 
 // The steps that take an item's number go round, so that any number will do.

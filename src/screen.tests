@@ -4,7 +4,7 @@ import extra/tui
 import ./app { App }
 import ./fasta
 import ./groups
-import ./model { Model, Sequence, Step }
+import ./model { Model, Sequence, Step, cut_short }
 import ./view
 
 data Cell { symbol: Char, style: tui.Style }
@@ -39,11 +39,6 @@ fn Seen.marks(self, y: Int) -> Text { text_of(@lines[y][@left..]).trim_end() }
 // Returns which of a line's marks have such a style.
 fn Seen.styled(self, y: Int, has_style: fn(tui.Style) -> Bool) -> List<Int> {
   model.indexes(0, @room().0).filter(offset => has_style(@lines[y][@left + offset].style))
-}
-
-fn cut_short(text: Str, width: Int) -> Text {
-  if text.char_count() <= width { return text }
-  text.char_list()[..width - 1].map(char => "{char}").join("") + "…"
 }
 
 // Returns the columns that each cell stands for, going by where the divider shows the cursor.
@@ -180,12 +175,13 @@ fn check_groups(seen: Seen, truth: Model, bands: [List<Int>]) {
 }
 
 fn check_details(seen: Seen, truth: Model) {
-  expected: List<Text?> = [truth.plant_line(), truth.column_line(), truth.groups_line()]
+  columns = seen.lines[0].size
+  expected: List<Text?> = [truth.plant_line(), truth.column_line(), truth.groups_line(columns)]
 
   // Zoomed out, the legend comes first, and the last line is for hints and notices.
   lines = seen.lines[seen.bottom + if truth.scale > 1 { 2 } else { 1 }..seen.lines.size - 1]
   expect lines.map(line => "{text_of(line).trim_end()}")
-    == expected.filter_map(line => line.map(text => cut_short(text, seen.lines[0].size)))
+    == expected.filter_map(line => line.map(text => cut_short(text, columns)))
 }
 
 fn check_screen(seen: Seen, truth: Model) {

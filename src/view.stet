@@ -31,7 +31,10 @@ pub fn show(edit screen: Screen) {
   if screen.state.scale > 1 { ui.styled_text(details.legend(), wraps: false) }
   ui.label(details.plant_line(screen.state))
   ui.label(details.column_line(screen.state))
-  if details.groups_line(screen.state) is some(line) { ui.label(line) }
+  ui.with_size(height: :fit, (columns, _) => {
+    if details.groups_line(screen.state, columns) is some(line) { ui.label(line) }
+  })
+
   if screen.prompt.question is some(question) {
     prompts.show(edit screen.prompt, edit screen.state, question)
   } else if screen.prompt.notice.is_empty() {
