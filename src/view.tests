@@ -190,6 +190,12 @@ test "zoomed out, a band with an unknown letter isn't dimmed, but one with a das
   expect styled(frame_after(state, "-d", (24, 16)), "elm", theme.faint) == "...▇▇▇▇▇▇▇"
 }
 
+test "zoomed out, a band of nothing but unknown letters isn't dimmed either" {
+  usual = "A".repeat(20)
+  state = opened(">oak\n{usual}\n>ash\n{usual}\n>elm\nYYNN?---{"A".repeat(12)}")
+  expect styled(frame_after(state, "-d", (24, 16)), "elm", theme.faint) == "...·▇▇▇▇▇▇"
+}
+
 test "zooming out stops once the whole alignment fits" {
   lines = screen(diagonal(2, 1000), "-".repeat(20))
   expect lines[0] == "2 plants × 1,000 columns · 20 to a cell · test.fasta"
