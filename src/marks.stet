@@ -69,13 +69,12 @@ pub fn for_plant(state: App, row: Size, columns: Span) -> Mark {
     result.symbol == state.alignment.plants[row].letters[columns.first].symbol
   }
 
-  // Dimming never hides a letter that differs. The dot for a band with no known letter is faint
-  // whether dimming is on or not.
-  claim if result.style.dim and result != theme.bar(none) {
-    state.dims_matches and every column in columns.first..columns.end {
+  // No letter is faint unless dimming is on and it matches.
+  claim if result.style.dim {
+    every column in columns.first..columns.end {
       letter = state.alignment.plants[row].letters[column]
       cells = state.alignment.cells(state.alignment.all_rows(), column)
-      letter == :dash or consensus.summarize(cells).matches(letter)
+      letter == :dash or (state.dims_matches and consensus.summarize(cells).matches(letter))
     }
   }
 

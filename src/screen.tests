@@ -84,9 +84,10 @@ fn check_plant(seen: Seen, truth: Model, bands: [List<Int>], row: Int, y: Int) {
     is_cursor = row == truth.row and band.has(truth.column)
     expect (cell.style.reverse or cell.style.background != :usual) == is_cursor
 
-    // The dot for a band with no known letter is always faint.
+    // The dot for a band of nothing but dashes is always faint.
+    is_gap = truth.scale > 1 and model.positions_in(own) == 0
     is_dimmed = truth.is_dimming and 0 < usual == model.positions_in(own)
-    expect cell.style.dim == (not is_cursor and (is_dimmed or cell.symbol == '·'))
+    expect cell.style.dim == (not is_cursor and (is_dimmed or is_gap))
   }
 
   expect seen.marks(y).char_count() == bands.size
