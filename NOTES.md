@@ -21,7 +21,7 @@
 - N, ? and ambiguity codes count as positions. They never vote, never match the consensus and are never dimmed.
 - A column with no known letter has a dash as its consensus.
 - No letter matches in a tied column, so none is dimmed there, and each counts as a difference in its plant's band.
-- Zoomed out, a plant's band is dimmed only if all of its letters there match, leaving out its dashes.
+- Zoomed out, a plant's band is dimmed only if all of its letters there match, leaving out its dashes. The dot for a band of nothing but dashes is always faint.
 - Percentages round down, so 100% means all.
 - A plant's name is its whole FASTA header. A line of the groups file means every plant with that name or, if there's none, every plant whose name has it as its first word. A name that matches no plant is refused. Blank lines are skipped, and so are lines that start with #, unless some plant's name does too. The group follows a line's last tab, or its last comma if it has no tab outside a plant's whole name. There's no heading row and no quoting.
 - The file's first two groups are compared from the start.

@@ -82,6 +82,9 @@ pub fn for_plant(state: App, row: Size, columns: Span) -> Mark {
   likeness = bands.likeness(own, state.profile.value[columns.first..columns.end])
   (mark, cursor_style) = if state.scale == 1 {
     (theme.letter_mark(own[0]), theme.selected)
+  } else if likeness.grade is none and own.any(cell => cell != :dash) {
+    // Letters that aren't known may well differ, so their dot isn't faint like that of a gap.
+    (Mark { ..theme.bar(none), style: theme.plain }, theme.selected_bar)
   } else {
     (theme.bar(likeness.grade), theme.selected_bar)
   }
