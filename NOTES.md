@@ -2,8 +2,11 @@
 
 ## Open questions
 - **Is an ambiguity code such as R (A or G) a "known letter"?** The spec doesn't say. Here only A, C, G, T and U are known. But a plant marked R may well carry a G, so it stops a column from separating its group from one that has G, or a code such as S that may be G. That errs toward missing a marker, and never toward offering a false one. N, ? and dashes say nothing, and stop nothing.
-- **Can a dash be the usual letter?** The spec calls dashes missing letters, so they get no vote, and a stretch that only one group lacks doesn't separate the groups.
+- **Can a dash be the usual letter?** The spec calls dashes missing letters, so they get no vote, and a stretch that only one group lacks doesn't separate the groups. Zoomed out, it also means that a band with 18 dashes and 2 matching letters gets a full bar in that plant's row, and may be dimmed, so a deletion shows only in the coverage row. The alternative is to count a dash under a known consensus as a difference.
 - **Where do the named groups come from?** The spec doesn't say. They come from a second file, or from a piece of text that the plants' names share.
+- **Are "hill" and "Hill" in a groups file one group?** Here they're two, since A and a may be meant to differ. So a slip of case or spelling in a group's name takes that plant out of its group with no warning, and can give a false ◆. The alternatives are to merge such names, or to refuse the file.
+- **Should a name that's typed in full come first?** Matches are listed in the file's order, so `/oak_1` and Enter goes to oak_10 if that's earlier, and `alpine` may choose subalpine. The list shows which is selected. The alternative is to put an exact match at the top.
+- **Which part of a long name should stay pinned?** Names get at most a third of the screen and lose their ends, which suits GenBank's ids. But on 80 columns, Primula_vulgaris_subsp_sibthorpii_001 and _002 look the same, except in the line for the current plant. The alternatives are to cut the middle, or to add a key that widens the names.
 
 ## Rules that must always hold
 1. A plant's own positions never count its dashes.

@@ -40,10 +40,10 @@ For every alignment:
 - **Separating columns.** A column separates two groups only if both have known letters there and share none. Every such column does, unless an ambiguity code in one group may be a letter of the other (see NOTES.md). The search for the next or previous one never skips any.
 - **Consensus.** It stands for exactly a column's commonest known letters, so a tie never has one winner. The list of tied letters has them all, and no letter that the plants lack. The counts of known and agreeing letters are right, and a percentage rounds down.
 - **Nothing is stale or partial.** The stored consensus and counts, of the whole alignment and of each chosen group, come from all of its plants, and the separating columns are those of the groups now chosen. Choosing a group leaves the other one alone.
-- **What a cell shows, given its columns.** Zoomed in, a plant's cell has that plant's letter, and a consensus cell, a group's too, has the right letter and is highlighted exactly when it's a tie. At any zoom, a letter or a bar is dimmed only if every letter under it is its column's outright winner, dashes aside. A full agreement bar, a group's too, never covers a column whose known letters disagree.
+- **What a cell shows, given its columns.** Zoomed in, a plant's cell has that plant's letter, and a consensus cell, a group's too, has the right letter and is highlighted exactly when it's a tie. At any zoom, a plant's cell is faint only if every letter under it is its column's outright winner, dashes aside. A full agreement bar, a group's too, never covers a column whose known letters disagree.
 - **The window and the rulers.** The cursor is always on a cell of the alignment. The window's columns include the cursor's, and none is skipped or repeated. A number on the upper ruler is one of its cell's columns, and one on the lower ruler is a position that the plant has in that cell.
 
-These proofs stop at the answer for each cell or number. Putting it in its place on the screen is only tested. They also take the table of IUPAC codes as given, and are about calls that return: a bad index or an overflow that the compiler can't rule out is checked at run time, and would panic.
+These proofs stop at the answer for each cell or number. Putting it in its place on the screen is only tested. They also take the tables of IUPAC codes and of the bars' symbols as given, and are about calls that return: a bad index or an overflow that the compiler can't rule out is checked at run time, and would panic.
 
 ## What's only tested
 - Reading the two files, which plants a groups file puts in a group, and how a name is matched.
