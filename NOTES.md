@@ -1,9 +1,6 @@
 # Notes
 
 ## Open questions
-- **Is an ambiguity code such as R (A or G) a "known letter"?** The spec doesn't say. Here only A, C, G, T and U are known. But a plant marked R may well carry a G, so it stops a column from separating its group from one that has G, or a code such as S that may be G. That errs toward missing a marker, and never toward offering a false one. N, ? and dashes say nothing, and stop nothing.
-- **Can a dash be the usual letter?** The spec calls dashes missing letters, so they get no vote, and a stretch that only one group lacks doesn't separate the groups. Zoomed out, it also means that a band with 18 dashes and 2 matching letters gets a full bar in that plant's row, and may be dimmed, so a deletion shows only in the coverage row. The alternative is to count a dash under a known consensus as a difference.
-- **Where do the named groups come from?** The spec doesn't say. They come from a second file, or from a piece of text that the plants' names share.
 - **Are "hill" and "Hill" in a groups file one group?** Here they're two, since A and a may be meant to differ. So a slip of case or spelling in a group's name takes that plant out of its group with no warning, and can give a false ◆. The alternatives are to merge such names, or to refuse the file.
 - **Should a name that's typed in full come first?** Matches are listed in the file's order, so `/oak_1` and Enter goes to oak_10 if that's earlier, and `alpine` may choose subalpine. The list shows which is selected. The alternative is to put an exact match at the top.
 - **Which part of a long name should stay pinned?** Names get at most a third of the screen and lose their ends, which suits GenBank's ids. But on 80 columns, Primula_vulgaris_subsp_sibthorpii_001 and _002 look the same, except in the line for the current plant. The alternatives are to cut the middle, or to add a key that widens the names.
@@ -20,12 +17,15 @@
 ## Other rules
 - Letters may be in either case, and are shown in capitals. The IUPAC codes, ? and - are accepted. Anything else, such as a protein's letters or a dot, is refused with its line, and so are sequences of unequal length.
 - In either file, lines may end in LF, CR LF or CR. A name or a line of the groups file that isn't UTF-8 is read as Latin-1. In another old encoding its letters look wrong, but different names stay different.
+- Only A, C, G, T and U are known letters. But a plant marked R (A or G) may well carry a G, so an ambiguity code stops a column from separating its group from one that has one of its letters, or a code that may be one. N, ? and dashes stop nothing.
+- Dashes are missing letters. They don't vote or separate groups, and they don't lower a plant's bar.
 - T and U are the same letter. The consensus, and a tie that's spelled out, say U if the column has U and no T.
 - N, ? and ambiguity codes count as positions. They never vote, never match the consensus and are never dimmed.
 - A column with no known letter has a dash as its consensus.
 - No letter matches in a tied column, so none is dimmed there, and each counts as a difference in its plant's band.
 - Zoomed out, a plant's band is dimmed only if all of its letters there match, leaving out its dashes. The dot for a band of nothing but dashes is always faint.
 - Percentages round down, so 100% means all.
+- Groups come from a second file, or from a piece of text that the plants' names share.
 - A plant's name is its whole FASTA header. A line of the groups file means every plant with that name or, if there's none, every plant whose name has it as its first word. A name that matches no plant is refused. Blank lines are skipped, and so are lines that start with #, unless some plant's name does too. The group follows a line's last tab, or its last comma if it has no tab outside a plant's whole name. There's no heading row and no quoting.
 - The file's first two groups are compared from the start.
 - A plant may be in several groups. The mark before its name is 1 or 2 for the chosen group that it's in, or + for both.

@@ -31,7 +31,7 @@ Press `n`, and the cursor goes to column 6, which is position 4 of oak_1. Withou
 - The upper ruler counts columns, and the lower one counts the current plant's own positions.
 - **consensus** is the commonest known letter (A, C, G, T or U). A tie is highlighted and shown as the IUPAC code for the tied letters, such as R for A and G, and is spelled out when the cursor is on it. Each chosen group has a consensus row too.
 - **agreement** is the share of the known letters that are the commonest one: ▇ all, ▆ 95% or more, ▄ 85%, ▃ 70%, ▁ fewer, · none known.
-- Zoomed out, a plant's bars show how many of its known letters match the consensus, and **coverage** shows how many cells have a known letter at all.
+- Zoomed out, a plant's bars show how many of its known letters match the consensus, and **coverage** shows how many cells have a known letter at all. Dashes don't lower a plant's bar, so a deletion that doesn't fill a band shows only in the coverage row.
 - **◆** marks a column that separates the groups. One known letter on each side is enough, so check the counts at the bottom.
 
 ## What's proved
