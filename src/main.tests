@@ -73,6 +73,30 @@ test "a misspelled plant in the groups file is refused" {
   expect Log.lines == ["seqview: groups.csv: line 2: the alignment has no plant named ahs"]
 }
 
+// Runs the program on three plants and this groups file, and quits if it opens.
+fn run_with_groups(listed: Str) -> u8 {
+  Fs.files["trees.fasta"] = copy ">a\nAA\n>b\nAG\n>c\nCG\n".bytes
+  Fs.files["groups.csv"] = copy listed.bytes
+  Env.arguments = ["trees.fasta", "groups.csv"]
+  Stdin.after(1s, "q")
+  main()
+}
+
+test "groups whose names differ only in case are refused, with both spellings and their lines" {
+  run_as_written()
+  (first, second) = each(("hill", "Hill"), ("Öland", "öland"))
+  expect run_with_groups("a,{first}\nc,fen\nb,{second}\n") == 1
+  expect Log.lines == [
+    "seqview: groups.csv: the groups {first} on line 1 and {second} on line 3 differ only in case",
+  ]
+}
+
+test "a group that's spelled the same on each line keeps all of its plants" {
+  run_as_written()
+  expect run_with_groups("a,hill\nc,fen\nb,hill\n") == 0
+  expect Stdout.out.contains("separates (1 of 1): hill A×2 | fen C×1")
+}
+
 test "the demo has 300 plants, and columns that separate its groups" {
   run_as_written()
   Env.arguments = ["--demo"]
