@@ -8,6 +8,12 @@ fn read_groups(contents: Str) -> List<Text> {
   parse(contents, trees()).map(group => "{group.name} {group.rows}")
 }
 
+// Returns the message that a file is refused with, which is empty if it opens.
+fn refusal(contents: Str, aligned: Alignment) -> Text {
+  _ = parse(contents, aligned) catch e { return e.message() }
+  ""
+}
+
 expect read_groups("oak 2,old\nelm 1\tyoung\noak , old\n") == ["old [0, 1]", "young [3]"]
 expect read_groups("\u{feff}# plant,group\r\n\r\noak,old\r\noak,old\r\n") == ["old [0]"]
 expect read_groups("# plant,group\roak,old\relm 1,young\r") == ["old [0]", "young [3]"]
@@ -131,4 +137,45 @@ test "names that read the same are one group, in a file or a search, and others 
   aligned = fasta.parse(">{typed}\nA\n>{saved}\nA\n>{other_saved}\nA")
   expect search(aligned, each(typed, saved)).rows
     == if other_typed.contains(typed) { [0, 1, 2] } else { [0, 1] }
+}
+
+// A group's name, another way to save it that looks the same, and the name in another case.
+table Place | plain: Str   | twin: Str        | recased: Str {
+  hill      | "hill"       | "hill\u{a0}"     | "Hill"
+  hill_top  | "hill top"   | "hill  top"      | "hill TOP"
+  oland     | "Oland"      | " Oland"         | "oland"
+  island    | "\u{d6}land" | "O\u{308}land"   | "\u{f6}land"
+  street    | "Straße"     | "Straße\u{3000}" | "STRASSE"
+}
+
+type Spelling = plain | twin | recased
+
+fn Place.saved(self, spelling: Spelling) -> Text {
+  if spelling is :twin { @twin } else { @shown(spelling) }
+}
+
+fn Place.shown(self, spelling: Spelling) -> Text {
+  if spelling is :recased { @recased } else { @plain }
+}
+
+test "a file opens just if a search can tell all of its groups apart" (
+  lines: List<(Place, Spelling)>,
+) {
+  contents = "# places\n" + lines.map(((place, way)) => "oak,{place.saved(way)}\n").join("")
+  names = lines.map(((place, way)) => place.shown(way))
+  for later in 0..lines.size {
+    for earlier in 0..later {
+      if lines[earlier].0 == lines[later].0 and names[earlier] != names[later] {
+        message = refusal(contents, trees())
+        expect [earlier, later].all(at => message.contains(" {names[at]} on line {at + 2} "))
+        return
+      }
+    }
+  }
+
+  found = parse(contents, trees()).map(group => group.name)
+  expect found == Set.of(names).keys()
+  for name in found {
+    expect found.count(other => is_found(name, other) and is_found(other, name)) == 1
+  }
 }
