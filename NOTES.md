@@ -1,7 +1,6 @@
 # Notes
 
 ## Open questions
-- **Are "hill" and "Hill" in a groups file one group?** Here they're two, since A and a may be meant to differ. So a slip of case or spelling in a group's name takes that plant out of its group with no warning, and can give a false ◆. The alternatives are to merge such names, or to refuse the file.
 - **Should a name that's typed in full come first?** Matches are listed in the file's order, so `/oak_1` and Enter goes to oak_10 if that's earlier, and `alpine` may choose subalpine. The list shows which is selected. The alternative is to put an exact match at the top.
 - **Which part of a long name should stay pinned?** Names get at most a third of the screen and lose their ends, which suits GenBank's ids. But on 80 columns, Primula_vulgaris_subsp_sibthorpii_001 and _002 look the same, except in the line for the current plant. The alternatives are to cut the middle, or to add a key that widens the names.
 
@@ -13,6 +12,7 @@
 5. The consensus is the commonest known letter, and a tie is shown as a tie, never as one winner.
 6. Dimming never hides a letter that differs from the consensus.
 7. Every letter on the screen is beside its own plant's name and under its own column.
+8. No two groups from a file have names that a search can't tell apart.
 
 ## Other rules
 - Letters may be in either case, and are shown in capitals. The IUPAC codes, ? and - are accepted. Anything else, such as a protein's letters or a dot, is refused with its line, and so are sequences of unequal length.

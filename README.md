@@ -14,6 +14,8 @@ Give it DNA or RNA in aligned FASTA. You may add a file of groups, with a line f
 
 Press `n`, and the cursor goes to column 6, which is position 4 of oak_1. Without a groups file, press `1` and type text that one group's names share, such as `oak`, and Enter. Then do the same with `2`.
 
+A file in which two groups' names differ only in case, such as `hill` and `Hill`, is refused, with the line where each first appears. A misspelling such as `hil` makes another group, and can give a false ◆. To check for one, press `1`, which lists every group with its size.
+
 | Key | What it does |
 |-|-|
 | arrows, `h` `j` `k` `l` | Move. With Shift, or by PgUp and PgDn, move by a screenful |

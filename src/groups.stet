@@ -5,26 +5,51 @@ import ./text_file
 
 pub data Group { name: Text, rows: List<Size> }
 
-pub type BadLine = not_a_pair(line: Int) | no_such_plant(line: Int, name: Text)
+// A group's name, as one line of the file spells it.
+pub data Mention { name: Text, line: Int }
+
+pub type BadLine =
+  | not_a_pair(line: Int)
+  | no_such_plant(line: Int, name: Text)
+  | mixed_case(first: Mention, later: Mention)
 
 pub fn BadLine.message(self) -> Text {
   match self {
     :not_a_pair(line) => "line {line}: expected a plant's name, a tab or a comma, and a group"
     :no_such_plant(line, name) => "line {line}: the alignment has no plant named {name}"
+    :mixed_case(first, later) => {
+      both = [first, later].map(mention => "{mention.name} on line {mention.line}").join(" and ")
+      "the groups {both} differ only in case"
+    }
   }
 }
 
-// Reads lines such as "Quercus_robur,oaks". A misspelled name is refused, since a plant that's
-// silently left out of its group could make a column seem to separate it.
+// Reads lines such as "Quercus_robur,oaks". A slip that can be seen is refused, since a plant
+// that's silently left out of its group could make a column seem to separate it.
 pub fn parse(contents: [u8], aligned: Alignment) -> List<Group> {
-  var rows_by_group = Map<Text, Set<Size>>()
+  // No two groups have names that a search can't tell apart.
+  claim if succeeds {
+    every index, group in result {
+      every earlier in result[..index] { search_key(earlier.name) != search_key(group.name) }
+    }
+  }
+
+  var rows_by_group = Map<Text, Set<Size>>(), first_mentions = Map<Text, Mention>()
   has_comments = not aligned.plants.any(plant => plant.name.starts_with("#"))
   for index, bytes in text_file.lines(contents) {
+    invariant every name, _ in rows_by_group {
+      first_mentions.get(search_key(name)) is some(known) and known.name == name
+    }
+
     line = text_file.decode(bytes)
     if line.is_blank() or (has_comments and line.starts_with("#")) { continue }
     (plant, group) = split_pair(line.trim(), aligned) else fail BadLine.not_a_pair(index + 1)
     rows = rows_named(aligned, plant)
     if rows.is_empty() { fail BadLine.no_such_plant(index + 1, plant) }
+
+    mention = Mention { name: group, line: index + 1 }
+    first = first_mentions.get_or_insert(search_key(group), mention)
+    if first.name != group { fail BadLine.mixed_case(first, mention) }
     rows_by_group.get_or_insert(group, Set()).extend(rows)
   }
 
@@ -55,10 +80,11 @@ fn rows_named(aligned: Alignment, name: Str) -> List<Size> {
 // Evens out what a reader can't tell apart: kinds of spacing, and the ways to save an accent.
 fn as_read(name: Str) -> Text { unicode.nfc(unicode.words(name).join(" ")) }
 
+// A name as a search sees it, which evens out its case too.
+fn search_key(name: Str) -> Text { unicode.name_key(as_read(name)) }
+
 // Whether a name has this text in it, in any case.
-pub fn is_found(name: Str, text: Str) -> Bool {
-  unicode.name_key(as_read(name)).contains(unicode.name_key(as_read(text)))
-}
+pub fn is_found(name: Str, text: Str) -> Bool { search_key(name).contains(search_key(text)) }
 
 // The plants whose names have this text in them.
 pub fn search(aligned: Alignment, text: Str) -> Group {

@@ -1,6 +1,7 @@
 // These tests run the real main on a fake terminal. Time is simulated, so waiting takes no time.
 import sockets { FakeSignals }
 import system { FakeDisk, FakeEnv, FakeLog, FakeStdin, FakeStdout }
+import unicode
 import unix { FakeTerminal }
 
 fn disk_with_alignment() -> FakeDisk {
@@ -148,7 +149,12 @@ test "plants and groups keep their own names, however each file was saved" (
 ) {
   run_as_written()
   if initials.is_empty() { return }
-  members = initials.map(((plant, group)) => ("{Char(u8(plant))}ak", "{Char(u8(group))}land"))
+  drawn = initials.map(((plant, group)) => ("{Char(u8(plant))}ak", "{Char(u8(group))}land"))
+
+  // A file with both Öland and öland is refused, so each group keeps the case that it first had.
+  var spellings = Map<Text, Text>()
+  members: List<(Text, Text)> =
+    drawn.map(((plant, group)) => (plant, spellings.get_or_insert(unicode.lower(group), group)))
   plants = Set.of(members.map(member => member.0)).keys()
   Fs.files["trees.fasta"] = saved(plants.flat_map(name => [">{name}", "A"]), formats.0)
   Fs.files["groups.csv"] = saved(members.map(((plant, group)) => "{plant},{group}"), formats.1)

@@ -290,6 +290,23 @@ test "choosing another group finds its separating columns afresh" {
   expect screen(woodland(), "1\x1b[B\x1b[B\r").has("◆ separates (1 of 3): yard C×1 | fen A×2")
 }
 
+// Returns the choices that the open dialog lists, which are under its input and its divider.
+fn listed(lines: [Text]) -> List<Text> {
+  inside = lines.filter_map(line => line.split_text("│").get(1).map(text => "{text.trim()}"))
+  inside[1..].filter(text => not text.is_empty() and not text.starts_with("─"))
+}
+
+fn three_plants(groups_file: Str) -> App {
+  aligned = fasta.parse(">a\nAA\n>b\nAG\n>c\nCG")
+  named = groups.parse(groups_file, aligned)
+  App.new("test.fasta", aligned, named)
+}
+
+test "a misspelled group is another group, and 1 lists each with its size" {
+  expect listed(screen(three_plants("a,hill\nc,fen\nb,hil"), "1"))
+    == ["hill (1 plant)", "fen (1 plant)", "hil (1 plant)"]
+}
+
 test "without a groups file, a group is the plants whose names share some text" {
   expect screen(opened(tied), "1a\r2e\rn").has("◆ separates (1 of 1): *a* A×2 | *e* G×2")
 }
