@@ -307,6 +307,19 @@ test "a misspelled group is another group, and 1 lists each with its size" {
     == ["hill (1 plant)", "fen (1 plant)", "hil (1 plant)"]
 }
 
+test "a group whose whole name is typed comes first" {
+  state = three_plants("a,subalpine\nb,fen\nc,alpine")
+  expect listed(screen(state, "1Alpine")) == ["alpine (1 plant)", "subalpine (1 plant)"]
+  expect screen(state, "1Alpine\r").has("◆ separates (1 of 1): alpine C×1 | fen A×1")
+}
+
+test "a plant whose whole name is typed comes first, and then one whose first word is" {
+  state = opened(">oak_10\nA\n>oak_1 Kew\nC\n>oak_1\nG\n>oak_11\nT")
+  expect listed(screen(state, "/OAK_1")) == ["oak_1", "oak_1 Kew", "oak_10", "oak_11"]
+  expect screen(state, "/OAK_1\r").has("G at position 1 of 1 in oak_1")
+  expect listed(screen(state, "1oak_1")) == ["*oak_1* (4 plants)"]
+}
+
 test "without a groups file, a group is the plants whose names share some text" {
   expect screen(opened(tied), "1a\r2e\rn").has("◆ separates (1 of 1): *a* A×2 | *e* G×2")
 }
