@@ -1,5 +1,6 @@
 // A Session runs the view with no terminal.
 import extra/tui
+import ./comparison { Side }
 import ./fasta
 import ./groups
 
@@ -424,6 +425,77 @@ test "n visits every column that the spec says separates, in order" (columns: Li
 
   lines = screen(opened_rows(rows), "1x\r2y\rn", (50, 14))
   expect lines.has("No column separates these groups.") == expected.is_empty()
+}
+
+// Names that contain each other. `plain` is a name in small letters and single spaces.
+table Name  | saved: Str         | plain: Str {
+  short     | "öl"               | "öl"
+  recased   | "O\u{308}L"        | "öl"
+  longer    | "Öland"            | "öland"
+  prefixed  | "Sjöland"          | "sjöland"
+  two_words | "öl  Kew"          | "öl kew"
+  no_break  | "Öland\u{a0}Kew"   | "öland kew"
+  last_word | "Kew öl"           | "kew öl"
+  long      | "Öl Kew\u{2009}öl" | "öl kew öl"
+}
+
+// As many as a dialog shows at once.
+type Names = List<Name> where 1 <= it.size <= 10
+
+test "/ lists whole names, then first words, then other matches, and Enter takes the first" (
+  names: Names,
+  wanted: Name,
+  is_typed_plainly: Bool,
+) {
+  var expected = List<Size>()
+  for kind in 0..3 {
+    for row, name in names {
+      is_of_kind = [
+        name.plain == wanted.plain,
+        name.plain.words().first() == wanted.plain,
+        name.plain.contains(wanted.plain),
+      ]
+
+      if is_of_kind[kind] { _ = expected.push_unique(row) }
+    }
+  }
+
+  // Plants may share a name, so each has its own length.
+  state = opened(
+    List
+      .filled_by(names.size, row => {
+        ">{names[row].saved}\n{"A".repeat(row + 1).pad_end(names.size, '-')}\n"
+      })
+      .join("")
+  )
+
+  typed = "/{if is_typed_plainly { wanted.plain } else { wanted.saved }}"
+  first = expected.first() else {
+    expect listed(screen(state, typed)) == ["Nothing matches."]
+    return
+  }
+
+  expect listed(screen(state, typed)) == expected.map(row => "{names[row].saved}")
+  expect screen(state, "{typed}\r").has("A at position 1 of {first + 1} in {names[first].saved}")
+}
+
+test "1 and 2 list the whole name, then other groups, then plants, and Enter takes the first" (
+  drawn: Names,
+  side: Side,
+  is_typed_plainly: Bool,
+) {
+  names = Map.of(drawn, name => ("{name.plain}", name)).values()
+  named = names.map(name => groups.Group { name: name.saved, rows: [0] })
+  for wanted in names {
+    state = App.new("test.fasta", fasta.parse(">{wanted.saved}\nA"), named)
+    typed = if is_typed_plainly { wanted.plain } else { wanted.saved }
+    others = names.filter(name => name != wanted and name.plain.contains(wanted.plain))
+    expected = ["{wanted.saved}"] + others.map(name => "{name.saved}") + ["*{typed}*"]
+    expect listed(screen(state, side.tag + typed)) == expected.map(name => "{name} (1 plant)")
+
+    group_rows = screen(state, "{side.tag}{typed}\r")[4..6]
+    expect beside(group_rows, "{side.tag} {wanted.saved}") == "A"
+  }
 }
 
 test "no keys cause a panic, at any size" (choices: List<u8>, columns: u8, rows: u8) {
