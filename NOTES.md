@@ -1,7 +1,6 @@
 # Notes
 
 ## Open questions
-- **Should a name that's typed in full come first?** Matches are listed in the file's order, so `/oak_1` and Enter goes to oak_10 if that's earlier, and `alpine` may choose subalpine. The list shows which is selected. The alternative is to put an exact match at the top.
 - **Which part of a long name should stay pinned?** Names get at most a third of the screen and lose their ends, which suits GenBank's ids. But on 80 columns, Primula_vulgaris_subsp_sibthorpii_001 and _002 look the same, except in the line for the current plant. The alternatives are to cut the middle, or to add a key that widens the names.
 
 ## Rules that must always hold
@@ -13,6 +12,7 @@
 6. Dimming never hides a letter that differs from the consensus.
 7. Every letter on the screen is beside its own plant's name and under its own column.
 8. No two groups from a file have names that a search can't tell apart.
+9. Typing a plant's whole name under `/`, or a group's under `1` or `2`, and then Enter, gives one of that name.
 
 ## Other rules
 - Letters may be in either case, and are shown in capitals. The IUPAC codes, ? and - are accepted. Anything else, such as a protein's letters or a dot, is refused with its line, and so are sequences of unequal length.
@@ -31,6 +31,7 @@
 - A plant may be in several groups. The mark before its name is 1 or 2 for the chosen group that it's in, or + for both.
 - If the line with the groups' counts is too long, their names are shortened before any count is cut.
 - Searches of names ignore case. They, and the names of groups, also ignore the kind and amount of space between words, and whether an accent was saved as one character or two.
+- `/` lists the plants whose whole name is what's typed, then those whose first word is, and then the other matches. `1` and `2` list the group whose whole name is what's typed, then the other matching groups, and last the plants that share the text. Names are compared as searches compare them, each kind is in the file's order, and each match is listed once.
 - `n` and `N` go round at the alignment's ends, and say so.
 - A jump to a position, a column or a separating column zooms in to the letters. Zooming out stops once the whole alignment fits.
 - No file is ever written. The exit code is 0 after `q`, 1 if a file or the terminal can't be used, 2 for a wrong command line and 130 after Ctrl-C.

@@ -22,7 +22,7 @@ A file in which two groups' names differ only in case, such as `hill` and `Hill`
 | Home, End, `g`, `G` | First and last column, first and last plant |
 | `-` `+` | Zoom out to bands, and back in to letters |
 | `d` | Dim what matches the consensus |
-| `/` | Find a plant by name |
+| `/` | Find a plant by name. A name that's typed in full is listed first, as it is under `1` and `2` |
 | `p` | Go to a position in the current plant's own numbering |
 | `c` | Go to a column |
 | `1` `2` | Choose the two groups |

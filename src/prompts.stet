@@ -70,7 +70,7 @@ fn go_to(edit state: App, kind: Numbering, typed: Str, last: Size) -> Text {
 }
 
 fn ask_plant(edit prompt: Prompt, edit state: App) {
-  rows = groups.search(state.alignment, prompt.typed.trim()).rows
+  rows = groups.ranked_rows(state.alignment, prompt.typed.trim())
   names = rows.map(row => state.alignment.plants[row].name)
   if pick(edit prompt, "Find a plant", "part of its name", names) is some(index) {
     state.go_to_row(rows[index])
@@ -81,7 +81,7 @@ fn ask_plant(edit prompt: Prompt, edit state: App) {
 // Offers the named groups that match what's typed, and then the plants whose names do.
 fn ask_group(edit prompt: Prompt, edit state: App, side: Side) {
   typed = prompt.typed.trim()
-  var offered = state.groups.value.filter(group => groups.is_found(group.name, typed))
+  var offered = groups.ranked_groups(state.groups.value, typed)
   found = groups.search(state.alignment, typed)
   if not typed.is_empty() and not found.rows.is_empty() { offered.push(found) }
 
