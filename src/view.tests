@@ -71,6 +71,37 @@ test "a long name is cut short, and leaves the letters lined up" {
   expect lines.has("Quercus robur… AC") and lines.has("樫の木         AG")
 }
 
+test "w shows long names whole, and then puts them back" {
+  (stem, letters) = ("Primula_vulgaris_subsp_sibthorpii", "ACGT".repeat(50))
+  state = opened(">{stem}_001\n{letters}\n>{stem}_002\n{letters}")
+  to_last_letter = "l".repeat(53)
+  narrow = screen(state, to_last_letter)
+  expect narrow[5..7].all(line => line == "Primula_vulgaris_subsp_s… {letters[..54]}")
+
+  wide = screen(state, "{to_last_letter}w")
+  expect wide[5..7] == ["{stem}_001 {letters[12..54]}", "{stem}_002 {letters[12..54]}"]
+  expect wide[4].ends_with("▼") and wide.has("C at position 54 of 200 in {stem}_001")
+  expect column_on(screen(state, "{to_last_letter}wL")) == 96
+
+  restored = screen(state, "{to_last_letter}wLw")
+  expect restored[5..7].all(line => line == "Primula_vulgaris_subsp_s… {letters[54..108]}")
+  expect column_on(restored) == 96
+}
+
+test "w gives the names two thirds of the screen at most, and never narrows them" {
+  letters = "A".repeat(200)
+  expect screen(opened(">{"x".repeat(100)}\n{letters}"), "w")[5]
+    == "{"x".repeat(51)}… {letters[..27]}"
+  expect beside(screen(opened(">a\n{letters}"), each("", "w")), "a") == letters[..68]
+}
+
+test "w makes room for a tab in a name, and for a group's mark before it" {
+  stem = "Primula_vulgaris_subsp_balearica"[..each(29..=32)]
+  state = opened(">{stem}\t001\nAC\n>{stem}\t002\nAG")
+  lines = screen(state, each("w", "w1001\r"))
+  expect [" 001 AC", " 002 AG"].all(ending => lines.any(line => line.ends_with(ending)))
+}
+
 test "a tiny window says so" {
   expect screen(diagonal(3, 3), "lj", (12, 12)).join(" ").contains("The window is too small.")
 }
