@@ -15,6 +15,7 @@ pub data Model {
   column: Int = 0,
   scale: Int = 1,
   is_dimming: Bool = false,
+  is_widened: Bool = false,
 }
 
 // Makes up from 2 to 45 plants. The even ones are tagged x and the odd ones y, and some of each are
@@ -122,6 +123,19 @@ pub fn bar(part: Int, whole: Int) -> Text {
 }
 
 pub fn Model.width(self) -> Int { @plants[0].letters.size }
+
+// How many of a screen's columns come before the letters.
+pub fn Model.names_width(self, columns: Int) -> Int {
+  mark = if @groups.any(group => group is not none) { "1 " } else { "" }
+  thirds = if @is_widened { 2 } else { 1 }
+  var width = 12
+  while @plants.any(plant => "{mark}{plant.name} ".size > width) {
+    if 3 * (width + 1) > thirds * columns { break }
+    width += 1
+  }
+
+  width
+}
 
 // What the plants with this tag have in a column. Every plant has the empty tag.
 pub fn Model.letters_in(self, column: Int, tag: Str = "") -> Text {
@@ -232,6 +246,7 @@ pub table Key | typed: Str {
   zoom_in     | "+"
   zoom_out    | "-"
   dim         | "d"
+  widen       | "w"
   next        | "n"
   previous    | "N"
 }
@@ -290,6 +305,7 @@ fn Model.press(edit self, key: Key, room: (Int, Int)) {
     :zoom_in => if zoom > 0 { @scale = scales[zoom - 1] }
     :zoom_out => if @width() > @scale * room.0 { @scale = scales[zoom + 1] }
     :dim => @is_dimming = not @is_dimming
+    :widen => @is_widened = not @is_widened
     :next => @seek(1)
     :previous => @seek(-1)
   }

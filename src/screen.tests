@@ -186,6 +186,7 @@ fn check_details(seen: Seen, truth: Model) {
 }
 
 fn check_screen(seen: Seen, truth: Model) {
+  expect seen.left == truth.names_width(seen.lines[0].size)
   bands = bands_on(seen, truth)
   check_rulers(seen, truth, bands)
   check_summaries(seen, truth, bands)
@@ -249,6 +250,14 @@ const tour: List<Step> = [
 test "on a tour that pans, zooms, dims and compares, the screen shows what the file says" {
   seed = each(0..24)
   browse(model.made_up(u16(seed)), seed % 2 == 0, (36, 17), tour)
+}
+
+test "on that tour, it does so too if the names are widened for some of the way" {
+  seed = each(0..14)
+  var steps = copy tour
+  steps.insert(seed / 2, :press(:widen))
+  steps.insert(seed / 2 + 10, :press(:widen))
+  browse(model.made_up(u16(seed)), seed % 2 == 0, (36 + seed, 17), steps)
 }
 
 test "on a screen that's wide enough for them whole, the details are right column after column" {
