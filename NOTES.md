@@ -1,7 +1,6 @@
 # Notes
 
 ## Open questions
-- **Which part of a long name should stay pinned?** Names get at most a third of the screen and lose their ends, which suits GenBank's ids. But on 80 columns, Primula_vulgaris_subsp_sibthorpii_001 and _002 look the same, except in the line for the current plant. The alternatives are to cut the middle, or to add a key that widens the names.
 
 ## Rules that must always hold
 1. A plant's own positions never count its dashes.
@@ -10,7 +9,7 @@
 4. Jumping to the next separating column never skips one.
 5. The consensus is the commonest known letter, and a tie is shown as a tie, never as one winner.
 6. Dimming never hides a letter that differs from the consensus.
-7. Every letter on the screen is beside its own plant's name and under its own column.
+7. At either width of the names, every letter on the screen is beside its own plant's name and under its own column.
 8. No two groups from a file have names that a search can't tell apart.
 9. Typing a plant's whole name under `/`, or a group's under `1` or `2`, and then Enter, gives one of that name.
 
@@ -29,6 +28,8 @@
 - A plant's name is its whole FASTA header. A line of the groups file means every plant with that name or, if there's none, every plant whose name has it as its first word. A name that matches no plant is refused. Blank lines are skipped, and so are lines that start with #, unless some plant's name does too. The group follows a line's last tab, or its last comma if it has no tab outside a plant's whole name. There's no heading row and no quoting.
 - The file's first two groups are compared from the start.
 - A plant may be in several groups. The mark before its name is 1 or 2 for the chosen group that it's in, or + for both.
+- The names start narrow, at a third of the screen at most, but always get 12 columns. A name that doesn't fit loses its end. `w` fits the longest plant's name with its mark, whatever the groups are called, and never narrows the names.
+- After `w`, the cursor keeps its plant and column, and stays in view. The zoom, dimming and groups don't change. Moving by a screenful and zooming out go by the room that's left.
 - If the line with the groups' counts is too long, their names are shortened before any count is cut.
 - Searches of names ignore case. They, and the names of groups, also ignore the kind and amount of space between words, and whether an accent was saved as one character or two.
 - `/` lists the plants whose whole name is what's typed, then those whose first word is, and then the other matches. `1` and `2` list the group whose whole name is what's typed, then the other matching groups, and last the plants that share the text. Names are compared as searches compare them, each kind is in the file's order, and each match is listed once.

@@ -22,6 +22,7 @@ A file in which two groups' names differ only in case, such as `hill` and `Hill`
 | Home, End, `g`, `G` | First and last column, first and last plant |
 | `-` `+` | Zoom out to bands, and back in to letters |
 | `d` | Dim what matches the consensus |
+| `w` | Widen the names to fit the longest, up to two thirds of the screen. Press it again to put them back |
 | `/` | Find a plant by name. A name that's typed in full is listed first, as it is under `1` and `2` |
 | `p` | Go to a position in the current plant's own numbering |
 | `c` | Go to a column |

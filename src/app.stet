@@ -17,6 +17,7 @@ pub type Action =
   | zoom_in
   | zoom_out
   | toggle_dimming
+  | toggle_wide_names
 
 // The state is copied for every key, so whatever is large is Frozen.
 pub type App {
@@ -26,6 +27,7 @@ pub type App {
   pub readonly groups: Frozen<List<Group>>,
   pub readonly comparison: Frozen<Comparison>,
   pub readonly dims_matches: Bool = false,
+  pub readonly has_wide_names: Bool = false,
   // How many columns each cell of the screen stands for.
   pub readonly scale: Count = 1,
   pub readonly row: Size = 0,
@@ -98,6 +100,7 @@ pub fn App.apply(edit self, action: Action, room: Room) {
     :zoom_in => if @scale > 1 { (@scale, @left) = (bands.narrower(@scale), none) }
     :zoom_out => if @band_count() > room.columns { (@scale, @left) = (bands.wider(@scale), none) }
     :toggle_dimming => @dims_matches = not @dims_matches
+    :toggle_wide_names => @has_wide_names = not @has_wide_names
   }
 }
 

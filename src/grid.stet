@@ -19,14 +19,28 @@ pub data Layout { left: Size, top: Size, room: Room }
 
 // Returns none if there's no room for a single letter.
 pub fn lay_out(state: App, columns: Size, rows: Size) -> Layout? {
-  longest = state.alignment.plants.map(plant => unicode.display_width(plant.name)).max()
   chosen = Side.all.count(side => state.comparison.on(side) is not none)
-  tags = if chosen > 0 { 2 } else { 0 }
-  names = tags + (longest else panic("an alignment has plants")) + 1
-  (left, top) = (max(min(names, columns / 3), narrowest_names), rows_above + chosen)
+  (left, top) = (names_width(state, columns, has_tags: chosen > 0), rows_above + chosen)
   room = Room { columns: try Count.of(columns - left), rows: try Count.of(rows - top - rows_below) }
 
   Layout { left, top, room }
+}
+
+// How many of the screen's columns go to the names, with the tags before them and a space after.
+fn names_width(state: App, columns: Size, has_tags: Bool) -> Size {
+  tag = if has_tags { "  " } else { "" }
+  measured = longest_name(state, name => tag.size + unicode.display_width(name))
+  narrow = max(min(measured + 1, columns / 3), narrowest_names)
+  if not state.has_wide_names { return narrow }
+
+  // To show whole, a name needs room for its tabs too, whose width depends on what's before them.
+  drawn = longest_name(state, name => tui.display_width(tag + name))
+  max(min(drawn + 1, columns * 2 / 3), narrow)
+}
+
+fn longest_name(state: App, width_of: fn(Str) -> Size) -> Size {
+  state.alignment.plants.map(plant => width_of(plant.name)).max()
+    else panic("an alignment has plants")
 }
 
 // Where the columns are on the screen. Every row is drawn through this, so they all line up.

@@ -10,6 +10,7 @@ const entries = [
   ("g G", "first and last plant"),
   ("- +", "zoom out to bands, and back in to letters"),
   ("d", "dim what matches the consensus"),
+  ("w", "widen the names, or put them back"),
   ("/", "find a plant by name"),
   ("p", "go to a position in this plant's own numbering"),
   ("c", "go to a column"),

@@ -31,5 +31,6 @@ pub table action_for(key: Key, is_shifted: Bool) -> Action? {
   :char('=') | _    => :zoom_in
   :char('-') | _    => :zoom_out
   :char('d') | _    => :toggle_dimming
+  :char('w') | _    => :toggle_wide_names
   _          | _    => none
 }

@@ -102,6 +102,12 @@ test "w makes room for a tab in a name, and for a group's mark before it" {
   expect [" 001 AC", " 002 AG"].all(ending => lines.any(line => line.ends_with(ending)))
 }
 
+test "after w, whatever is in a name, its end shows if there's room" (middle: Text) {
+  name = "Primula vulgaris {middle.replace("\n", "\t").replace("\r", "\t")} 001"
+  needed = tui.display_width(name) + 1
+  expect screen(opened(">{name}\nAC"), "w", (2 * needed, 12))[5].ends_with(" 001 AC")
+}
+
 test "a tiny window says so" {
   expect screen(diagonal(3, 3), "lj", (12, 12)).join(" ").contains("The window is too small.")
 }
@@ -375,6 +381,7 @@ test "zoomed out, a band is marked if any of its columns separates" {
 test "? lists the keys, and they all fit on a standard terminal" {
   text = screen(woodland(), "?").join("\n")
   expect text.contains("own numbering") and text.contains("R=AG") and not text.contains("…")
+  expect text.contains("widen the names") and text.contains("no known letters")
   expect screen(woodland(), each("?\x1b", "??", "?q")) == screen(woodland(), "")
 }
 
@@ -530,7 +537,7 @@ test "1 and 2 list the whole name, then other groups, then plants, and Enter tak
 }
 
 test "no keys cause a panic, at any size" (choices: List<u8>, columns: u8, rows: u8) {
-  offered = "hjklHJKL0$gGd-+/pc12nN?ao9\r\r\r\x1b\x7f\t"
+  offered = "hjklHJKL0$gGdw-+/pc12nN?ao9\r\r\r\x1b\x7f\t"
   typed = choices.first_items(25).map(choice => "{Char(offered[choice % offered.size])}").join("")
   _ = frame_after(woodland(), typed, (columns % 50, rows % 20))
 }

@@ -43,5 +43,6 @@ fn main() {
     ("G", "in plant499"),
     ("p100000\r", "column 100030:"),
     ("2plant1\r", "55 plants are in both"),
+    ("w/PLANT4\r", "position 100030 of 150000 in plant4"),
   ])
 }
