@@ -75,8 +75,8 @@ test "a misspelled plant in the groups file is refused" {
 }
 
 // Runs the program on three plants and this groups file, and quits if it opens.
-fn run_with_groups(listed: Str) -> u8 {
-  Fs.files["trees.fasta"] = copy ">a\nAA\n>b\nAG\n>c\nCG\n".bytes
+fn run_with_groups(listed: Str, second_plant: Str = "b") -> u8 {
+  Fs.files["trees.fasta"] = copy ">a\nAA\n>{second_plant}\nAG\n>c\nCG\n".bytes
   Fs.files["groups.csv"] = copy listed.bytes
   Env.arguments = ["trees.fasta", "groups.csv"]
   Stdin.after(1s, "q")
@@ -96,6 +96,26 @@ test "a group that's spelled the same on each line keeps all of its plants" {
   run_as_written()
   expect run_with_groups("a,hill\nc,fen\nb,hill\n") == 0
   expect Stdout.out.contains("separates (1 of 1): hill A×2 | fen C×1")
+}
+
+test "a misspelled name with a tab in it is refused in a file that uses commas" {
+  run_as_written()
+  expect run_with_groups("a,hill\nc,fen\nb\tKwe,hill\n", "b\tKew") == 1
+  expect Log.lines == [
+    "seqview: groups.csv: line 1 is split at a comma, but line 3 at a tab. Use one or the other, and check the spelling of any name that has a tab in it",
+  ]
+}
+
+test "a name with a tab in it that's spelled rightly is in its group" {
+  run_as_written()
+  expect run_with_groups("a,hill\nc,fen\nb\tKew,hill\n", "b\tKew") == 0
+  expect Stdout.out.contains("separates (1 of 1): hill A×2 | fen C×1")
+}
+
+test "in a file that uses tabs, a group's name may have a comma" {
+  run_as_written()
+  expect run_with_groups("a\thill, north\nc\tfen\n", "b\tKew") == 0
+  expect Stdout.out.contains("separates (1 of 2): hill, north A×1 | fen C×1")
 }
 
 test "the demo has 300 plants, and columns that separate its groups" {
