@@ -88,6 +88,35 @@ test "whatever is in a plant's name, its line puts it in its group" (
     })
 }
 
+type Split = at_comma | at_tab | skipped
+
+// Lines that would each be accepted alone.
+table Line        | text: Str              | split: Split {
+  comma           | "a,hill"               | :at_comma
+  comma_and_space | "\ta\t,hill\t"         | :at_comma
+  tab_in_name     | "b\tKew,hill"          | :at_comma
+  comma_in_name   | "c, wild,fen"          | :at_comma
+  tab             | "a\thill"              | :at_tab
+  two_tabs        | "b\tKew\thill"         | :at_tab
+  comma_in_group  | "c, wild\thill, north" | :at_tab
+  misspelled      | "b\tKwe,hill"          | :at_tab
+  comment         | "# plant\tgroup"       | :skipped
+  other_comment   | "# plant,group"        | :skipped
+  blank           | "\t"                   | :skipped
+}
+
+test "a file opens just if all of its lines are split the same way" (lines: List<Line>) {
+  aligned = fasta.parse(">a\nA\n>b\tKew\nA\n>c, wild\nA")
+  message = refusal(lines.map(line => line.text).join("\n"), aligned)
+  first_comma = lines.find_where(line => line.split is :at_comma)
+  first_tab = lines.find_where(line => line.split is :at_tab)
+  if first_comma is some(comma) and first_tab is some(tab) {
+    expect message.starts_with("line {comma + 1} is split at a comma, but line {tab + 1} at a tab")
+  } else {
+    expect message == ""
+  }
+}
+
 expect read_groups("oak,old\noka,old") fails BadLine.no_such_plant(2, "oka")
 expect read_groups(each("oak", "oak,", ",old", "oak\t")) fails BadLine.not_a_pair(1)
 
