@@ -26,6 +26,7 @@
 - Percentages round down, so 100% means all.
 - Groups come from a second file, or from a piece of text that the plants' names share.
 - A plant's name is its whole FASTA header. A line of the groups file means every plant with that name or, if there's none, every plant whose name has it as its first word. A name that matches no plant is refused. Blank lines are skipped, and so are lines that start with #, unless some plant's name does too. The group follows a line's last tab, or its last comma if it has no tab outside a plant's whole name. There's no heading row and no quoting.
+- A groups file that has lines split at a tab and lines split at a comma is refused with the first line of each kind. If a file has several faults, only the first is reported.
 - The file's first two groups are compared from the start.
 - A plant may be in several groups. The mark before its name is 1 or 2 for the chosen group that it's in, or + for both.
 - The names start narrow, at a third of the screen at most, but always get 12 columns. A name that doesn't fit loses its end. `w` fits the longest plant's name with its mark, whatever the groups are called, and never narrows the names.

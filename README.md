@@ -6,7 +6,7 @@ A terminal browser for hundreds of aligned gene sequences. It shows how well the
     tmp/main --demo     # 300 made-up primroses. Try d, then n, then - a few times
 
 ## Your own plants
-Give it DNA or RNA in aligned FASTA. You may add a file of groups, with a line for each plant: its name, a tab or a comma, and its group.
+Give it DNA or RNA in aligned FASTA. You may add a file of groups, with a line for each plant: its name, a tab or a comma, and its group. A file uses one or the other, and is refused if some lines use a tab and others a comma.
 
     printf '>oak_1\nAC--GTAC\n>oak_2\nAC--GTAT\n>ash_1\nACTTGCAC\n>ash_2\nACTTGCNC\n' > trees.fasta
     printf 'oak_1,hill\noak_2,hill\nash_1,fen\nash_2,fen\n' > trees.csv

@@ -12,6 +12,7 @@ pub type BadLine =
   | not_a_pair(line: Int)
   | no_such_plant(line: Int, name: Text)
   | mixed_case(first: Mention, later: Mention)
+  | mixed_separators(comma_line: Int, tab_line: Int)
 
 pub fn BadLine.message(self) -> Text {
   match self {
@@ -20,6 +21,10 @@ pub fn BadLine.message(self) -> Text {
     :mixed_case(first, later) => {
       both = [first, later].map(mention => "{mention.name} on line {mention.line}").join(" and ")
       "the groups {both} differ only in case"
+    }
+    :mixed_separators(comma_line, tab_line) => {
+      advice = "Use one or the other, and check the spelling of any name that has a tab in it"
+      "line {comma_line} is split at a comma, but line {tab_line} at a tab. {advice}"
     }
   }
 }
@@ -35,6 +40,7 @@ pub fn parse(contents: [u8], aligned: Alignment) -> List<Group> {
   }
 
   var rows_by_group = Map<Text, Set<Size>>(), first_mentions = Map<Text, Mention>()
+  var first_splits = Map<Ascii, Int>()  // the line where each separator was first used
   has_comments = not aligned.plants.any(plant => plant.name.starts_with("#"))
   for index, bytes in text_file.lines(contents) {
     invariant every name, _ in rows_by_group {
@@ -43,7 +49,13 @@ pub fn parse(contents: [u8], aligned: Alignment) -> List<Group> {
 
     line = text_file.decode(bytes)
     if line.is_blank() or (has_comments and line.starts_with("#")) { continue }
-    (plant, group) = split_pair(line.trim(), aligned) else fail BadLine.not_a_pair(index + 1)
+    separator: Ascii = if is_tab_separated(line.trim(), aligned) { '\t' } else { ',' }
+    (plant, group) = split_pair(line.trim(), separator) else fail BadLine.not_a_pair(index + 1)
+    _ = first_splits.get_or_insert(separator, index + 1)
+    if first_splits.get(',') is some(comma_line) and first_splits.get('\t') is some(tab_line) {
+      fail BadLine.mixed_separators(comma_line, tab_line)
+    }
+
     rows = rows_named(aligned, plant)
     if rows.is_empty() { fail BadLine.no_such_plant(index + 1, plant) }
 
@@ -57,8 +69,8 @@ pub fn parse(contents: [u8], aligned: Alignment) -> List<Group> {
 }
 
 // The last separator counts, since names from GenBank often have commas.
-fn split_pair(line: Str, aligned: Alignment) -> (Str, Text)? {
-  (before, after) = line.cut_last(if is_tab_separated(line, aligned) { '\t' } else { ',' })
+fn split_pair(line: Str, separator: Ascii) -> (Str, Text)? {
+  (before, after) = line.cut_last(separator)
   (plant, group) = (before.trim(), as_read(try after))
   if plant.is_empty() or group.is_empty() { none } else { (plant, group) }
 }

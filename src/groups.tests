@@ -14,7 +14,9 @@ fn refusal(contents: Str, aligned: Alignment) -> Text {
   ""
 }
 
-expect read_groups("oak 2,old\nelm 1\tyoung\noak , old\n") == ["old [0, 1]", "young [3]"]
+expect read_groups("oak 2,old\nelm 1,young\noak , old\n") == ["old [0, 1]", "young [3]"]
+expect read_groups("oak 2\told\nelm 1\tyoung\noak \t old\n") == ["old [0, 1]", "young [3]"]
+expect read_groups("oak 2,old\nelm 1\tyoung\noak , old\n") fails BadLine.mixed_separators(1, 2)
 expect read_groups("\u{feff}# plant,group\r\n\r\noak,old\r\noak,old\r\n") == ["old [0]"]
 expect read_groups("# plant,group\roak,old\relm 1,young\r") == ["old [0]", "young [3]"]
 expect read_groups("").is_empty()
