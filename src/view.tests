@@ -144,6 +144,24 @@ test "a position that the plant lacks is refused, and the cursor stays" {
   expect lines.has("A at position 1 of 12 in oak")
 }
 
+test "a comma that doesn't separate thousands is refused, and the cursor stays" {
+  (typed, notice) = each(
+    ("p1,5", "There's no position 1,5. This plant has 2000."),
+    ("p,150", "There's no position ,150. This plant has 2000."),
+    ("p1,,500", "There's no position 1,,500. This plant has 2000."),
+    ("p15,00", "There's no position 15,00. This plant has 2000."),
+    ("p+1,500", "There's no position +1,500. This plant has 2000."),
+    ("c15,", "There's no column 15,. The alignment has 2000."),
+  )
+  lines = screen(opened(">oak\n{"ACGT".repeat(500)}"), "{typed}\r")
+  expect column_on(lines) == 1 and lines.has(notice)
+}
+
+test "a comma may separate thousands" {
+  typed = each("p1,500", "p1500", "p+1500", "c1,500")
+  expect column_on(screen(opened(">oak\n{"ACGT".repeat(500)}"), "{typed}\r")) == 1500
+}
+
 test "a column past the end is refused, and the next key clears the notice" {
   expect screen(opened(gappy), "c19\r").has("There's no column 19. The alignment has 18.")
   expect screen(opened(gappy), "c19\rh") == screen(opened(gappy), "")
