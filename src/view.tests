@@ -162,6 +162,21 @@ test "a comma may separate thousands" {
   expect column_on(screen(opened(">oak\n{"ACGT".repeat(500)}"), "{typed}\r")) == 1500
 }
 
+test "wherever an answer has commas, it moves the cursor just if they separate thousands" {
+  (key, size) = (each("p", "c"), each(1..=9))
+  for commas in 0..(1 << size) {
+    shape = List.filled_by(size, at => ["1", ","][(commas >> at) & 1]).join("")
+    is_valid = not shape.has(',') or shape.replace(",", "").to_int()?.with_commas() == shape
+
+    // With zeros before it, the number is 7 however many digits it has.
+    (before, after) = shape.cut_last('1')
+    typed = if after is some(rest) { "{before.replace("1", "0")}7{rest}" } else { shape }
+    lines = screen(diagonal(1, 9), "{key}{typed}\r", (30, 10))
+    expect (typed, column_on(lines)) == (typed, if is_valid { 7 } else { 1 })
+    expect lines[9].starts_with("There's no ") == not is_valid
+  }
+}
+
 test "a column past the end is refused, and the next key clears the notice" {
   expect screen(opened(gappy), "c19\r").has("There's no column 19. The alignment has 18.")
   expect screen(opened(gappy), "c19\rh") == screen(opened(gappy), "")
