@@ -34,6 +34,7 @@
 - If the line with the groups' counts is too long, their names are shortened before any count is cut.
 - Searches of names ignore case. They, and the names of groups, also ignore the kind and amount of space between words, and whether an accent was saved as one character or two.
 - `/` lists the plants whose whole name is what's typed, then those whose first word is, and then the other matches. `1` and `2` list the group whose whole name is what's typed, then the other matching groups, and last the plants that share the text. Names are compared as searches compare them, each kind is in the file's order, and each match is listed once.
+- `p` and `c` take commas only as thousands separators: one to three digits, and then groups of exactly three, each after a comma. Any other use gets the usual notice, and the cursor stays.
 - `n` and `N` go round at the alignment's ends, and say so.
 - A jump to a position, a column or a separating column zooms in to the letters. Zooming out stops once the whole alignment fits.
 - No file is ever written. The exit code is 0 after `q`, 1 if a file or the terminal can't be used, 2 for a wrong command line and 130 after Ctrl-C.

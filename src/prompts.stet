@@ -59,7 +59,7 @@ fn ask_number(edit prompt: Prompt, edit state: App, kind: Numbering) {
 // Returns a notice, which is empty unless the answer is refused.
 fn go_to(edit state: App, kind: Numbering, typed: Str, last: Size) -> Text {
   if typed.is_empty() { return "" }
-  has_moved = typed.replace(",", "").to_int() is some(number) and match kind {
+  has_moved = parse_number(typed) is some(number) and match kind {
     :position => state.go_to_position(number)
     :column => state.go_to_column_number(number)
   }
@@ -67,6 +67,16 @@ fn go_to(edit state: App, kind: Numbering, typed: Str, last: Size) -> Text {
   if has_moved { return "" }
   owner = if kind is :position { "This plant" } else { "The alignment" }
   "There's no {kind.name} {typed}. {owner} has {last}."
+}
+
+// Commas may only separate thousands, so that a slip such as 1,5 isn't taken for 15.
+fn parse_number(typed: Str) -> Int? {
+  (leading, some(rest)) = typed.cut(',') else return typed.to_int()
+  is_grouped = 1 <= leading.size <= 3
+    and leading.bytes.all(byte => byte.is_digit())
+    and rest.split(',').all(digits => digits.size == 3)
+
+  if is_grouped { typed.replace(",", "").to_int() } else { none }
 }
 
 fn ask_plant(edit prompt: Prompt, edit state: App) {
