@@ -391,6 +391,12 @@ test "a plant whose whole name is typed comes first, and then one whose first wo
   expect listed(screen(state, "1oak_1")) == ["*oak_1* (4 plants)"]
 }
 
+test "a tab in a plant's name can be typed as Tab or as a space, or pasted" {
+  typed = each("b\tKew", "b Kew", "\x1b[200~b\tKew\x1b[201~")
+  lines = screen(opened(">bKew\nT\n>b\tKew 2\nA\n>b\tKew\nC"), "/{typed}\r")
+  expect lines.any(line => line.starts_with("C at position 1 "))
+}
+
 test "without a groups file, a group is the plants whose names share some text" {
   expect screen(opened(tied), "1a\r2e\rn").has("◆ separates (1 of 1): *a* A×2 | *e* G×2")
 }
