@@ -575,6 +575,15 @@ test "1 and 2 list the whole name, then other groups, then plants, and Enter tak
   }
 }
 
+test "whichever key is in a plant's name, typing the name goes to that plant" {
+  for code in 0..127 {
+    key = Char(u8(code))
+    if not key is '\t' | ' '..='~' { continue }
+    state = opened(">ab\nT\n>a{key}bc\nA\n>a{key}b\nC")
+    expect (code, screen(state, "/a{key}b\r", (40, 14))[11][..1]) == (code, "C")
+  }
+}
+
 test "no keys cause a panic, at any size" (choices: List<u8>, columns: u8, rows: u8) {
   offered = "hjklHJKL0$gGdw-+/pc12nN?ao9\r\r\r\x1b\x7f\t"
   typed = choices.first_items(25).map(choice => "{Char(offered[choice % offered.size])}").join("")
