@@ -32,7 +32,7 @@
 - The names start narrow, at a third of the screen at most, but always get 12 columns. A name that doesn't fit loses its end. `w` fits the longest plant's name with its mark, whatever the groups are called, and never narrows the names.
 - After `w`, the cursor keeps its plant and column, and stays in view. The zoom, dimming and groups don't change. Moving by a screenful and zooming out go by the room that's left.
 - If the line with the groups' counts is too long, their names are shortened before any count is cut.
-- Searches of names ignore case. They, and the names of groups, also ignore the kind and amount of space between words, and whether an accent was saved as one character or two.
+- Searches of names ignore case. They, and the names of groups, also ignore the kind and amount of space between words, and whether an accent was saved as one character or two. In a search, the Tab key adds a space at the end.
 - `/` lists the plants whose whole name is what's typed, then those whose first word is, and then the other matches. `1` and `2` list the group whose whole name is what's typed, then the other matching groups, and last the plants that share the text. Names are compared as searches compare them, each kind is in the file's order, and each match is listed once.
 - `p` and `c` take commas only as thousands separators: one to three digits, and then groups of exactly three, each after a comma. Any other use gets the usual notice, and the cursor stays.
 - `n` and `N` go round at the alignment's ends, and say so.

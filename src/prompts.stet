@@ -108,6 +108,9 @@ fn pick(edit prompt: Prompt, title: Str, placeholder: Str, choices: [Text]) -> S
   var picked: Size? = none
   ui.dialog("picker", title, width: :percent(80), height: :percent(70), () => {
     is_entered = ui.text_input("search", edit prompt.typed, placeholder: placeholder)
+
+    // The input ignores Tab, but a name may have one, which a search takes for a space.
+    if ui.is_pressed(:tab) { prompt.typed.add(" ") }
     if ui.has_changed("typed", prompt.typed) { prompt.selected = 0 }
     ui.separator()
     if choices.is_empty() and not prompt.typed.is_blank() {
