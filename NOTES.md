@@ -1,6 +1,7 @@
 # Notes
 
 ## Open questions
+- **Should case decide between plants named `Oak` and `oak`?** Names are compared as searches compare them, so both are whole matches, and `/oak` and Enter goes to whichever is earlier in the file. The alternative is to put the one that's spelled exactly as typed first.
 
 ## Rules that must always hold
 1. A plant's own positions never count its dashes.

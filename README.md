@@ -45,13 +45,15 @@ For every alignment:
 - **Nothing is stale or partial.** The stored consensus and counts, of the whole alignment and of each chosen group, come from all of its plants, and the separating columns are those of the groups now chosen. Choosing a group leaves the other one alone.
 - **What a cell shows, given its columns.** Zoomed in, a plant's cell has that plant's letter, and a consensus cell, a group's too, has the right letter and is highlighted exactly when it's a tie. At any zoom, a plant's cell is faint only if every letter under it is its column's outright winner, dashes aside. A full agreement bar, a group's too, never covers a column whose known letters disagree.
 - **The window and the rulers.** The cursor is always on a cell of the alignment. The window's columns include the cursor's, and none is skipped or repeated. A number on the upper ruler is one of its cell's columns, and one on the lower ruler is a position that the plant has in that cell.
+- **Names.** No two groups from a file have the same name as a search sees it. The list of plants for `/` and the list of named groups for `1` and `2` have every match. If what's typed is a whole name, one of that name is first.
 
 These proofs stop at the answer for each cell or number. Putting it in its place on the screen is only tested. They also take the tables of IUPAC codes and of the bars' symbols as given, and are about calls that return: a bad index or an overflow that the compiler can't rule out is checked at run time, and would panic.
 
 ## What's only tested
-- Reading the two files, which plants a groups file puts in a group, and how a name is matched.
-- The keys, and reading what's typed.
-- Placing everything on the screen, including that each letter is beside its plant's name and under its column.
+- Reading the two files, including that a good groups file opens, that one which mixes tabs and commas is refused, and which plants it puts in a group.
+- How a search evens out case, spacing and accents, and the order of the other matches.
+- The keys, reading what's typed, and that Enter takes the choice that's selected.
+- Placing everything on the screen, including how wide the names are, and that at either width each letter is beside its plant's name and under its column.
 - The ◆ marks, the lines under the grid, and which numbers the rulers pick.
 - That matching letters do get dimmed, and that each bar's height comes from the right counts, beyond what's said above.
 
