@@ -1,7 +1,7 @@
 # Notes
 
 ## Open questions
-- **Should case decide between plants named `Oak` and `oak`?** Names are compared as searches compare them, so both are whole matches, and `/oak` and Enter goes to whichever is earlier in the file. The alternative is to put the one that's spelled exactly as typed first.
+None.
 
 ## Rules that must always hold
 1. A plant's own positions never count its dashes.
@@ -13,6 +13,9 @@
 7. At either width of the names, every letter on the screen is beside its own plant's name and under its own column.
 8. No two groups from a file have names that a search can't tell apart.
 9. Typing a plant's whole name under `/`, or a group's under `1` or `2`, and then Enter, gives one of that name.
+10. Every consensus, count of letters, ◆ and ◇ is what it would be if the plants set aside weren't there. Bringing them back restores it.
+11. Every column that nearly separates is marked ◇, and no other. Its number is truly the fewest.
+12. No suspect is left out, and no other plant is named.
 
 ## Other rules
 - Letters may be in either case, and are shown in capitals. The IUPAC codes, ? and - are accepted. Anything else, such as a protein's letters or a dot, is refused with its line, and so are sequences of unequal length.
@@ -29,13 +32,20 @@
 - A plant's name is its whole FASTA header. A line of the groups file means every plant with that name or, if there's none, every plant whose name has it as its first word. A name that matches no plant is refused. Blank lines are skipped, and so are lines that start with #, unless some plant's name does too. The group follows a line's last tab, or its last comma if it has no tab outside a plant's whole name. There's no heading row and no quoting.
 - A groups file that has lines split at a tab and lines split at a comma is refused with the first line of each kind. If a file has several faults, only the first is reported.
 - The file's first two groups are compared from the start.
-- A plant may be in several groups. The mark before its name is 1 or 2 for the chosen group that it's in, or + for both.
+- A plant may be in several groups. The mark before its name is 1 or 2 for the chosen group that it's in, or + for both. A plant that's set aside has x in its place, even with no group chosen.
 - The names start narrow, at a third of the screen at most, but always get 12 columns. A name that doesn't fit loses its end. `w` fits the longest plant's name with its mark, whatever the groups are called, and never narrows the names.
 - After `w`, the cursor keeps its plant and column, and stays in view. The zoom, dimming and groups don't change. Moving by a screenful and zooming out go by the room that's left.
-- If the line with the groups' counts is too long, their names are shortened before any count is cut.
+- If a line with the groups' counts is too long, under the grid or in `m`, their names are shortened before any count is cut.
 - Searches of names ignore case. They, and the names of groups, also ignore the kind and amount of space between words, and whether an accent was saved as one character or two. In a search, the Tab key adds a space at the end.
 - `/` lists the plants whose whole name is what's typed, then those whose first word is, and then the other matches. `1` and `2` list the group whose whole name is what's typed, then the other matching groups, and last the plants that share the text. Names are compared as searches compare them, each kind is in the file's order, and each match is listed once.
+- Of plants named `Oak` and `oak`, the earlier in the file comes first, whichever is typed.
 - `p` and `c` take commas only as thousands separators: one to three digits, and then groups of exactly three, each after a comma. Any other use gets the usual notice, and the cursor stays.
-- `n` and `N` go round at the alignment's ends, and say so.
-- A jump to a position, a column or a separating column zooms in to the letters. Zooming out stops once the whole alignment fits.
+- `n` and `N` visit only ◆. They go round at the alignment's ends, and say so. Where there's no ◆ but there are ◇, their notice says how many, and points to `m`.
+- A plant that's set aside counts for nothing in the consensus, agreement and coverage rows, the groups' rows and sizes, the counts under the grid, or whether a column separates. It keeps its row, letters and own positions, `/` still finds it, and its dimming and bars go by the consensus of the others.
+- Any number of plants may be aside, and they stay so when other groups are chosen. The heading counts them among the plants, and then says how many are aside. Where none is left to count, the counts say "no plants". `x` and `X` don't change the cursor's plant or column, or the zoom.
+- A column that doesn't separate nearly does if setting aside at most the limit's number of further plants would make it separate, while each group keeps more than half of the known letters that it now has there. A plant in both groups counts as one plant. The column's suspects are the plants of every smallest such set.
+- Zoomed out, a band shows ◆ if it has one, and otherwise ◇ if it has one.
+- The limit starts at 3, and `t` takes one from 0 to 99, with or without groups. An empty answer changes nothing, and any other is refused with a notice.
+- `m` lists the ◆ and ◇ columns in order. `s` lists each suspect once, by its number of ◇ columns, with the highest first and ties in the file's order. Both open on their first line, and an empty one says so. Until both groups are chosen, their keys give the notice that `n` gives.
+- A jump to a position, a column or a separating column, or from `m` or `s`, zooms in to the letters. Zooming out stops once the whole alignment fits.
 - No file is ever written. The exit code is 0 after `q`, 1 if a file or the terminal can't be used, 2 for a wrong command line and 130 after Ctrl-C.
