@@ -391,6 +391,12 @@ test "a plant whose whole name is typed comes first, and then one whose first wo
   expect listed(screen(state, "1oak_1")) == ["*oak_1* (4 plants)"]
 }
 
+test "of two plants whose names differ only in case, the earlier comes first" {
+  (earlier, later) = each(("Oak", "oak"), ("oak", "Oak"))
+  lines = screen(opened(">{earlier}\nA\n>{later}\nC"), "j/{each("Oak", "oak")}\r")
+  expect lines.has("A at position 1 of 1 in {earlier}")
+}
+
 test "a tab in a plant's name can be typed as Tab or as a space, or pasted" {
   typed = each("b\tKew", "b Kew", "\x1b[200~b\tKew\x1b[201~")
   lines = screen(opened(">bKew\nT\n>b\tKew 2\nA\n>b\tKew\nC"), "/{typed}\r")
