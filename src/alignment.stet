@@ -49,6 +49,13 @@ pub fn Alignment.all_rows(self) -> List<Size> {
   List.filled_by(@plants.size, row => row)
 }
 
+// The rows that still count once some plants are set aside.
+pub fn without(rows: [Size], aside: [Size]) -> List<Size> {
+  claim every row: Size { result.has(row) == (rows.has(row) and not aside.has(row)) }
+
+  rows.filter(row => not aside.has(row))
+}
+
 // Returns what the plants in these rows have in one column.
 pub fn Alignment.cells(self, rows: [Size], column: Size) -> List<Letter> {
   require column < @width and every row in rows { row < @plants.size }

@@ -18,6 +18,8 @@ pub type Action =
   | zoom_out
   | toggle_dimming
   | toggle_wide_names
+  | toggle_aside  // the current plant
+  | bring_all_back
 
 // The state is copied for every key, so whatever is large is Frozen.
 pub type App {
@@ -26,6 +28,8 @@ pub type App {
   pub readonly profile: Frozen<List<Summary>>,
   pub readonly groups: Frozen<List<Group>>,
   pub readonly comparison: Frozen<Comparison>,
+  // The rows of the plants that are set aside.
+  pub readonly aside: List<Size> = [],
   pub readonly dims_matches: Bool = false,
   pub readonly has_wide_names: Bool = false,
   // How many columns each cell of the screen stands for.
@@ -38,18 +42,22 @@ pub type App {
 }
   // The cursor is always on a cell of the alignment.
   claim @row < @alignment.plants.size and @column < @alignment.width
-  // What's stored always belongs to the plants that it's shown for.
-  claim consensus.is_profile_of(@profile, @alignment, @alignment.all_rows())
-  claim @comparison.is_up_to_date(@alignment)
+  // What's stored always belongs to the plants that it's shown for, less those that are aside.
+  claim consensus.is_profile_of(
+    @profile,
+    @alignment,
+    alignment.without(@alignment.all_rows(), @aside),
+  )
+  claim @comparison.is_up_to_date(@alignment, @aside)
 
 // The first two groups start out being compared.
 pub fn App.new(title: Str, take aligned: Alignment, take named: List<Group> = []) -> App {
-  claim result.alignment.plants == (old aligned).plants
+  claim result.alignment.plants == (old aligned).plants and result.aside.is_empty()
 
   profile = Frozen.of(consensus.profile(aligned, aligned.all_rows()))
-  var compared = Comparison.new(aligned, none, none)
+  var compared = Comparison.new(aligned, [], none, none)
   for index, group in named.first_items(2) {
-    compared = compared.choosing(aligned, Side.all[index], group)
+    compared = compared.choosing(aligned, [], Side.all[index], group)
   }
 
   App {
@@ -63,6 +71,9 @@ pub fn App.new(title: Str, take aligned: Alignment, take named: List<Group> = []
 
 // The plant that the cursor is on.
 pub fn App.plant(self) -> read Plant { @alignment.plants[@row] }
+
+// The rows of the plants that aren't set aside.
+pub fn App.counted(self) -> List<Size> { alignment.without(@alignment.all_rows(), @aside) }
 
 fn App.band_count(self) -> Size { @alignment.width.ceil_div(@scale) }
 
@@ -87,6 +98,23 @@ pub fn App.columns_shown(self, room: Room) -> List<Span> {
 }
 
 pub fn App.apply(edit self, action: Action, room: Room) {
+  // Only two actions change which plants are aside, and they leave the cursor and the zoom alone.
+  claim every row: Size {
+    @aside.has(row) == match action {
+      :toggle_aside => (old @aside).has(row) != (row == old @row)
+      :bring_all_back => false
+      else => (old @aside).has(row)
+    }
+  }
+
+  claim if action is :toggle_aside | :bring_all_back {
+    @row == old @row and @column == old @column and @scale == old @scale
+  }
+
+  claim every side: Side {
+    @comparison.on(side)?.group == (old @comparison).on(side)?.group
+  }
+
   shown = @window(room)
   (@left, @top) = (shown.bands.first, shown.rows.first)
   match action {
@@ -101,7 +129,18 @@ pub fn App.apply(edit self, action: Action, room: Room) {
     :zoom_out => if @band_count() > room.columns { (@scale, @left) = (bands.wider(@scale), none) }
     :toggle_dimming => @dims_matches = not @dims_matches
     :toggle_wide_names => @has_wide_names = not @has_wide_names
+    :toggle_aside if @aside.has(@row) => @set_aside(alignment.without(@aside, [@row]))
+    :toggle_aside => @set_aside(@aside + [@row])
+    :bring_all_back => if not @aside.is_empty() { @set_aside([]) }
   }
+}
+
+// Works everything out again without these plants, and with all of the others.
+fn App.set_aside(edit self, take rows: List<Size>) {
+  @profile =
+    Frozen.of(consensus.profile(@alignment, alignment.without(@alignment.all_rows(), rows)))
+  @comparison = Frozen.of(@comparison.recounting(@alignment, rows))
+  @aside = rows
 }
 
 // Goes to a position in the current plant's own numbering. Returns false if it has no such
@@ -136,7 +175,9 @@ pub fn App.choose(edit self, side: Side, take group: Group) {
     other == side or @comparison.on(other) == (old @comparison).on(other)
   }
 
-  @comparison = Frozen.of(@comparison.choosing(@alignment, side, group))
+  claim @aside == old @aside
+
+  @comparison = Frozen.of(@comparison.choosing(@alignment, @aside, side, group))
 }
 
 // Returns false if no column separates the groups.

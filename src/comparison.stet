@@ -1,4 +1,5 @@
-// The two groups that the user has chosen, and what's worked out about them when she chooses.
+// The two groups that the user has chosen, and what's worked out about them when she chooses or
+// sets a plant aside.
 import ./alignment { Alignment }
 import ./consensus { Summary }
 import ./groups { Group }
@@ -9,27 +10,36 @@ pub table Side | tag: Str {
   second       | "2"
 }
 
-pub data Chosen { group: Group, profile: List<Summary> }
+// The group keeps all of its plants, and `counted` has the rows of those that aren't set aside.
+pub data Chosen { group: Group, counted: List<Size>, profile: List<Summary> }
 
 pub data Comparison { first: Chosen?, second: Chosen?, separating: List<Bool> }
 
-spec fn has_own_profile(choice: Chosen?, aligned: Alignment) -> Bool {
+spec fn has_own_profile(choice: Chosen?, aligned: Alignment, aside: [Size]) -> Bool {
   if choice is some(chosen) {
-    consensus.is_profile_of(chosen.profile, aligned, chosen.group.rows)
+    chosen.counted == alignment.without(chosen.group.rows, aside)
+      and consensus.is_profile_of(chosen.profile, aligned, chosen.counted)
   }
 }
 
-// Whether the profiles and `separating` are right for these groups. No column separates until both
-// are chosen.
-pub spec fn Comparison.is_up_to_date(self, aligned: Alignment) -> Bool {
-  has_own_profile(@first, aligned)
-    and has_own_profile(@second, aligned)
+fn Chosen.new(aligned: Alignment, aside: [Size], take group: Group) -> Chosen {
+  claim has_own_profile(result, aligned, aside) and result.group == old group
+
+  counted = alignment.without(group.rows, aside)
+  Chosen { profile: consensus.profile(aligned, counted), group, counted }
+}
+
+// Whether the profiles and `separating` are right for these groups, without the plants that are
+// aside. No column separates until both are chosen.
+pub spec fn Comparison.is_up_to_date(self, aligned: Alignment, aside: [Size]) -> Bool {
+  has_own_profile(@first, aligned, aside)
+    and has_own_profile(@second, aligned, aside)
     and @separating.size == aligned.width
     and if @first is some(one) and @second is some(other) {
       every column, is_separating in @separating {
         is_separating == separation.separates(
-          aligned.cells(one.group.rows, column),
-          aligned.cells(other.group.rows, column),
+          aligned.cells(one.counted, column),
+          aligned.cells(other.counted, column),
         )
       }
     } else {
@@ -37,13 +47,18 @@ pub spec fn Comparison.is_up_to_date(self, aligned: Alignment) -> Bool {
     }
 }
 
-pub fn Comparison.new(aligned: Alignment, take first: Chosen?, take second: Chosen?) -> Comparison {
-  proved require has_own_profile(first, aligned) and has_own_profile(second, aligned)
-  claim result.is_up_to_date(aligned)
+pub fn Comparison.new(
+  aligned: Alignment,
+  aside: [Size],
+  take first: Chosen?,
+  take second: Chosen?,
+) -> Comparison {
+  proved require has_own_profile(first, aligned, aside) and has_own_profile(second, aligned, aside)
+  claim result.is_up_to_date(aligned, aside)
   claim result.first == old first and result.second == old second
 
   separating = if first is some(one) and second is some(other) {
-    separation.by_column(aligned, one.group.rows, other.group.rows)
+    separation.by_column(aligned, one.counted, other.counted)
   } else {
     List.filled(aligned.width, false)
   }
@@ -51,17 +66,33 @@ pub fn Comparison.new(aligned: Alignment, take first: Chosen?, take second: Chos
   Comparison { first, second, separating }
 }
 
-pub fn Comparison.choosing(self, aligned: Alignment, side: Side, take group: Group) -> Comparison {
-  proved require @is_up_to_date(aligned)
-  claim result.is_up_to_date(aligned)
+pub fn Comparison.choosing(
+  self,
+  aligned: Alignment,
+  aside: [Size],
+  side: Side,
+  take group: Group,
+) -> Comparison {
+  proved require @is_up_to_date(aligned, aside)
+  claim result.is_up_to_date(aligned, aside)
   claim result.on(side) is some(chosen) and chosen.group == old group
   claim every other: Side { other == side or result.on(other) == @on(other) }
 
-  chosen = Chosen { profile: consensus.profile(aligned, group.rows), group }
+  chosen = Chosen.new(aligned, aside, group)
   match side {
-    :first => Comparison.new(aligned, chosen, copy @second)
-    :second => Comparison.new(aligned, copy @first, chosen)
+    :first => Comparison.new(aligned, aside, chosen, copy @second)
+    :second => Comparison.new(aligned, aside, copy @first, chosen)
   }
+}
+
+// Compares the same groups afresh, with these plants aside.
+pub fn Comparison.recounting(self, aligned: Alignment, aside: [Size]) -> Comparison {
+  claim result.is_up_to_date(aligned, aside)
+  claim every side: Side { result.on(side)?.group == @on(side)?.group }
+
+  first = @first.map(chosen => Chosen.new(aligned, aside, chosen.group))
+  second = @second.map(chosen => Chosen.new(aligned, aside, chosen.group))
+  Comparison.new(aligned, aside, first, second)
 }
 
 pub fn Comparison.on(self, side: Side) -> read Chosen? {

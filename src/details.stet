@@ -26,7 +26,7 @@ pub fn plant_line(state: App) -> Text {
 }
 
 pub fn column_line(state: App) -> Text {
-  cells = state.alignment.cells(state.alignment.all_rows(), state.column)
+  cells = state.alignment.cells(state.counted(), state.column)
   summary = state.profile.value[state.column]
   verdict = if summary.known == 0 {
     "no known letter"
@@ -42,11 +42,11 @@ pub fn column_line(state: App) -> Text {
 // Says whether this column separates the groups. Returns none until both are chosen. If the line is
 // too long, the names give way, since the counts say how much a marker rests on.
 pub fn groups_line(state: App, columns: Size) -> Text? {
-  first = (try state.comparison.on(:first)).group
-  second = (try state.comparison.on(:second)).group
+  first = try state.comparison.on(:first)
+  second = try state.comparison.on(:second)
   separating = state.comparison.separating
   total = separating.count(it => it)
-  shared = first.rows.count(row => second.rows.has(row))
+  shared = first.counted.count(row => second.counted.has(row))
   verdict = if separating[state.column] {
     "◆ separates ({separating[..=state.column].count(it => it)} of {total})"
   } else {
@@ -55,11 +55,11 @@ pub fn groups_line(state: App, columns: Size) -> Text? {
 
   overlap = if shared > 0 { ", {shared.with_noun("plant is", "plants are")} in both" } else { "" }
   (one, other) = (
-    census(state.alignment.cells(first.rows, state.column)),
-    census(state.alignment.cells(second.rows, state.column)),
+    census(state.alignment.cells(first.counted, state.column)),
+    census(state.alignment.cells(second.counted, state.column)),
   )
   spare = columns - tui.display_width("{verdict}{overlap}:  {one} |  {other}")
-  (first_name, second_name) = fit_names(first.name, second.name, spare)
+  (first_name, second_name) = fit_names(first.group.name, second.group.name, spare)
   "{verdict}{overlap}: {first_name} {one} | {second_name} {other}"
 }
 
@@ -74,6 +74,7 @@ fn fit_names(first: Str, second: Str, columns: Int) -> (Text, Text) {
 
 // Counts each kind of letter, with the commonest first.
 fn census(cells: [Letter]) -> Text {
+  if cells.is_empty() { return "no plants" }
   Letter.all
     .map(letter => (letter, cells.count(cell => cell == letter)))
     .filter(((_, count)) => count > 0)

@@ -20,15 +20,15 @@ pub data Layout { left: Size, top: Size, room: Room }
 // Returns none if there's no room for a single letter.
 pub fn lay_out(state: App, columns: Size, rows: Size) -> Layout? {
   chosen = Side.all.count(side => state.comparison.on(side) is not none)
-  (left, top) = (names_width(state, columns, has_tags: chosen > 0), rows_above + chosen)
+  (left, top) = (names_width(state, columns), rows_above + chosen)
   room = Room { columns: try Count.of(columns - left), rows: try Count.of(rows - top - rows_below) }
 
   Layout { left, top, room }
 }
 
 // How many of the screen's columns go to the names, with the tags before them and a space after.
-fn names_width(state: App, columns: Size, has_tags: Bool) -> Size {
-  tag = if has_tags { "  " } else { "" }
+fn names_width(state: App, columns: Size) -> Size {
+  tag = if has_tags(state) { "  " } else { "" }
   measured = longest_name(state, name => tag.size + unicode.display_width(name))
   narrow = max(min(measured + 1, columns / 3), narrowest_names)
   if not state.has_wide_names { return narrow }
@@ -129,9 +129,14 @@ fn draw_groups(edit frame: Frame, state: App, strip: Strip, top: Int) {
   }
 }
 
-// What goes before a plant's name, to say which chosen group it's in.
-fn group_tag(state: App, row: Size) -> Text {
-  if state.comparison.first is none and state.comparison.second is none { return "" }
+fn has_tags(state: App) -> Bool {
+  not state.aside.is_empty() or Side.all.any(side => state.comparison.on(side) is not none)
+}
+
+// What goes before a plant's name, to say that it's set aside, or which chosen group it's in.
+fn plant_tag(state: App, row: Size) -> Text {
+  if not has_tags(state) { return "" }
+  if state.aside.has(row) { return "x " }
   match state.comparison.sides_of(row) {
     [] => "  "
     [side] => "{side.tag} "
@@ -154,7 +159,7 @@ fn draw_divider(edit frame: Frame, state: App, strip: Strip, y: Int) {
 }
 
 fn draw_plant(edit frame: Frame, state: App, strip: Strip, row: Size, y: Int) {
-  name = group_tag(state, row) + state.alignment.plants[row].name
+  name = plant_tag(state, row) + state.alignment.plants[row].name
   strip.put_name(edit frame, y, name, if row == state.row { theme.selected } else { theme.plain })
   strip.put_marks(edit frame, y, columns => marks.for_plant(state, row, columns))
 }

@@ -32,5 +32,7 @@ pub table action_for(key: Key, is_shifted: Bool) -> Action? {
   :char('-') | _    => :zoom_out
   :char('d') | _    => :toggle_dimming
   :char('w') | _    => :toggle_wide_names
+  :char('x') | _    => :toggle_aside
+  :char('X') | _    => :bring_all_back
   _          | _    => none
 }

@@ -25,23 +25,21 @@ spec fn is_unanimous(aligned: Alignment, rows: [Size], columns: Span) -> Bool {
 
 pub fn for_consensus(state: App, column: Size) -> Mark {
   require column < state.alignment.width
-  claim shows_consensus(result, state.alignment.cells(state.alignment.all_rows(), column))
+  claim shows_consensus(result, state.alignment.cells(state.counted(), column))
 
   theme.consensus_mark(state.profile.value[column])
 }
 
 pub fn for_agreement(state: App, columns: Span) -> Mark {
   require columns.first < columns.end <= state.alignment.width
-  claim if result == theme.bar(:perfect) {
-    is_unanimous(state.alignment, state.alignment.all_rows(), columns)
-  }
+  claim if result == theme.bar(:perfect) { is_unanimous(state.alignment, state.counted(), columns) }
 
   theme.bar(bands.agreement(state.profile.value[columns.first..columns.end]))
 }
 
 pub fn for_coverage(state: App, columns: Span) -> Mark {
   summaries = state.profile.value[columns.first..columns.end]
-  theme.bar(bands.coverage(summaries, state.alignment.plants.size))
+  theme.bar(bands.coverage(summaries, state.counted().size))
 }
 
 // A group's own consensus or, zoomed out, its own agreement.
@@ -49,11 +47,11 @@ pub fn for_group(state: App, side: Side, columns: Span) -> Mark {
   require columns.first < columns.end <= state.alignment.width
   claim state.comparison.on(side) is some(chosen)
     and if state.scale == 1 {
-      shows_consensus(result, state.alignment.cells(chosen.group.rows, columns.first))
+      shows_consensus(result, state.alignment.cells(chosen.counted, columns.first))
     } else {
       result == theme.bar(bands.agreement(chosen.profile[columns.first..columns.end]))
         and if result == theme.bar(:perfect) {
-          is_unanimous(state.alignment, chosen.group.rows, columns)
+          is_unanimous(state.alignment, chosen.counted, columns)
         }
     }
 
@@ -73,7 +71,7 @@ pub fn for_plant(state: App, row: Size, columns: Span) -> Mark {
   claim if result.style.dim {
     every column in columns.first..columns.end {
       letter = state.alignment.plants[row].letters[column]
-      cells = state.alignment.cells(state.alignment.all_rows(), column)
+      cells = state.alignment.cells(state.counted(), column)
       letter == :dash or (state.dims_matches and consensus.summarize(cells).matches(letter))
     }
   }

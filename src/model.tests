@@ -11,6 +11,7 @@ pub data Group { name: Text, tag: Text }
 pub data Model {
   plants: List<Sequence>,
   groups: List<Group?> = [none, none],
+  aside: Set<Int> = Set(),
   row: Int = 0,
   column: Int = 0,
   scale: Int = 1,
@@ -126,7 +127,7 @@ pub fn Model.width(self) -> Int { @plants[0].letters.size }
 
 // How many of a screen's columns come before the letters.
 pub fn Model.names_width(self, columns: Int) -> Int {
-  mark = if @groups.any(group => group is not none) { "1 " } else { "" }
+  mark = if @aside.size > 0 or @groups.any(group => group is not none) { "1 " } else { "" }
   thirds = if @is_widened { 2 } else { 1 }
   var width = 12
   while @plants.any(plant => "{mark}{plant.name} ".size > width) {
@@ -137,11 +138,19 @@ pub fn Model.names_width(self, columns: Int) -> Int {
   width
 }
 
-// What the plants with this tag have in a column. Every plant has the empty tag.
+// The plants that aren't set aside.
+pub fn Model.present(self) -> List<Sequence> {
+  indexes(0, @plants.size).filter(row => not @aside.has(row)).map(row => @plants[row])
+}
+
+// What the plants with this tag have in a column, unless they're aside. Every plant has the empty
+// tag.
 pub fn Model.letters_in(self, column: Int, tag: Str = "") -> Text {
   var letters = ""
-  for plant in @plants {
-    if plant.name.contains(tag) { letters.add(plant.letters[column..=column]) }
+  for row, plant in @plants {
+    if plant.name.contains(tag) and not @aside.has(row) {
+      letters.add(plant.letters[column..=column])
+    }
   }
 
   letters
@@ -172,7 +181,7 @@ fn census(column: Str) -> Text {
     }
   }
 
-  counts.join(" ")
+  if column.is_empty() { "no plants" } else { counts.join(" ") }
 }
 
 pub fn Model.column_line(self) -> Text {
@@ -202,7 +211,7 @@ pub fn Model.groups_line(self, columns: Int) -> Text? {
   }
 
   shared =
-    @plants.count(plant => plant.name.contains(first.tag) and plant.name.contains(second.tag))
+    @present().count(plant => plant.name.contains(first.tag) and plant.name.contains(second.tag))
   overlap = match shared {
     0 => ""
     1 => ", 1 plant is in both"
@@ -247,6 +256,8 @@ pub table Key | typed: Str {
   zoom_out    | "-"
   dim         | "d"
   widen       | "w"
+  aside       | "x"
+  all_back    | "X"
   next        | "n"
   previous    | "N"
 }
@@ -306,6 +317,8 @@ fn Model.press(edit self, key: Key, room: (Int, Int)) {
     :zoom_out => if @width() > @scale * room.0 { @scale = scales[zoom + 1] }
     :dim => @is_dimming = not @is_dimming
     :widen => @is_widened = not @is_widened
+    :aside => if @aside.has(@row) { @aside.retain(row => row != @row) } else { @aside.add(@row) }
+    :all_back => @aside = Set()
     :next => @seek(1)
     :previous => @seek(-1)
   }

@@ -1,5 +1,6 @@
 // The questions that the program asks, and the notice that says what came of an answer.
 import extra/term_ui as ui
+import ./alignment
 import ./app { App }
 import ./comparison { Side }
 import ./groups
@@ -95,7 +96,11 @@ fn ask_group(edit prompt: Prompt, edit state: App, side: Side) {
   found = groups.search(state.alignment, typed)
   if not typed.is_empty() and not found.rows.is_empty() { offered.push(found) }
 
-  labels = offered.map(group => "{group.name} ({group.rows.size.with_noun("plant", "plants")})")
+  labels = offered.map(group => {
+    size = alignment.without(group.rows, state.aside).size
+    "{group.name} ({size.with_noun("plant", "plants")})"
+  })
+
   placeholder = "a group's name, or text that its plants' names share"
   if pick(edit prompt, "Choose group {side.tag}", placeholder, labels) is some(index) {
     state.choose(side, offered[index])

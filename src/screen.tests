@@ -66,7 +66,8 @@ fn rows_on(seen: Seen, truth: Model) -> List<Int> {
 fn check_plant(seen: Seen, truth: Model, bands: [List<Int>], row: Int, y: Int) {
   plant = truth.plants[row]
   tag = match truth.groups.map(group => group.map(it => plant.name.contains(it.tag))) {
-    [none, none] => ""
+    _ if truth.aside.has(row) => "x "
+    [none, none] if truth.aside.is_empty() => ""
     [some(true), some(true)] => "+ "
     [some(true), _] => "1 "
     [_, some(true)] => "2 "
@@ -134,7 +135,7 @@ fn check_agreement(seen: Seen, truth: Model, bands: [List<Int>], tag: Str, y: In
 fn check_coverage(seen: Seen, truth: Model, bands: [List<Int>], y: Int) {
   bars = bands.map(band => {
     known = band.sum(at => model.known(truth.letters_in(at)).size)
-    if known == 0 { "·" } else { model.bar(known, band.size * truth.plants.size) }
+    if known == 0 { "·" } else { model.bar(known, band.size * truth.present().size) }
   })
 
   expect seen.marks(y) == bars.join("")
@@ -258,6 +259,18 @@ test "on that tour, it does so too if the names are widened for some of the way"
   steps.insert(seed / 2, :press(:widen))
   steps.insert(seed / 2 + 10, :press(:widen))
   browse(model.made_up(u16(seed)), seed % 2 == 0, (36 + seed, 17), steps)
+}
+
+test "on that tour, it does so too as plants are set aside and brought back" {
+  seed = each(0..16)
+  var steps = copy tour
+  steps.insert(13, :press(:all_back))
+  for at in reverse 0..5 {
+    steps.insert(3 * at, :press(:aside))
+    steps.insert(3 * at, :find_plant(u8(seed + at * at)))
+  }
+
+  browse(model.made_up(u16(seed)), seed % 2 == 0, (36, 17), steps)
 }
 
 test "on a screen that's wide enough for them whole, the details are right column after column" {

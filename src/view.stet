@@ -48,8 +48,9 @@ pub fn show(edit screen: Screen) {
 fn heading(state: App) -> Text {
   plants = state.alignment.plants.size.with_noun("plant", "plants")
   columns = state.alignment.width.with_noun("column", "columns")
+  aside = if state.aside.is_empty() { "" } else { " · {state.aside.size.with_commas()} set aside" }
   zoom = if state.scale > 1 { " · {state.scale} to a cell" } else { "" }
-  "{plants} × {columns}{zoom} · {state.title}"
+  "{plants} × {columns}{aside}{zoom} · {state.title}"
 }
 
 fn handle_keys(edit screen: Screen, room: Room) {

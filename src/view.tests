@@ -435,6 +435,85 @@ test "tabs and control characters in a name don't spill past the names" {
   expect lines[5].ends_with(" A") and lines[6].ends_with(" C")
 }
 
+// The tests from here on are about finding the plants that hide a marker, and setting them aside.
+
+// Each plant in hill is named h1, h2 and so on, and each in fen f1, f2 and so on.
+fn hill_and_fen(hill: Str, fen: Str) -> App {
+  var contents = "", members = ""
+  for (group, sequences) in [("hill", hill), ("fen", fen)] {
+    for index, letters in sequences.words().list() {
+      contents.add(">{group[..1]}{index + 1}\n{letters}\n")
+      members.add("{group[..1]}{index + 1},{group}\n")
+    }
+  }
+
+  aligned = fasta.parse(contents)
+  named = groups.parse(members, aligned)
+  App.new("test.fasta", aligned, named)
+}
+
+// h4 looks like a fen plant.
+fn mislabeled() -> App { hill_and_fen("-CGAT ACGAC ACGAT AT-GT", "ATAGC ATAGC ATARC") }
+
+test "a plant that's set aside keeps its row, but counts for nothing" {
+  frame = frame_after(mislabeled(), "/h4\rxl", (80, 24))
+  lines = screen(mislabeled(), "/h4\rxl")
+  expect lines[0] == "7 plants × 5 columns · 1 set aside · test.fasta"
+  expect beside(lines, "x h4") == "AT-GT" and beside(lines, "consensus") == "AYRAC"
+  expect styled(frame, "consensus", theme.tie) == ".YR.."
+  expect lines.has("column 2: tie between C and T (C×3 T×3)")
+  expect lines.has("◆ separates (1 of 2): hill C×3 | fen T×3")
+}
+
+test "a plant that's set aside can be found, and has its own positions" {
+  lines = screen(mislabeled(), "/h4\rxg/h4\rp3\r")
+  expect column_on(lines) == 4 and lines.has("G at position 3 of 4 in h4")
+}
+
+test "a group's size leaves out a plant that's aside, and choosing it again leaves that aside" {
+  expect listed(screen(mislabeled(), "/h4\rx1")) == ["hill (3 plants)", "fen (3 plants)"]
+  expect listed(screen(mislabeled(), "/h4\rx1h4")) == ["*h4* (0 plants)"]
+  expect screen(mislabeled(), "/h4\rx1hill\r") == screen(mislabeled(), "/h4\rx")
+}
+
+test "x again, or X, brings a plant back, even to a group that was chosen without it" {
+  frame = frame_after(mislabeled(), "/h4\rx{each("", "1hill\r")}{each("x", "X")}", (80, 24))
+  expect frame.runs() == frame_after(mislabeled(), "/h4\r", (80, 24)).runs()
+}
+
+test "a whole group may be aside" {
+  lines = screen(mislabeled(), "Gxkxkx")
+  expect beside(lines, "2 fen") == "-----" and lines[6].ends_with("▼{"─".repeat(67)}")
+  expect lines.has("doesn't separate (0 columns do): hill A×3 -×1 | fen no plants")
+}
+
+test "every plant may be aside" {
+  all_aside = "xj".repeat(7)
+  lines = screen(mislabeled(), all_aside)
+  expect beside(lines, "consensus") == "-----" and beside(lines, "agreement") == "·····"
+  expect lines[7..14].map(line => "{line[..2]}{line[12..]}")
+    == ["x -CGAT", "x ACGAC", "x ACGAT", "x AT-GT", "x ATAGC", "x ATAGC", "x ATARC"]
+
+  expect lines.has("column 1: no known letter (no plants)")
+  expect beside(screen(mislabeled(), "{all_aside}-", (15, 24)), "coverage") == "···"
+  expect screen(mislabeled(), "{all_aside}Xg") == screen(mislabeled(), "")
+}
+
+test "with no groups, a plant that's aside is marked, and dimmed by the consensus of the others" {
+  state = opened(">a\nAC\n>b\nAG")
+  expect screen(state, "xd")[5..7] == ["x a         AC", "  b         AG"]
+  frame = frame_after(state, "xdj", (80, 24))
+  expect beside(screen(state, "xd"), "consensus") == "AG"
+  expect styled(frame, "consensus", theme.tie) == ".." and styled(frame, "x a", theme.faint) == "A."
+}
+
+test "x and X keep the cursor and the zoom" {
+  lines = screen(diagonal(2, 1000), "jc333\r--x")
+  expect lines[0] == "2 plants × 1,000 columns · 1 set aside · 5 to a cell · test.fasta"
+  expect lines.has("A at position 333 of 1000 in p2")
+  expect screen(diagonal(2, 1000), "jc333\r--xX") == screen(diagonal(2, 1000), "jc333\r--")
+}
+
 // The tests from here on read the screen as a user would, and check it against the file's own text.
 
 type Symbol = Int where 0 <= it < 8
@@ -591,7 +670,7 @@ test "whichever key is in a plant's name, typing the name goes to that plant" {
 }
 
 test "no keys cause a panic, at any size" (choices: List<u8>, columns: u8, rows: u8) {
-  offered = "hjklHJKL0$gGdw-+/pc12nN?ao9\r\r\r\x1b\x7f\t"
+  offered = "hjklHJKL0$gGdwxX-+/pc12nN?ao9\r\r\r\x1b\x7f\t"
   typed = choices.first_items(25).map(choice => "{Char(offered[choice % offered.size])}").join("")
   _ = frame_after(woodland(), typed, (columns % 50, rows % 20))
 }
