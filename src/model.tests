@@ -111,6 +111,63 @@ fn possible(column: Str) -> Text {
   known(column) + codes.filter(code => column.contains(code.0)).map(code => code.1).join("")
 }
 
+fn tells_apart(one: Str, other: Str) -> Bool {
+  not known(one).is_empty()
+    and not known(other).is_empty()
+    and not possible(one).bytes.any(base => possible(other).has(base))
+}
+
+// One plant's letter in a column, and which of the chosen groups it's in.
+pub data Sample { letter: Text, is_first: Bool, is_second: Bool }
+
+// Makes up from 3 to 10 plants. Each group has a usual letter, and a few plants are in both or
+// neither.
+pub fn made_up_column(seed: u16) -> List<Sample> {
+  var rng = random.new(seed)
+  usual = [any_of(edit rng, "ACGT"), any_of(edit rng, "ACGU")]
+  odd = ["ACGT", "ACGTU", "ACGTURYSWKMBDHVN?-"][rng.below(3)]
+  List.filled_by(3 + rng.below(8), row => {
+    letter = if rng.below(3) == 0 { any_of(edit rng, odd) } else { usual[row % 2] }
+    [is_first, is_second] = [0, 1].map(side => (row % 2 == side) != (rng.below(12) == 0))
+      else panic("there are two groups")
+
+    Sample { letter: "{Char(letter)}", is_first, is_second }
+  })
+}
+
+// Each group's letters, without these plants.
+fn sides_without(samples: [Sample], gone: [Int]) -> (Text, Text) {
+  var one = "", other = ""
+  for index, sample in samples {
+    if sample.is_first and not gone.has(index) { one.add(sample.letter) }
+    if sample.is_second and not gone.has(index) { other.add(sample.letter) }
+  }
+
+  (one, other)
+}
+
+// Tries every set of up to `limit` plants, and returns the smallest ones that the column separates
+// without, while each group keeps more than half of its known letters.
+pub fn smallest_sets(samples: [Sample], limit: Int) -> List<List<Int>> {
+  whole = sides_without(samples, [])
+  var sets: List<List<Int>> = [[]]
+  for _ in 0..=limit {
+    enough = sets.filter(gone => {
+      (one, other) = sides_without(samples, gone)
+      tells_apart(one, other)
+        and 2 * known(one).size > known(whole.0).size
+        and 2 * known(other).size > known(whole.1).size
+    })
+
+    if not enough.is_empty() { return enough }
+    sets = sets.flat_map(gone => {
+      indexes((gone.last() else -1) + 1, samples.size).map(next => gone + [next])
+    })
+  }
+
+  []
+}
+
 pub fn bar(part: Int, whole: Int) -> Text {
   if whole == 0 { return "·" }
   percent = part * 100 / whole
@@ -158,10 +215,7 @@ pub fn Model.letters_in(self, column: Int, tag: Str = "") -> Text {
 
 pub fn Model.separates(self, column: Int) -> Bool {
   [some(first), some(second)] = @groups else return false
-  (one, other) = (@letters_in(column, first.tag), @letters_in(column, second.tag))
-  not known(one).is_empty()
-    and not known(other).is_empty()
-    and not possible(one).bytes.any(base => possible(other).has(base))
+  tells_apart(@letters_in(column, first.tag), @letters_in(column, second.tag))
 }
 
 pub fn Model.plant_line(self) -> Text {

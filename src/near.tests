@@ -1,0 +1,63 @@
+import ./fasta
+import ./model
+
+// Returns the fewest plants and the suspects, for a column that has these letters.
+fn search(column: Str, first: [Size], second: [Size]) -> (Size?, List<Size>) {
+  aligned = fasta.parse(column.char_list().map(letter => ">p\n{letter}\n").join(""))
+  pair = Pair.new(aligned, first, second)
+  (pair.fewest(aligned, 0), pair.suspects(aligned, 0))
+}
+
+// Takes each group's letters. The first group's plants come first.
+fn between(first: Str, second: Str) -> (Size?, List<Size>) {
+  rows = List<Size>.filled_by(first.size + second.size, row => row)
+  search(first + second, rows[..first.size], rows[first.size..])
+}
+
+expect between("AAA", "GG") == (0, [])
+expect between("AAG", "GGG") == (1, [2])
+expect between("AAAAAGGGG", "GGG") == (4, [5, 6, 7, 8])
+
+test "a group has to keep more than half of its known letters" {
+  expect between(each("AG", "AAGG", "AGN-", "R", "-", ""), "GGG") == (none, [])
+}
+
+test "an ambiguity code may have to go, but costs its group no known letter" {
+  expect between("AARR", "GGG") == (2, [2, 3])
+  expect between("AAAG", "GGR") == (2, [3, 6])
+  expect between("AAGN?-Y", "GGG") == (1, [2])
+}
+
+test "if several sets tie, the plants of all of them are suspects" {
+  expect between("AAC", "GGC") == (1, [2, 5])
+  expect between("AAAC", "GGGCC") == (1, [3])
+}
+
+test "a larger set is taken if a group can't spare the smaller one" {
+  expect between("C", "GGGCC") == (2, [4, 5])
+}
+
+expect between("AAU", "TTT") == (1, [2])
+
+test "a plant that's in both groups counts once, and its letter is lost to both" {
+  expect search("AAAGG", [0, 1, 2], [2, 3, 4]) == (1, [2])
+  expect search("AARGG", [0, 1, 2], [2, 3, 4]) == (1, [2])
+  expect search("AAGGG", [0, 2], [2, 3, 4]) == (none, [])
+}
+
+fn check_against_every_set(samples: [model.Sample]) {
+  rows = List<Size>.filled_by(samples.size, row => row)
+  found = search(
+    samples.map(sample => sample.letter).join(""),
+    rows.filter(row => samples[row].is_first),
+    rows.filter(row => samples[row].is_second),
+  )
+
+  sets = model.smallest_sets(samples, limit: samples.size)
+  expect found.0 == sets.first()?.size
+  expect found.1 == rows.filter(row => sets.any(set => set.has(row)))
+}
+
+test "on made-up columns, the search finds what trying every set of plants does" {
+  for seed in 0..1500 { check_against_every_set(model.made_up_column(u16(seed))) }
+}
