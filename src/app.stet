@@ -21,6 +21,9 @@ pub type Action =
   | toggle_aside  // the current plant
   | bring_all_back
 
+// The most plants that a column may have to lose, and still be said to nearly separate.
+pub type Limit = Int where 0 <= it <= 99
+
 // The state is copied for every key, so whatever is large is Frozen.
 pub type App {
   pub readonly title: Text,
@@ -30,6 +33,7 @@ pub type App {
   pub readonly comparison: Frozen<Comparison>,
   // The rows of the plants that are set aside.
   pub readonly aside: List<Size> = [],
+  pub readonly limit: Limit = 3,
   pub readonly dims_matches: Bool = false,
   pub readonly has_wide_names: Bool = false,
   // How many columns each cell of the screen stands for.
@@ -74,6 +78,19 @@ pub fn App.plant(self) -> read Plant { @alignment.plants[@row] }
 
 // The rows of the plants that aren't set aside.
 pub fn App.counted(self) -> List<Size> { alignment.without(@alignment.all_rows(), @aside) }
+
+// How many plants this column separates without. Returns none unless it nearly separates.
+pub fn App.near_miss(self, column: Size) -> Size? {
+  fewest = try @comparison.fewest[column]
+  if 1 <= fewest <= @limit { fewest } else { none }
+}
+
+// The columns that nearly separate, in order.
+pub fn App.near_columns(self) -> List<Size> {
+  List<Size>
+    .filled_by(@alignment.width, column => column)
+    .filter(column => @near_miss(column) is not none)
+}
 
 fn App.band_count(self) -> Size { @alignment.width.ceil_div(@scale) }
 

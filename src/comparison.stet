@@ -3,6 +3,7 @@
 import ./alignment { Alignment }
 import ./consensus { Summary }
 import ./groups { Group }
+import ./near { Pair }
 import ./separation
 
 pub table Side | tag: Str {
@@ -13,7 +14,13 @@ pub table Side | tag: Str {
 // The group keeps all of its plants, and `counted` has the rows of those that aren't set aside.
 pub data Chosen { group: Group, counted: List<Size>, profile: List<Summary> }
 
-pub data Comparison { first: Chosen?, second: Chosen?, separating: List<Bool> }
+pub data Comparison {
+  first: Chosen?,
+  second: Chosen?,
+  separating: List<Bool>,
+  // For each column, the fewest plants that it separates without, however many that is.
+  fewest: List<Size?>,
+}
 
 spec fn has_own_profile(choice: Chosen?, aligned: Alignment, aside: [Size]) -> Bool {
   if choice is some(chosen) {
@@ -57,13 +64,18 @@ pub fn Comparison.new(
   claim result.is_up_to_date(aligned, aside)
   claim result.first == old first and result.second == old second
 
-  separating = if first is some(one) and second is some(other) {
-    separation.by_column(aligned, one.counted, other.counted)
+  (separating, fewest): (List<Bool>, List<Size?>) = if first is some(one)
+      and second is some(other) {
+    pair = Pair.new(aligned, one.counted, other.counted)
+    (
+      separation.by_column(aligned, one.counted, other.counted),
+      List.filled_by(aligned.width, column => pair.fewest(aligned, column)),
+    )
   } else {
-    List.filled(aligned.width, false)
+    (List.filled(aligned.width, false), List.filled(aligned.width, none))
   }
 
-  Comparison { first, second, separating }
+  Comparison { first, second, separating, fewest }
 }
 
 pub fn Comparison.choosing(

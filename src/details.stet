@@ -49,6 +49,8 @@ pub fn groups_line(state: App, columns: Size) -> Text? {
   shared = first.counted.count(row => second.counted.has(row))
   verdict = if separating[state.column] {
     "◆ separates ({separating[..=state.column].count(it => it)} of {total})"
+  } else if state.near_miss(state.column) is some(fewest) {
+    "◇ separates without {fewest.with_noun("plant", "plants")}"
   } else {
     "doesn't separate ({total.with_noun("column does", "columns do")})"
   }

@@ -148,8 +148,8 @@ fn draw_divider(edit frame: Frame, state: App, strip: Strip, y: Int) {
   frame.put(0, y, "─".repeat(frame.columns), theme.faint)
   strip.put_marks(edit frame, y, columns => {
     is_current = columns.has(state.column)
-    if state.comparison.separating[columns.first..columns.end].has(true) {
-      return Mark { symbol: "◆", style: Style { ..theme.separating, reverse: is_current } }
+    if marks.for_separation(state, columns) is some(mark) {
+      return Mark { ..mark, style: Style { ..mark.style, reverse: is_current } }
     }
 
     if is_current { return Mark { symbol: "▼", style: theme.strong } }

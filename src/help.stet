@@ -16,7 +16,7 @@ const entries = [
   ("c", "go to a column"),
   ("1 2", "choose the two groups to compare"),
   ("n N", "next and previous column that separates them (◆)"),
-  ("x X", "set this plant aside (x) or back; bring all back"),
+  ("x X", "set this plant aside or back, and bring all back"),
   ("q", "quit"),
 ]
 
@@ -31,6 +31,7 @@ pub fn show() {
   }
 
   ui.separator()
+  ui.label("◆ separates the groups  ◇ nearly does  x set aside  + in both groups")
   ui.text(ties)
   ui.styled_text(details.legend())
 }

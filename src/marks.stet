@@ -60,6 +60,23 @@ pub fn for_group(state: App, side: Side, columns: Span) -> Mark {
   theme.bar(bands.agreement(chosen.profile[columns.first..columns.end]))
 }
 
+// ◆ if one of these columns separates the groups, or else ◇ if one nearly does.
+pub fn for_separation(state: App, columns: Span) -> Mark? {
+  require columns.first < columns.end <= state.alignment.width
+
+  if state.comparison.separating[columns.first..columns.end].has(true) {
+    return Mark { symbol: "◆", style: theme.separating }
+  }
+
+  for column in columns.first..columns.end {
+    if state.near_miss(column) is not none {
+      return Mark { symbol: "◇", style: theme.nearly_separating }
+    }
+  }
+
+  none
+}
+
 // A plant's letter or, zoomed out, its likeness to the consensus.
 pub fn for_plant(state: App, row: Size, columns: Span) -> Mark {
   require row < state.alignment.plants.size and columns.first < columns.end <= state.alignment.width

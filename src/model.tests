@@ -12,6 +12,7 @@ pub data Model {
   plants: List<Sequence>,
   groups: List<Group?> = [none, none],
   aside: Set<Int> = Set(),
+  limit: Int = 3,
   row: Int = 0,
   column: Int = 0,
   scale: Int = 1,
@@ -146,23 +147,53 @@ fn sides_without(samples: [Sample], gone: [Int]) -> (Text, Text) {
   (one, other)
 }
 
+fn keeps_most(samples: [Sample], gone: [Int]) -> Bool {
+  (whole, left) = (sides_without(samples, []), sides_without(samples, gone))
+  2 * known(left.0).size > known(whole.0).size and 2 * known(left.1).size > known(whole.1).size
+}
+
 // Tries every set of up to `limit` plants, and returns the smallest ones that the column separates
 // without, while each group keeps more than half of its known letters.
 pub fn smallest_sets(samples: [Sample], limit: Int) -> List<List<Int>> {
-  whole = sides_without(samples, [])
   var sets: List<List<Int>> = [[]]
   for _ in 0..=limit {
     enough = sets.filter(gone => {
       (one, other) = sides_without(samples, gone)
-      tells_apart(one, other)
-        and 2 * known(one).size > known(whole.0).size
-        and 2 * known(other).size > known(whole.1).size
+      tells_apart(one, other) and keeps_most(samples, gone)
     })
 
     if not enough.is_empty() { return enough }
     sets = sets.flat_map(gone => {
       indexes((gone.last() else -1) + 1, samples.size).map(next => gone + [next])
     })
+  }
+
+  []
+}
+
+// Returns a plant from each group, both of which may have the same base. They may be one plant.
+fn clash(samples: [Sample], gone: [Int]) -> List<Int>? {
+  (one, other) = sides_without(samples, gone)
+  base = try "ACGT".bytes.first_where(base => possible(one).has(base) and possible(other).has(base))
+  carriers = indexes(0, samples.size)
+    .filter(at => not gone.has(at) and possible(samples[at].letter).has(base))
+  [
+    try carriers.first_where(at => samples[at].is_first),
+    try carriers.first_where(at => samples[at].is_second),
+  ]
+}
+
+// Finds the same sets as `smallest_sets`, quickly enough for a whole screen. One plant of any two
+// that clash has to go, so it tries each.
+pub fn smallest_sets_by_clashes(samples: [Sample], limit: Int) -> List<List<Int>> {
+  var sets: List<List<Int>> = [[]]
+  for _ in 0..=limit {
+    sets.retain(gone => keeps_most(samples, gone))
+    enough = sets.filter(gone => clash(samples, gone) is none)
+    if not enough.is_empty() { return enough }
+    sets = sets.flat_map(
+      gone => (clash(samples, gone) else panic("they clash")).map(next => gone + [next])
+    )
   }
 
   []
@@ -218,6 +249,25 @@ pub fn Model.separates(self, column: Int) -> Bool {
   tells_apart(@letters_in(column, first.tag), @letters_in(column, second.tag))
 }
 
+// The smallest sets of rows that a column separates without. There are none unless it nearly does.
+pub fn Model.near_sets(self, column: Int) -> List<List<Int>> {
+  [some(first), some(second)] = @groups else return []
+  if @separates(column) { return [] }
+  samples = indexes(0, @plants.size).map(row => Sample {
+    letter: @plants[row].letters[column..=column],
+    is_first: @plants[row].name.contains(first.tag) and not @aside.has(row),
+    is_second: @plants[row].name.contains(second.tag) and not @aside.has(row),
+  })
+
+  smallest_sets_by_clashes(samples, @limit)
+}
+
+// The mark for a band of these columns.
+pub fn Model.mark(self, band: [Int]) -> Char? {
+  if band.any(column => @separates(column)) { return '◆' }
+  if band.any(column => not @near_sets(column).is_empty()) { '◇' } else { none }
+}
+
 pub fn Model.plant_line(self) -> Text {
   Sequence { name, letters } = @plants[@row]
   (so_far, length) = (positions_in(letters[..=@column]), positions_in(letters))
@@ -258,8 +308,11 @@ pub fn cut_short(text: Str, width: Int) -> Text {
 pub fn Model.groups_line(self, columns: Int) -> Text? {
   [some(first), some(second)] = @groups else return none
   separating = indexes(0, @width()).filter(column => @separates(column))
+  fewest = @near_sets(@column).first()?.size
   verdict = match separating.find(@column) {
     some(index) => "◆ separates ({index + 1} of {separating.size})"
+    none if fewest == 1 => "◇ separates without 1 plant"
+    none if fewest is some(count) => "◇ separates without {count} plants"
     none if separating.size == 1 => "doesn't separate (1 column does)"
     none => "doesn't separate ({separating.size} columns do)"
   }

@@ -56,6 +56,10 @@ fn check_against_every_set(samples: [model.Sample]) {
   sets = model.smallest_sets(samples, limit: samples.size)
   expect found.0 == sets.first()?.size
   expect found.1 == rows.filter(row => sets.any(set => set.has(row)))
+
+  // The tests of the screen rely on the model's quicker way.
+  quick = model.smallest_sets_by_clashes(samples, limit: samples.size).map(set => set.sorted())
+  expect Set.of(quick) == Set.of(sets)
 }
 
 test "on made-up columns, the search finds what trying every set of plants does" {

@@ -171,8 +171,8 @@ fn check_groups(seen: Seen, truth: Model, bands: [List<Int>]) {
   // The divider comes next.
   expect y == seen.top - 1
   for offset, cell in seen.lines[y][seen.left..] {
-    expect (cell.symbol == '◆')
-      == (bands.get(offset) is some(band) and band.any(at => truth.separates(at)))
+    mark: Char? = if cell.symbol is '◆' | '◇' { cell.symbol } else { none }
+    expect mark == if bands.get(offset) is some(band) { truth.mark(band) } else { none }
   }
 }
 

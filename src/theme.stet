@@ -13,6 +13,7 @@ pub const selected = Style { bold: true, reverse: true }
 pub const selected_bar = Style { color: :white, background: :numbered(8), bold: true }
 pub const tie = Style { color: :magenta, bold: true, reverse: true }
 pub const separating = Style { color: :magenta, bold: true }
+pub const nearly_separating = Style { color: :magenta }
 pub const notice = Style { color: :yellow, bold: true }
 
 // These are the colors of a sequencing trace, with yellow for its black.

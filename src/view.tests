@@ -309,7 +309,7 @@ test "the chosen groups have their own rows, and each separating column is marke
   expect screen(woodland(), "", (19, 24))[4..12] == [
     "1 hill      AAC-YAT",
     "2 fen       AGYAGGT",
-    "────────────▼◆──◆──",
+    "────────────▼◆──◆◇─",
     "1 oak1      AAC-TAT",
     "1 oak2      AAC-CAT",
     "2 ash1      AGCAGGT",
@@ -426,6 +426,7 @@ test "zoomed out, a band is marked if any of its columns separates" {
 test "? lists the keys, and they all fit on a standard terminal" {
   text = screen(woodland(), "?").join("\n")
   expect text.contains("own numbering") and text.contains("R=AG") and not text.contains("…")
+  expect text.contains("bring all back") and text.contains("◇ nearly does")
   expect text.contains("widen the names") and text.contains("no known letters")
   expect screen(woodland(), each("?\x1b", "??", "?q")) == screen(woodland(), "")
 }
@@ -512,6 +513,66 @@ test "x and X keep the cursor and the zoom" {
   expect lines[0] == "2 plants × 1,000 columns · 1 set aside · 5 to a cell · test.fasta"
   expect lines.has("A at position 333 of 1000 in p2")
   expect screen(diagonal(2, 1000), "jc333\r--xX") == screen(diagonal(2, 1000), "jc333\r--")
+}
+
+// Returns the divider's marks over the first few cells, with a dot for each that has none.
+fn diamonds(lines: [Text], count: Size = 5) -> Text {
+  lines[6].char_list()[12..12 + count]
+    .map(char => if char is '◆' | '◇' { "{char}" } else { "." })
+    .join("")
+}
+
+test "a column that nearly separates is marked, and its line gives the fewest plants" {
+  expect beside(screen(mislabeled(), ""), "consensus") == "ATRRC"
+  expect diamonds(screen(mislabeled(), "")) == ".◇◆◇◇"
+  expect column_on(screen(mislabeled(), each("n", "nn", "N", "NN"))) == 3
+  expect screen(mislabeled(), "l").has("◇ separates without 1 plant: hill C×3 T×1 | fen T×3")
+  expect screen(mislabeled(), "lll").has("◇ separates without 2 plants: hill A×3 G×1 | fen G×2 R×1")
+}
+
+test "setting a plant aside finds the marks afresh" {
+  expect diamonds(screen(mislabeled(), "/h4\rx")) == ".◆◆◇◇"
+  lines = screen(mislabeled(), "/h4\rxc{each(4, 5)}\r")
+  expect beside(lines, "◇ separates").starts_with("without 1 plant:")
+}
+
+test "a plant that's in both groups counts as one plant" {
+  aligned = fasta.parse(">a\nA\n>b\nA\n>c\nA\n>d\nG\n>e\nG")
+  named = groups.parse("a,hill\nb,hill\nc,hill\nc,fen\nd,fen\ne,fen", aligned)
+  state = App.new("test.fasta", aligned, named)
+  expect screen(state, "")
+    .has("◇ separates without 1 plant, 1 plant is in both: hill A×3 | fen G×2 A×1")
+
+  expect screen(state, "jjx").has("◆ separates (1 of 1): hill A×2 | fen G×2")
+}
+
+test "a column nearly separates only if at most three plants go, and most known letters stay" {
+  (hill, typed, mark, verdict) = each(
+    ("A G", "", ".", "doesn't separate"),
+    ("A A G G", "", ".", "doesn't separate"),
+    ("A G N -", "", ".", "doesn't separate"),
+    ("A A G", "", "◇", "◇ separates without 1 plant:"),
+    ("A A R R", "", "◇", "◇ separates without 2 plants:"),
+    ("A A A A A G G G G", "", ".", "doesn't separate"),
+    ("A A A A A G G G G", "/h9\rx", "◇", "◇ separates without 3 plants:"),
+  )
+  lines = screen(hill_and_fen(hill, "G G G"), typed)
+  expect diamonds(lines, 1) == mark and lines[22].starts_with(verdict)
+}
+
+// Six plants of 200 columns. Columns 1 and 3 nearly separate, and column 4 does.
+fn banded() -> App {
+  [usual, early, late] =
+    ["A", "GAGG", "AAAGAG"].map(start => start.pad_end(200, 'A')) else panic("there are three")
+
+  hill_and_fen("{usual} {usual} {usual}", "{early} {early} {late}")
+}
+
+test "zoomed out, a band shows ◆ if it has one, and otherwise ◇ if it has one" {
+  expect diamonds(screen(banded(), ""), 6) == "◇.◇◆.."
+  expect diamonds(screen(banded(), "-"), 3) == "◇◆."
+  lines = screen(banded(), "-Gx")
+  expect diamonds(lines, 3) == "◆◆." and lines[0].contains(" · 2 to a cell")
 }
 
 // The tests from here on read the screen as a user would, and check it against the file's own text.
