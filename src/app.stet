@@ -197,6 +197,8 @@ pub fn App.choose(edit self, side: Side, take group: Group) {
   @comparison = Frozen.of(@comparison.choosing(@alignment, @aside, side, group))
 }
 
+pub fn App.set_limit(edit self, limit: Limit) { @limit = limit }
+
 // Returns false if no column separates the groups.
 pub fn App.go_to_separating(edit self, heading: Heading) -> Bool {
   claim identical(@comparison, old @comparison) and identical(@alignment, old @alignment)

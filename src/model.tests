@@ -343,6 +343,7 @@ pub type Step =
   | go_to_position(u8)
   | go_to_column(u8)
   | choose(is_second: Bool, Tag)
+  | set_limit(u8)
 
 pub type Tag = x | y | z
 
@@ -399,6 +400,11 @@ pub fn Model.follow(edit self, step: Step, room: (Int, Int)) -> Text {
       side = if is_second { 1 } else { 0 }
       @groups[side] = Group { name: "*{tag.name}*", tag: tag.name }
       "{side + 1}{tag.name}\r"
+    }
+    :set_limit(number) => {
+      // Each one more doubles the model's work, so near.tests tries the larger sets.
+      @limit = Int(number) % 5
+      "t{@limit}\r"
     }
   }
 }

@@ -1,7 +1,7 @@
 // The questions that the program asks, and the notice that says what came of an answer.
 import extra/term_ui as ui
 import ./alignment
-import ./app { App }
+import ./app { App, Limit }
 import ./comparison { Side }
 import ./groups
 import ./help
@@ -9,7 +9,7 @@ import ./numbering
 import ./theme
 
 pub type Numbering = position | column
-pub type Question = number(Numbering) | plant | group(Side) | help
+pub type Question = number(Numbering) | plant | group(Side) | limit | help
 
 pub data Prompt {
   question: Question? = none,
@@ -27,6 +27,7 @@ pub fn show(edit prompt: Prompt, edit state: App, question: Question) {
   match question {
     :number(kind) => ask_number(edit prompt, edit state, kind)
     :group(side) => ask_group(edit prompt, edit state, side)
+    :limit => ask_limit(edit prompt, edit state)
     :help => show_help(edit prompt)
     :plant => ask_plant(edit prompt, edit state)
   }
@@ -78,6 +79,28 @@ fn parse_number(typed: Str) -> Int? {
     and rest.split(',').all(digits => digits.size == 3)
 
   if is_grouped { typed.replace(",", "").to_int() } else { none }
+}
+
+fn ask_limit(edit prompt: Prompt, edit state: App) {
+  ui.row(gap: 1, () => {
+    ui.label("Most plants to set aside for a ◇ (0 to 99, now {state.limit}):", style: theme.strong)
+    if ui.text_input("limit", edit prompt.typed) {
+      prompt.close(change_limit(edit state, prompt.typed.trim()))
+    }
+  })
+
+  if ui.is_pressed(:escape) { prompt.close() }
+}
+
+// Returns a notice, which is empty unless the answer is refused.
+fn change_limit(edit state: App, typed: Str) -> Text {
+  if typed.is_empty() { return "" }
+  if typed.to_int() is some(number) and Limit.of(number) is some(limit) {
+    state.set_limit(limit)
+    return ""
+  }
+
+  "The limit must be from 0 to 99, so it's still {state.limit}."
 }
 
 fn ask_plant(edit prompt: Prompt, edit state: App) {

@@ -66,6 +66,7 @@ fn handle_keys(edit screen: Screen, room: Room) {
       :char('2') => screen.prompt.ask(:group(:second))
       :char('n') => screen.prompt.close(seek(edit screen.state, :forward))
       :char('N') => screen.prompt.close(seek(edit screen.state, :backward))
+      :char('t') => screen.prompt.ask(:limit)
       :char('?') => screen.prompt.ask(:help)
       :char('q') => ui.quit()
       else => if keys.action_for(key, mods.has_shift) is some(action) {

@@ -560,6 +560,30 @@ test "a column nearly separates only if at most three plants go, and most known 
   expect diamonds(lines, 1) == mark and lines[22].starts_with(verdict)
 }
 
+fn four_odd() -> App { hill_and_fen("A A A A A G G G G", "G G G") }
+
+test "t shows the limit and changes it, and 0 turns ◇ off" {
+  expect screen(mislabeled(), "t")[23].contains("(0 to 99, now 3)")
+  expect screen(mislabeled(), "t1\rt")[23].contains("(0 to 99, now 1)")
+  expect diamonds(screen(mislabeled(), "t1\r")) == ".◇◆.◇"
+  expect diamonds(screen(mislabeled(), "t1\r1hill\rxx")) == ".◇◆.◇"
+  expect diamonds(screen(mislabeled(), "t0\r")) == "..◆.."
+  expect screen(four_odd(), "t4\r").has("◇ separates without 4 plants: hill A×5 G×4 | fen G×3")
+}
+
+test "the highest limit reaches 99 plants, and no more" {
+  odd = each(99, 100)
+  lines = screen(hill_and_fen("A ".repeat(101) + "G ".repeat(odd), "G"), "t99\r")
+  expect lines[22].starts_with(if odd == 99 { "◇ separates without 99 " } else { "doesn't" })
+}
+
+test "Esc or an empty answer leaves the limit, and any other that isn't 0 to 99 is refused" {
+  expect screen(four_odd(), "t4\r{each("t\r", "t \r", "t1\x1b")}") == screen(four_odd(), "t4\r")
+  typed = "t4\rt{each("100", "-1", "x", "1.5", "1 2", "99999999999999999999")}\r"
+  expect screen(four_odd(), typed)[23] == "The limit must be from 0 to 99, so it's still 4."
+  expect screen(four_odd(), "{typed}h") == screen(four_odd(), "t4\r")
+}
+
 // Six plants of 200 columns. Columns 1 and 3 nearly separate, and column 4 does.
 fn banded() -> App {
   [usual, early, late] =
@@ -731,7 +755,7 @@ test "whichever key is in a plant's name, typing the name goes to that plant" {
 }
 
 test "no keys cause a panic, at any size" (choices: List<u8>, columns: u8, rows: u8) {
-  offered = "hjklHJKL0$gGdwxX-+/pc12nN?ao9\r\r\r\x1b\x7f\t"
+  offered = "hjklHJKL0$gGdwxXt-+/pc12nN?ao9\r\r\r\x1b\x7f\t"
   typed = choices.first_items(25).map(choice => "{Char(offered[choice % offered.size])}").join("")
   _ = frame_after(woodland(), typed, (columns % 50, rows % 20))
 }
