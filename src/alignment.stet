@@ -49,6 +49,12 @@ pub fn Alignment.all_rows(self) -> List<Size> {
   List.filled_by(@plants.size, row => row)
 }
 
+pub fn Alignment.all_columns(self) -> List<Size> {
+  claim result.size == @width and every index, column in result { column == index }
+
+  List.filled_by(@width, column => column)
+}
+
 // The rows that still count once some plants are set aside.
 pub fn without(rows: [Size], aside: [Size]) -> List<Size> {
   claim every row: Size { result.has(row) == (rows.has(row) and not aside.has(row)) }

@@ -87,9 +87,13 @@ pub fn App.near_miss(self, column: Size) -> Size? {
 
 // The columns that nearly separate, in order.
 pub fn App.near_columns(self) -> List<Size> {
-  List<Size>
-    .filled_by(@alignment.width, column => column)
-    .filter(column => @near_miss(column) is not none)
+  @alignment.all_columns().filter(column => @near_miss(column) is not none)
+}
+
+// The columns that separate or nearly do, in order.
+pub fn App.marked_columns(self) -> List<Size> {
+  @alignment.all_columns()
+    .filter(column => @comparison.separating[column] or @near_miss(column) is not none)
 }
 
 fn App.band_count(self) -> Size { @alignment.width.ceil_div(@scale) }

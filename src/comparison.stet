@@ -114,6 +114,8 @@ pub fn Comparison.on(self, side: Side) -> read Chosen? {
   }
 }
 
+pub fn Comparison.has_both(self) -> Bool { @first is not none and @second is not none }
+
 // The sides whose group has the plant in this row.
 pub fn Comparison.sides_of(self, row: Size) -> List<Side> {
   Side.all.filter(side => @on(side) is some(chosen) and chosen.group.rows.has(row))

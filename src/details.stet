@@ -39,8 +39,7 @@ pub fn column_line(state: App) -> Text {
   "column {state.column + 1}: {verdict} ({census(cells)})"
 }
 
-// Says whether this column separates the groups. Returns none until both are chosen. If the line is
-// too long, the names give way, since the counts say how much a marker rests on.
+// Says whether this column separates the groups. Returns none until both are chosen.
 pub fn groups_line(state: App, columns: Size) -> Text? {
   first = try state.comparison.on(:first)
   second = try state.comparison.on(:second)
@@ -56,13 +55,36 @@ pub fn groups_line(state: App, columns: Size) -> Text? {
   }
 
   overlap = if shared > 0 { ", {shared.with_noun("plant is", "plants are")} in both" } else { "" }
-  (one, other) = (
-    census(state.alignment.cells(first.counted, state.column)),
-    census(state.alignment.cells(second.counted, state.column)),
+  with_counts("{verdict}{overlap}:", state, state.column, columns)
+}
+
+// The headings of the lines that `marked_line` makes.
+pub const marked_headings = "  column  position"
+
+// One line of the list of the columns that separate, or nearly do.
+pub fn marked_line(state: App, column: Size, columns: Size) -> Text {
+  mark = if state.comparison.separating[column] { "◆" } else { "◇" }
+  position = numbering.position_at(state.plant().letters, column).map(own => "{own}") else "-"
+  with_counts(
+    "{mark} {"{column + 1}".pad_start(6)}  {position.pad_start(8)} ",
+    state,
+    column,
+    columns,
   )
-  spare = columns - tui.display_width("{verdict}{overlap}:  {one} |  {other}")
+}
+
+// Ends a line with both groups' counts in a column. If the line is too long, the names give way,
+// since the counts say how much a marker rests on.
+fn with_counts(start: Str, state: App, column: Size, columns: Size) -> Text {
+  first = state.comparison.on(:first) else panic("both groups are chosen")
+  second = state.comparison.on(:second) else panic("both groups are chosen")
+  (one, other) = (
+    census(state.alignment.cells(first.counted, column)),
+    census(state.alignment.cells(second.counted, column)),
+  )
+  spare = columns - tui.display_width("{start}  {one} |  {other}")
   (first_name, second_name) = fit_names(first.group.name, second.group.name, spare)
-  "{verdict}{overlap}: {first_name} {one} | {second_name} {other}"
+  "{start} {first_name} {one} | {second_name} {other}"
 }
 
 // Each name gets half of the columns, and whatever the other doesn't need, but at least one.

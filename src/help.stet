@@ -16,6 +16,7 @@ const entries = [
   ("c", "go to a column"),
   ("1 2", "choose the two groups to compare"),
   ("n N", "next and previous column that separates them (◆)"),
+  ("m", "list the ◆ and ◇ columns"),
   ("t", "the most plants to set aside for a ◇"),
   ("x X", "set this plant aside or back, and bring all back"),
   ("q", "quit"),

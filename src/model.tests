@@ -344,6 +344,7 @@ pub type Step =
   | go_to_column(u8)
   | choose(is_second: Bool, Tag)
   | set_limit(u8)
+  | pick_marked(u8)
 
 pub type Tag = x | y | z
 
@@ -369,6 +370,8 @@ pub table Key | typed: Str {
   next        | "n"
   previous    | "N"
 }
+
+const down = "\x1b[B"
 
 // Takes a step, and returns the keys that do the same in the program. `room` is how many cells the
 // screen has for letters, across and down.
@@ -405,6 +408,14 @@ pub fn Model.follow(edit self, step: Step, room: (Int, Int)) -> Text {
       // Each one more doubles the model's work, so near.tests tries the larger sets.
       @limit = Int(number) % 5
       "t{@limit}\r"
+    }
+    :pick_marked(number) => {
+      if @groups.has(none) { return "m" }
+      marked = indexes(0, @width()).filter(column => @mark([column]) is not none)
+      if marked.is_empty() { return "m\r\x1b" }
+      line = Int(number) % marked.size
+      (@column, @scale) = (marked[line], 1)
+      "m{down.repeat(line)}\r"
     }
   }
 }

@@ -3,13 +3,14 @@ import extra/term_ui as ui
 import ./alignment
 import ./app { App, Limit }
 import ./comparison { Side }
+import ./details
 import ./groups
 import ./help
 import ./numbering
 import ./theme
 
 pub type Numbering = position | column
-pub type Question = number(Numbering) | plant | group(Side) | limit | help
+pub type Question = number(Numbering) | plant | group(Side) | limit | marked | help
 
 pub data Prompt {
   question: Question? = none,
@@ -28,6 +29,7 @@ pub fn show(edit prompt: Prompt, edit state: App, question: Question) {
     :number(kind) => ask_number(edit prompt, edit state, kind)
     :group(side) => ask_group(edit prompt, edit state, side)
     :limit => ask_limit(edit prompt, edit state)
+    :marked => list_marked(edit prompt, edit state)
     :help => show_help(edit prompt)
     :plant => ask_plant(edit prompt, edit state)
   }
@@ -154,6 +156,49 @@ fn pick(edit prompt: Prompt, title: Str, placeholder: Str, choices: [Text]) -> S
     )
 
     if is_entered and not choices.is_empty() { picked = prompt.selected }
+    if ui.is_pressed(:escape) { prompt.close() }
+  })
+
+  picked
+}
+
+fn list_marked(edit prompt: Prompt, edit state: App) {
+  marked = state.marked_columns()
+  picked = pick_line(
+    edit prompt,
+    "Columns that separate, or nearly do",
+    details.marked_headings,
+    marked.size,
+    (index, columns) => details.marked_line(state, marked[index], columns),
+  )
+
+  if picked is some(index) {
+    _ = state.go_to_column_number(marked[index] + 1)
+    prompt.close()
+  }
+}
+
+const scroll_bar_width = 1
+
+// Shows a list, and returns the selected line at Enter. `line_at` is given an index and the list's
+// width, and only for the lines in view, since there may be one for every column.
+fn pick_line(
+  edit prompt: Prompt,
+  title: Str,
+  headings: Str,
+  count: Size,
+  line_at: fn(Size, Size) -> Text,
+) -> Size? {
+  var picked: Size? = none
+  ui.dialog("list", "{title} (Esc closes this)", width: :percent(100), height: :percent(70), () => {
+    ui.label(if count == 0 { "There's nothing to list." } else { headings }, style: theme.faint)
+    ui.with_size((columns, _) => {
+      prompt.selected = ui.list("lines", count, prompt.selected, index => {
+        ui.label(line_at(index, max(columns - scroll_bar_width, 0)))
+      })
+    })
+
+    if count > 0 and ui.is_pressed(:enter) { picked = prompt.selected }
     if ui.is_pressed(:escape) { prompt.close() }
   })
 

@@ -273,6 +273,19 @@ test "on that tour, it does so too as plants are set aside and brought back" {
   browse(model.made_up(u16(seed)), seed % 2 == 0, (36, 17), steps)
 }
 
+test "on a hunt for the plants that hide a marker, the screen shows what the file says" {
+  seed = each(0..24)
+  steps: List<Step> = [
+    :pick_marked(u8(seed)),
+    :choose(true, if seed % 3 == 0 { :z } else { :y }),
+    :set_limit(u8(seed)),
+    :press(:zoom_out),
+    :pick_marked(u8(7 * seed)),
+  ]
+
+  browse(model.made_up(u16(seed)), true, (60, 17), steps)
+}
+
 test "on a screen that's wide enough for them whole, the details are right column after column" {
   seed = each(0..12)
   browse(model.made_up(u16(seed)), true, (200, 14), List.filled(40, Step.press(:right)))

@@ -64,6 +64,9 @@ fn handle_keys(edit screen: Screen, room: Room) {
       :char('/') => screen.prompt.ask(:plant)
       :char('1') => screen.prompt.ask(:group(:first))
       :char('2') => screen.prompt.ask(:group(:second))
+      :char('n' | 'N' | 'm') if not screen.state.comparison.has_both() =>
+        screen.prompt.close("Choose two groups first, with the keys 1 and 2.")
+      :char('m') => screen.prompt.ask(:marked)
       :char('n') => screen.prompt.close(seek(edit screen.state, :forward))
       :char('N') => screen.prompt.close(seek(edit screen.state, :backward))
       :char('t') => screen.prompt.ask(:limit)
@@ -80,12 +83,14 @@ fn handle_keys(edit screen: Screen, room: Room) {
 
 // Goes to the next separating column, and returns a notice, which is usually empty.
 fn seek(edit state: App, heading: Heading) -> Text {
-  if state.comparison.first is none or state.comparison.second is none {
-    return "Choose two groups first, with the keys 1 and 2."
+  from = state.column
+  if not state.go_to_separating(heading) {
+    count = state.near_columns().size
+    if count == 0 { return "No column separates these groups." }
+    nearly = count.with_noun("nearly does", "nearly do")
+    return "No column separates these groups, but {nearly}. Press m for the list."
   }
 
-  from = state.column
-  if not state.go_to_separating(heading) { return "No column separates these groups." }
   match heading {
     :forward if state.column <= from => "There are no more, so this is the first one again."
     :backward if state.column >= from => "There are none before that, so this is the last one."

@@ -3,6 +3,7 @@ import extra/tui
 import ./comparison { Side }
 import ./fasta
 import ./groups
+import ./model
 
 fn frame_after(take state: App, typed: Str, size: (Int, Int)) -> tui.Frame {
   var current = Screen { state }, session = ui.Session.new(size)
@@ -599,6 +600,75 @@ test "zoomed out, a band shows ◆ if it has one, and otherwise ◇ if it has on
   expect diamonds(lines, 3) == "◆◆." and lines[0].contains(" · 2 to a cell")
 }
 
+const down = "\x1b[B"
+
+// Returns the lines of the open list, with single spaces and no scroll bar.
+fn lines_listed(lines: [Text]) -> List<Text> {
+  listed(lines).map(line => line.replace("┃", "").words().list().join(" "))
+}
+
+fn says_nothing_to_list(lines: [Text]) -> Bool {
+  lines.any(line => line.contains("There's nothing to list.")) and lines_listed(lines).is_empty()
+}
+
+test "m lists the marked columns, with the current plant's positions and both groups' counts" {
+  expect lines_listed(screen(mislabeled(), "m")) == [
+    "◇ 2 1 hill C×3 T×1 | fen T×3",
+    "◆ 3 2 hill G×3 -×1 | fen A×3",
+    "◇ 4 3 hill A×3 G×1 | fen G×2 R×1",
+    "◇ 5 4 hill T×3 C×1 | fen C×3",
+  ]
+
+  expect lines_listed(screen(mislabeled(), "jjjm")).map(line => "{line.cut_text(" hill").0}")
+    == ["◇ 2 2", "◆ 3 -", "◇ 4 3", "◇ 5 4"]
+
+  expect lines_listed(screen(mislabeled(), "jjjxt0\rm"))
+    == ["◆ 2 2 hill C×3 | fen T×3", "◆ 3 - hill G×3 | fen A×3"]
+}
+
+test "Enter in m jumps as c does, and Esc only closes it" {
+  expect screen(mislabeled(), "jjjm{down}{down}\r") == screen(mislabeled(), "jjjc4\r")
+  expect screen(banded(), "$-Gxm\r") == screen(banded(), "Gxc1\r")
+  expect screen(banded(), "-m{down}\x1b") == screen(banded(), "-")
+}
+
+test "m scrolls" {
+  state = hill_and_fen("A".repeat(300), "G".repeat(300))
+  expect lines_listed(screen(state, "m{down.repeat(40)}")).last() == "◆ 41 41 hill A×1 | fen G×1"
+  expect column_on(screen(state, "m{down.repeat(40)}\r")) == 41
+  expect column_on(screen(state, "m\x1b[F\r")) == 300
+}
+
+test "long names don't push a group's counts out of m, whether or not it scrolls" {
+  width = each(1, 50)
+  aligned = fasta.parse(">a\n{"A".repeat(width)}\n>b\n{"G".repeat(width)}")
+  named = groups.parse("a,{"hill".repeat(20)}\nb,{"fen".repeat(20)}", aligned)
+  line = lines_listed(screen(App.new("test.fasta", aligned, named), "m"))[0]
+  expect line.contains("… A×1 | fen") and line.ends_with("… G×1")
+}
+
+test "an empty list says so, and stays open until Esc" {
+  key = "m"
+  expect says_nothing_to_list(screen(mislabeled(), "Gxkxkx{key}{each("", "\r")}"))
+  expect screen(mislabeled(), "Gxkxkx{key}\r\x1b") == screen(mislabeled(), "Gxkxkx")
+}
+
+test "a list needs both groups" {
+  typed = each("", "1a\r", "2b\r") + "m"
+  expect screen(opened(">a\nAC\n>b\nAG"), typed)[23]
+    == "Choose two groups first, with the keys 1 and 2."
+}
+
+test "where no column separates, n says how many nearly do" {
+  expect screen(four_odd(), "n")[23] == "No column separates these groups."
+  expect screen(four_odd(), "t4\r{each("n", "N")}")[23]
+    == "No column separates these groups, but 1 nearly does. Press m for the list."
+
+  lines = screen(hill_and_fen("AAA AAA AGG", "AGG"), "n")
+  expect lines[23] == "No column separates these groups, but 2 nearly do. Press m for the list."
+  expect column_on(lines) == 1
+}
+
 // The tests from here on read the screen as a user would, and check it against the file's own text.
 
 type Symbol = Int where 0 <= it < 8
@@ -655,13 +725,19 @@ test "each letter is beside its plant's name and under its column" (
 
 test "n visits every column that the spec says separates, in order" (columns: List<[Symbol; 6]>) {
   rows = six_plants(columns.first_items(8))
-  var expected = List<Int>()
+  var expected = List<Int>(), nearly = 0
   for column in 0..rows[0].size {
     cells = rows.map(row => row[column])
     (one, other) =
       (cells[..3].filter(cell => "ACGT".has(cell)), cells[3..].filter(cell => "ACGT".has(cell)))
     if one.size > 0 and other.size > 0 and not one.any(cell => other.has(cell)) {
       expected.push(column + 1)
+    } else {
+      samples = List.filled_by(6, row => {
+        model.Sample { letter: "{Char(cells[row])}", is_first: row < 3, is_second: row >= 3 }
+      })
+
+      if not model.smallest_sets(samples, limit: 3).is_empty() { nearly += 1 }
     }
   }
 
@@ -670,8 +746,15 @@ test "n visits every column that the spec says separates, in order" (columns: Li
       == number
   }
 
-  lines = screen(opened_rows(rows), "1x\r2y\rn", (50, 14))
-  expect lines.has("No column separates these groups.") == expected.is_empty()
+  ending = match nearly {
+    0 => "."
+    1 => ", but 1 nearly does. Press m for the list."
+    else => ", but {nearly} nearly do. Press m for the list."
+  }
+
+  notice = screen(opened_rows(rows), "1x\r2y\rn", (80, 14))[13]
+  expect notice.strip_prefix("No column separates these groups")
+    == if expected.is_empty() { ending } else { none }
 }
 
 // Names that contain each other. `plain` is a name in small letters and single spaces.
@@ -755,7 +838,7 @@ test "whichever key is in a plant's name, typing the name goes to that plant" {
 }
 
 test "no keys cause a panic, at any size" (choices: List<u8>, columns: u8, rows: u8) {
-  offered = "hjklHJKL0$gGdwxXt-+/pc12nN?ao9\r\r\r\x1b\x7f\t"
+  offered = "hjklHJKL0$gGdwxXtm-+/pc12nN?ao9\r\r\r\x1b\x7f\t"
   typed = choices.first_items(25).map(choice => "{Char(offered[choice % offered.size])}").join("")
   _ = frame_after(woodland(), typed, (columns % 50, rows % 20))
 }
