@@ -4,8 +4,10 @@ import ./bands
 import ./comparison { Comparison, Side }
 import ./consensus { Summary }
 import ./groups { Group }
+import ./near { Pair }
 import ./numbering
 import ./separation { Heading }
+import ./suspects { Suspect }
 import ./window { Count, Room, Span, Window }
 
 pub type Direction = left | right | up | down
@@ -94,6 +96,12 @@ pub fn App.near_columns(self) -> List<Size> {
 pub fn App.marked_columns(self) -> List<Size> {
   @alignment.all_columns()
     .filter(column => @comparison.separating[column] or @near_miss(column) is not none)
+}
+
+// The plants that keep those columns from separating. This is too slow to do for every key.
+pub fn App.suspects(self) -> List<Suspect> {
+  (some(first), some(second)) = (@comparison.first, @comparison.second) else return []
+  suspects.rank(@alignment, Pair.new(@alignment, first.counted, second.counted), @near_columns())
 }
 
 fn App.band_count(self) -> Size { @alignment.width.ceil_div(@scale) }

@@ -5,6 +5,7 @@ import ./bands { Grade }
 import ./consensus
 import ./letters { Letter }
 import ./numbering
+import ./suspects { Suspect }
 import ./theme
 
 // Where the cursor is, in the current plant's own numbering. The name is last, as it may be long.
@@ -71,6 +72,13 @@ pub fn marked_line(state: App, column: Size, columns: Size) -> Text {
     column,
     columns,
   )
+}
+
+pub const suspect_headings = "◇ columns  plant"
+
+// One line of the list of suspects. The name is last, as it may be long.
+pub fn suspect_line(state: App, suspect: Suspect) -> Text {
+  "{"{suspect.count}".pad_start(9)}  {state.alignment.plants[suspect.row].name}"
 }
 
 // Ends a line with both groups' counts in a column. If the line is too long, the names give way,

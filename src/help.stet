@@ -17,6 +17,7 @@ const entries = [
   ("1 2", "choose the two groups to compare"),
   ("n N", "next and previous column that separates them (◆)"),
   ("m", "list the ◆ and ◇ columns"),
+  ("s", "list the suspects, whose letters spoil a ◇"),
   ("t", "the most plants to set aside for a ◇"),
   ("x X", "set this plant aside or back, and bring all back"),
   ("q", "quit"),

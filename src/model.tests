@@ -262,6 +262,18 @@ pub fn Model.near_sets(self, column: Int) -> List<List<Int>> {
   smallest_sets_by_clashes(samples, @limit)
 }
 
+// Each suspect's row, and the columns where it is one, in the order that s lists them.
+pub fn Model.suspects(self) -> List<(Int, List<Int>)> {
+  sets = indexes(0, @width()).map(column => @near_sets(column))
+  by_row = indexes(0, @plants.size).map(row => {
+    (row, indexes(0, @width()).filter(column => sets[column].any(set => set.has(row))))
+  })
+
+  indexes(1, @width() + 1)
+    .reversed()
+    .flat_map(count => by_row.filter(entry => entry.1.size == count))
+}
+
 // The mark for a band of these columns.
 pub fn Model.mark(self, band: [Int]) -> Char? {
   if band.any(column => @separates(column)) { return '◆' }
@@ -345,6 +357,7 @@ pub type Step =
   | choose(is_second: Bool, Tag)
   | set_limit(u8)
   | pick_marked(u8)
+  | pick_suspect(u8)
 
 pub type Tag = x | y | z
 
@@ -416,6 +429,14 @@ pub fn Model.follow(edit self, step: Step, room: (Int, Int)) -> Text {
       line = Int(number) % marked.size
       (@column, @scale) = (marked[line], 1)
       "m{down.repeat(line)}\r"
+    }
+    :pick_suspect(number) => {
+      if @groups.has(none) { return "s" }
+      suspects = @suspects()
+      if suspects.is_empty() { return "s\r\x1b" }
+      line = Int(number) % suspects.size
+      (@row, @column, @scale) = (suspects[line].0, suspects[line].1[0], 1)
+      "s{down.repeat(line)}\r"
     }
   }
 }

@@ -7,10 +7,19 @@ import ./details
 import ./groups
 import ./help
 import ./numbering
+import ./suspects { Suspect }
 import ./theme
 
 pub type Numbering = position | column
-pub type Question = number(Numbering) | plant | group(Side) | limit | marked | help
+
+pub type Question =
+  | number(Numbering)
+  | plant
+  | group(Side)
+  | limit
+  | marked
+  | suspects(List<Suspect>)
+  | help
 
 pub data Prompt {
   question: Question? = none,
@@ -30,6 +39,7 @@ pub fn show(edit prompt: Prompt, edit state: App, question: Question) {
     :group(side) => ask_group(edit prompt, edit state, side)
     :limit => ask_limit(edit prompt, edit state)
     :marked => list_marked(edit prompt, edit state)
+    :suspects(ranked) => list_suspects(edit prompt, edit state, ranked)
     :help => show_help(edit prompt)
     :plant => ask_plant(edit prompt, edit state)
   }
@@ -174,6 +184,22 @@ fn list_marked(edit prompt: Prompt, edit state: App) {
 
   if picked is some(index) {
     _ = state.go_to_column_number(marked[index] + 1)
+    prompt.close()
+  }
+}
+
+fn list_suspects(edit prompt: Prompt, edit state: App, ranked: [Suspect]) {
+  picked = pick_line(
+    edit prompt,
+    "Suspects",
+    details.suspect_headings,
+    ranked.size,
+    (index, _) => details.suspect_line(state, ranked[index]),
+  )
+
+  if picked is some(index) {
+    state.go_to_row(ranked[index].row)
+    _ = state.go_to_column_number(ranked[index].first_column + 1)
     prompt.close()
   }
 }

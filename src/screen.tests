@@ -280,7 +280,12 @@ test "on a hunt for the plants that hide a marker, the screen shows what the fil
     :choose(true, if seed % 3 == 0 { :z } else { :y }),
     :set_limit(u8(seed)),
     :press(:zoom_out),
+    :pick_suspect(0),
+    :press(:aside),
+    :pick_suspect(u8(seed)),
+    :press(:aside),
     :pick_marked(u8(7 * seed)),
+    :press(:all_back),
   ]
 
   browse(model.made_up(u16(seed)), true, (60, 17), steps)

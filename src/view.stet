@@ -64,9 +64,10 @@ fn handle_keys(edit screen: Screen, room: Room) {
       :char('/') => screen.prompt.ask(:plant)
       :char('1') => screen.prompt.ask(:group(:first))
       :char('2') => screen.prompt.ask(:group(:second))
-      :char('n' | 'N' | 'm') if not screen.state.comparison.has_both() =>
+      :char('n' | 'N' | 'm' | 's') if not screen.state.comparison.has_both() =>
         screen.prompt.close("Choose two groups first, with the keys 1 and 2.")
       :char('m') => screen.prompt.ask(:marked)
+      :char('s') => screen.prompt.ask(:suspects(screen.state.suspects()))
       :char('n') => screen.prompt.close(seek(edit screen.state, :forward))
       :char('N') => screen.prompt.close(seek(edit screen.state, :backward))
       :char('t') => screen.prompt.ask(:limit)

@@ -428,6 +428,7 @@ test "? lists the keys, and they all fit on a standard terminal" {
   text = screen(woodland(), "?").join("\n")
   expect text.contains("own numbering") and text.contains("R=AG") and not text.contains("…")
   expect text.contains("bring all back") and text.contains("◇ nearly does")
+  expect text.contains("list the suspects") and text.starts_with("5 ╭") and text.contains("─╯")
   expect text.contains("widen the names") and text.contains("no known letters")
   expect screen(woodland(), each("?\x1b", "??", "?q")) == screen(woodland(), "")
 }
@@ -647,14 +648,43 @@ test "long names don't push a group's counts out of m, whether or not it scrolls
   expect line.contains("… A×1 | fen") and line.ends_with("… G×1")
 }
 
+test "s lists the suspects, with the most columns first and ties in the file's order" {
+  expect lines_listed(screen(mislabeled(), "s")) == ["2 h4", "1 h2", "1 f3"]
+  expect lines_listed(screen(mislabeled(), "jjjxs")) == ["1 h2", "1 f3"]
+  expect lines_listed(screen(mislabeled(), "t1\rs")) == ["1 h2", "1 h4"]
+  expect says_nothing_to_list(screen(mislabeled(), "t0\rs"))
+}
+
+test "Enter in s goes to the plant, and jumps to the first column where it's a suspect" {
+  expect screen(mislabeled(), "s{down}{down}\r").has("R at position 4 of 5 in f3")
+  expect screen(mislabeled(), "$s\r").has("T at position 2 of 4 in h4")
+  expect screen(banded(), "$-s\r") == screen(banded(), "Gc1\r")
+  expect screen(banded(), "$-s\x1b") == screen(banded(), "$-")
+}
+
+test "if either of two plants would do, both are suspects" {
+  state = hill_and_fen("A A C", "G G C")
+  expect screen(state, "")[22].starts_with("◇ separates without 1 plant:")
+  expect lines_listed(screen(state, "s")) == ["1 h3", "1 f3"]
+  typed = each("jjx", "Gx")
+  expect diamonds(screen(state, typed), 1) == "◆"
+    and says_nothing_to_list(screen(state, "{typed}s"))
+}
+
+test "s scrolls" {
+  state = hill_and_fen("A ".repeat(41) + "G ".repeat(40), "G")
+  expect lines_listed(screen(state, "t40\rs{down.repeat(30)}")).last() == "1 h72"
+  expect screen(state, "t40\rs{down.repeat(30)}\r").has("G at position 1 of 1 in h72")
+}
+
 test "an empty list says so, and stays open until Esc" {
-  key = "m"
+  key = each("m", "s")
   expect says_nothing_to_list(screen(mislabeled(), "Gxkxkx{key}{each("", "\r")}"))
   expect screen(mislabeled(), "Gxkxkx{key}\r\x1b") == screen(mislabeled(), "Gxkxkx")
 }
 
 test "a list needs both groups" {
-  typed = each("", "1a\r", "2b\r") + "m"
+  typed = each("", "1a\r", "2b\r") + each("m", "s")
   expect screen(opened(">a\nAC\n>b\nAG"), typed)[23]
     == "Choose two groups first, with the keys 1 and 2."
 }
@@ -838,7 +868,7 @@ test "whichever key is in a plant's name, typing the name goes to that plant" {
 }
 
 test "no keys cause a panic, at any size" (choices: List<u8>, columns: u8, rows: u8) {
-  offered = "hjklHJKL0$gGdwxXtm-+/pc12nN?ao9\r\r\r\x1b\x7f\t"
+  offered = "hjklHJKL0$gGdwxXtms-+/pc12nN?ao9\r\r\r\x1b\x7f\t"
   typed = choices.first_items(25).map(choice => "{Char(offered[choice % offered.size])}").join("")
   _ = frame_after(woodland(), typed, (columns % 50, rows % 20))
 }
