@@ -4,8 +4,8 @@ import ./bands
 import ./comparison { Comparison, Side }
 import ./consensus { Summary }
 import ./groups { Group }
-import ./near { Pair }
 import ./numbering
+import ./samples
 import ./separation { Heading }
 import ./suspects { Suspect }
 import ./window { Count, Room, Span, Window }
@@ -101,7 +101,8 @@ pub fn App.marked_columns(self) -> List<Size> {
 // The plants that keep those columns from separating. This is too slow to do for every key.
 pub fn App.suspects(self) -> List<Suspect> {
   (some(first), some(second)) = (@comparison.first, @comparison.second) else return []
-  suspects.rank(@alignment, Pair.new(@alignment, first.counted, second.counted), @near_columns())
+  members = samples.memberships(@alignment, first.counted, second.counted)
+  suspects.rank(@alignment, members, @near_columns())
 }
 
 fn App.band_count(self) -> Size { @alignment.width.ceil_div(@scale) }

@@ -3,7 +3,8 @@
 import ./alignment { Alignment }
 import ./consensus { Summary }
 import ./groups { Group }
-import ./near { Pair }
+import ./near
+import ./samples
 import ./separation
 
 pub table Side | tag: Str {
@@ -64,18 +65,17 @@ pub fn Comparison.new(
   claim result.is_up_to_date(aligned, aside)
   claim result.first == old first and result.second == old second
 
-  (separating, fewest): (List<Bool>, List<Size?>) = if first is some(one)
-      and second is some(other) {
-    pair = Pair.new(aligned, one.counted, other.counted)
-    (
-      separation.by_column(aligned, one.counted, other.counted),
-      List.filled_by(aligned.width, column => pair.fewest(aligned, column)),
+  fewest: List<Size?> = if first is some(one) and second is some(other) {
+    members = samples.memberships(aligned, one.counted, other.counted)
+    List.filled_by(
+      aligned.width,
+      column => near.fewest(samples.in_column(aligned, members, column)),
     )
   } else {
-    (List.filled(aligned.width, false), List.filled(aligned.width, none))
+    List.filled(aligned.width, none)
   }
 
-  Comparison { first, second, separating, fewest }
+  Comparison { first, second, separating: fewest.map(count => count == 0), fewest }
 }
 
 pub fn Comparison.choosing(

@@ -5,69 +5,66 @@
 // sign of a base that belongs to the other side. Each split thus has its misfits, and all of them
 // have to go. So the search is among the splits, and not among the far more numerous sets of
 // plants.
-import ./alignment { Alignment }
+import ./comparison { Side }
 import ./letters { Base, Letter }
+import ./samples { Sample, Tally }
 
 // A split is written as the code for the first group's bases. The second group gets the rest.
 const splits: List<Letter> = [:a, :c, :g, :t, :r, :y, :s, :w, :k, :m, :b, :d, :h, :v]
 
-// The rows of two groups, and for each plant in the alignment, whether it's among them.
-pub type Pair {
-  pub readonly first: List<Size>,
-  pub readonly second: List<Size>,
-  in_first: List<Bool>,
-  in_second: List<Bool>,
+// The bases that a letter is a sign of, as a bit each for A, C, G and T.
+table signs(letter: Letter) -> u8 {
+  :a                      => 0b1000
+  :c                      => 0b0100
+  :g                      => 0b0010
+  :t or :u                => 0b0001
+  :r                      => 0b1010
+  :y                      => 0b0101
+  :s                      => 0b0110
+  :w                      => 0b1001
+  :k                      => 0b0011
+  :m                      => 0b1100
+  :b                      => 0b0111
+  :d                      => 0b1011
+  :h                      => 0b1101
+  :v                      => 0b1110
+  :n or :missing or :dash => 0b0000
 }
 
-pub fn Pair.new(aligned: Alignment, first: [Size], second: [Size]) -> Pair {
-  Pair {
-    first,
-    second,
-    in_first: List.filled_by(aligned.plants.size, row => first.has(row)),
-    in_second: List.filled_by(aligned.plants.size, row => second.has(row)),
+fn is_misfit(sample: Sample, split: Letter) -> Bool {
+  foreign: u8 = match sample.membership {
+    :neither => 0b0000
+    :first => ~signs(split)
+    :second => signs(split)
+    :both => 0b1111
   }
+
+  (signs(sample.letter) & foreign) != 0
 }
 
-// Whether this letter is a sign of a base that the split gives to the first group, or doesn't.
-fn shows(letter: Letter, split: Letter, is_firsts: Bool) -> Bool {
-  not letter is :n | :missing
-    and Base.all.any(base => letter.may_be(base) and split.may_be(base) == is_firsts)
-}
-
-// `cells` has every plant's letter in one column.
-fn Pair.is_misfit(self, cells: [Letter], split: Letter, row: Size) -> Bool {
-  (@in_first[row] and shows(cells[row], split, false))
-    or (@in_second[row] and shows(cells[row], split, true))
-}
-
-// Whether the group in these rows keeps more than half of its known letters without the misfits.
-fn Pair.keeps_most(self, cells: [Letter], split: Letter, rows: [Size]) -> Bool {
-  kept = rows.count(row => cells[row].base is not none and not @is_misfit(cells, split, row))
-  2 * kept > rows.count(row => cells[row].base is not none)
+// Whether a group keeps more than half of its known letters without the misfits.
+fn can_spare(tally: Tally, split: Letter, side: Side) -> Bool {
+  kept = tally.count(sample => sample.is_known_on(side) and not is_misfit(sample, split))
+  2 * kept > tally.count(sample => sample.is_known_on(side))
 }
 
 // How many misfits this split has. Returns none if a group can't spare them.
-fn Pair.cost(self, cells: [Letter], split: Letter) -> Size? {
-  if not @keeps_most(cells, split, @first) or not @keeps_most(cells, split, @second) { return none }
-  var count = 0
-  for row in 0..cells.size {
-    if @is_misfit(cells, split, row) { count += 1 }
-  }
-
-  count
+fn cost(tally: Tally, split: Letter) -> Size? {
+  if not can_spare(tally, split, :first) or not can_spare(tally, split, :second) { return none }
+  tally.count(sample => is_misfit(sample, split))
 }
+
+fn least_cost(tally: Tally) -> Size? { splits.filter_map(split => cost(tally, split)).min() }
 
 // The fewest plants that this column separates without, which is 0 if it already does. Returns none
 // if it can't while each group keeps more than half of its known letters.
-pub fn Pair.fewest(self, aligned: Alignment, column: Size) -> Size? {
-  cells = aligned.cells(aligned.all_rows(), column)
-  splits.filter_map(split => @cost(cells, split)).min()
-}
+pub fn fewest(column: [Sample]) -> Size? { least_cost(Tally.of(column)) }
 
 // The rows of the plants that are in any smallest set that this column separates without.
-pub fn Pair.suspects(self, aligned: Alignment, column: Size) -> List<Size> {
-  least = @fewest(aligned, column) else return []
-  cells = aligned.cells(aligned.all_rows(), column)
-  best = splits.filter(split => @cost(cells, split) == least)
-  aligned.all_rows().filter(row => best.any(split => @is_misfit(cells, split, row)))
+pub fn suspects(column: [Sample]) -> List<Size> {
+  tally = Tally.of(column)
+  least = least_cost(tally) else return []
+  best = splits.filter(split => cost(tally, split) == least)
+  blamed = tally.kinds.filter(kind => best.any(split => is_misfit(kind, split)))
+  List<Size>.filled_by(column.size, row => row).filter(row => blamed.has(column[row]))
 }

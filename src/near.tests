@@ -4,8 +4,8 @@ import ./model
 // Returns the fewest plants and the suspects, for a column that has these letters.
 fn search(column: Str, first: [Size], second: [Size]) -> (Size?, List<Size>) {
   aligned = fasta.parse(column.char_list().map(letter => ">p\n{letter}\n").join(""))
-  pair = Pair.new(aligned, first, second)
-  (pair.fewest(aligned, 0), pair.suspects(aligned, 0))
+  sampled = samples.in_column(aligned, samples.memberships(aligned, first, second), 0)
+  (fewest(sampled), suspects(sampled))
 }
 
 // Takes each group's letters. The first group's plants come first.
@@ -45,20 +45,20 @@ test "a plant that's in both groups counts once, and its letter is lost to both"
   expect search("AAGGG", [0, 2], [2, 3, 4]) == (none, [])
 }
 
-fn check_against_every_set(samples: [model.Sample]) {
-  rows = List<Size>.filled_by(samples.size, row => row)
+fn check_against_every_set(column: [model.Sample]) {
+  rows = List<Size>.filled_by(column.size, row => row)
   found = search(
-    samples.map(sample => sample.letter).join(""),
-    rows.filter(row => samples[row].is_first),
-    rows.filter(row => samples[row].is_second),
+    column.map(sample => sample.letter).join(""),
+    rows.filter(row => column[row].is_first),
+    rows.filter(row => column[row].is_second),
   )
 
-  sets = model.smallest_sets(samples, limit: samples.size)
+  sets = model.smallest_sets(column, limit: column.size)
   expect found.0 == sets.first()?.size
   expect found.1 == rows.filter(row => sets.any(set => set.has(row)))
 
   // The tests of the screen rely on the model's quicker way.
-  quick = model.smallest_sets_by_clashes(samples, limit: samples.size).map(set => set.sorted())
+  quick = model.smallest_sets_by_clashes(column, limit: column.size).map(set => set.sorted())
   expect Set.of(quick) == Set.of(sets)
 }
 

@@ -60,20 +60,6 @@ pub fn separates(first: [Letter], second: [Letter]) -> Bool {
     and not Base.all.any(base => may_carry(first, base) and may_carry(second, base))
 }
 
-// Returns, for each column, whether it separates the plants in these two lists of rows.
-pub fn by_column(aligned: Alignment, first: [Size], second: [Size]) -> List<Bool> {
-  require every row in first { row < aligned.plants.size }
-  require every row in second { row < aligned.plants.size }
-  claim result.size == aligned.width
-  claim every column, is_separating in result {
-    is_separating == separates(aligned.cells(first, column), aligned.cells(second, column))
-  }
-
-  List.filled_by(aligned.width, column => {
-    separates(aligned.cells(first, column), aligned.cells(second, column))
-  })
-}
-
 pub type Heading = forward | backward
 
 // How many steps it takes to get from one column to another, going round at the alignment's end.

@@ -8,14 +8,23 @@ import ./driver
 const width = 150_000
 
 // The odd plants start with 30 dashes, and have a G in column 149,000, where the even ones have an
-// A.
+// A. Columns 1,001 to 148,000 would separate them too, but for plant7 and some misread letters.
 fn write_files() {
   var rng = random.new(1), fasta = List<u8>(), groups = ""
   ancestor = List.filled_by(width, _ => "ACGT"[rng.below(4)])
   for number in 0..500 {
     is_odd = number % 2 == 1
     var letters = copy ancestor
-    for _ in 0..200 { letters[rng.below(width)] = "ACGTN"[rng.below(5)] }
+    if is_odd and number != 7 {
+      for edit letter in letters[1000..148_000] {
+        letter = if letter == 'A' { 'C' } else { 'A' }
+      }
+    }
+
+    for _ in 0..if number == 7 { 0 } else { 200 } {
+      letters[rng.below(width)] = "ACGTN"[rng.below(5)]
+    }
+
     letters[149_000 - 1] = if is_odd { 'G' } else { 'A' }
     if is_odd {
       for edit letter in letters[..30] { letter = '-' }
@@ -44,5 +53,11 @@ fn main() {
     ("p100000\r", "column 100030:"),
     ("2plant1\r", "55 plants are in both"),
     ("w/PLANT4\r", "position 100030 of 150000 in plant4"),
+    ("2odd\rt99\rm", "◇   1001      1001"),
+    ("\x1b[F\r", "◆ separates (1 of 1): even A×250 | odd G×250"),
+    ("s", "147000  plant7"),
+    ("\r", "at position 971 of 149970 in plant7"),
+    ("xc149000\r", "even A×250 | odd G×249"),
+    ("X", "◆ separates (1 of 1): even A×250 | odd G×250"),
   ])
 }
