@@ -37,21 +37,23 @@ fn Chosen.new(aligned: Alignment, aside: [Size], take group: Group) -> Chosen {
   Chosen { profile: consensus.profile(aligned, counted), group, counted }
 }
 
-// Whether the profiles and `separating` are right for these groups, without the plants that are
-// aside. No column separates until both are chosen.
+// Whether the profiles, `separating` and `fewest` are right for these groups, without the plants
+// that are aside. No column separates until both are chosen.
 pub spec fn Comparison.is_up_to_date(self, aligned: Alignment, aside: [Size]) -> Bool {
   has_own_profile(@first, aligned, aside)
     and has_own_profile(@second, aligned, aside)
     and @separating.size == aligned.width
+    and @fewest.size == aligned.width
     and if @first is some(one) and @second is some(other) {
+      members = samples.memberships(aligned, one.counted, other.counted)
       every column, is_separating in @separating {
         is_separating == separation.separates(
           aligned.cells(one.counted, column),
           aligned.cells(other.counted, column),
-        )
+        ) and @fewest[column] == near.fewest(samples.in_column(aligned, members, column))
       }
     } else {
-      not @separating.has(true)
+      not @separating.has(true) and every count in @fewest { count is none }
     }
 }
 
@@ -66,11 +68,7 @@ pub fn Comparison.new(
   claim result.first == old first and result.second == old second
 
   fewest: List<Size?> = if first is some(one) and second is some(other) {
-    members = samples.memberships(aligned, one.counted, other.counted)
-    List.filled_by(
-      aligned.width,
-      column => near.fewest(samples.in_column(aligned, members, column)),
-    )
+    near.by_column(aligned, one.counted, other.counted)
   } else {
     List.filled(aligned.width, none)
   }

@@ -5,9 +5,32 @@
 // sign of a base that belongs to the other side. Each split thus has its misfits, and all of them
 // have to go. So the search is among the splits, and not among the far more numerous sets of
 // plants.
+part near_proofs
+
+import ./alignment { Alignment }
 import ./comparison { Side }
 import ./letters { Base, Letter }
 import ./samples { Sample, Tally }
+import ./separation
+
+// A group's letters, without the plants in the rows that are gone.
+pub spec fn letters_left(column: [Sample], side: Side, gone: [Int]) -> [Letter] {
+  range_list(0, column.size)
+    .filter(row => column[row].is_on(side) and not gone.has(row))
+    .map(row => column[row].letter)
+}
+
+pub spec fn keeps_most(column: [Sample], side: Side, gone: [Int]) -> Bool {
+  2 * letters_left(column, side, gone).count(letter => letter.base is not none)
+    > letters_left(column, side, []).count(letter => letter.base is not none)
+}
+
+// The rule itself, which knows nothing of splits.
+pub spec fn separates_without(column: [Sample], gone: [Int]) -> Bool {
+  separation.separates(letters_left(column, :first, gone), letters_left(column, :second, gone))
+    and keeps_most(column, :first, gone)
+    and keeps_most(column, :second, gone)
+}
 
 // A split is written as the code for the first group's bases. The second group gets the rest.
 const splits: List<Letter> = [:a, :c, :g, :t, :r, :y, :s, :w, :k, :m, :b, :d, :h, :v]
@@ -50,15 +73,78 @@ fn can_spare(tally: Tally, split: Letter, side: Side) -> Bool {
 
 // How many misfits this split has. Returns none if a group can't spare them.
 fn cost(tally: Tally, split: Letter) -> Size? {
+  claim (result is not none) == is_affordable(tally.column, split)
+  claim if result is some(count) { count == misfits(tally.column, split).size }
+
   if not can_spare(tally, split, :first) or not can_spare(tally, split, :second) { return none }
   tally.count(sample => is_misfit(sample, split))
 }
 
-fn least_cost(tally: Tally) -> Size? { splits.filter_map(split => cost(tally, split)).min() }
+fn least_cost(tally: Tally) -> Size? {
+  claim every split in splits {
+    if is_affordable(tally.column, split) {
+      result is some(least) and least <= misfits(tally.column, split).size
+    }
+  }
+
+  claim if result is some(least) {
+    any split in splits {
+      is_affordable(tally.column, split) and misfits(tally.column, split).size == least
+    }
+  }
+
+  splits.filter_map(split => cost(tally, split)).min()
+}
 
 // The fewest plants that this column separates without, which is 0 if it already does. Returns none
 // if it can't while each group keeps more than half of its known letters.
-pub fn fewest(column: [Sample]) -> Size? { least_cost(Tally.of(column)) }
+pub fn fewest(column: [Sample]) -> Size? {
+  // Some set of that many plants will do, and no smaller one will.
+  claim if result is some(least) {
+    any gone: List<Int> { separates_without(column, gone) and gone.size == least }
+  }
+
+  claim every gone: List<Int> {
+    if separates_without(column, gone) { result is some(least) and least <= gone.size }
+  }
+
+  prove every split in splits {
+    if is_affordable(column, split) { separates_without(column, misfits(column, split)) }
+  } by {
+    misfits_are_enough(column, split)
+  }
+
+  prove every gone: List<Int> {
+    if separates_without(column, gone) {
+      split = split_left(column, gone)
+      splits.has(split)
+        and is_affordable(column, split)
+        and misfits(column, split).size <= gone.size
+    }
+  } by {
+    misfits_must_go(column, gone)
+  }
+
+  least_cost(Tally.of(column))
+}
+
+// Returns `fewest` for each column, between the plants in these two lists of rows.
+pub fn by_column(aligned: Alignment, first: [Size], second: [Size]) -> List<Size?> {
+  proved require aligned.has_rows(first) and aligned.has_rows(second)
+  claim result.size == aligned.width
+  claim every at, count in result {
+    count == fewest(samples.in_column(aligned, samples.memberships(aligned, first, second), at))
+  }
+
+  claim every at, count in result {
+    (count == 0) == separation.separates(aligned.cells(first, at), aligned.cells(second, at))
+  } by {
+    zero_means_separating(aligned, first, second, at)
+  }
+
+  members = samples.memberships(aligned, first, second)
+  List.filled_by(aligned.width, at => fewest(samples.in_column(aligned, members, at)))
+}
 
 // The rows of the plants that are in any smallest set that this column separates without.
 pub fn suspects(column: [Sample]) -> List<Size> {

@@ -25,11 +25,21 @@ table Membership.of(in_first: Bool, in_second: Bool) -> Membership {
 
 // Says for each plant which of these two lists of rows it's in.
 pub fn memberships(aligned: Alignment, first: [Size], second: [Size]) -> List<Membership> {
+  claim result.size == aligned.plants.size
+  claim every row, membership in result {
+    (membership is :first | :both) == first.has(row)
+      and (membership is :second | :both) == second.has(row)
+  }
+
   List.filled_by(aligned.plants.size, row => Membership.of(first.has(row), second.has(row)))
 }
 
 pub fn in_column(aligned: Alignment, members: [Membership], column: Size) -> List<Sample> {
   require members.size == aligned.plants.size and column < aligned.width
+  claim result.size == members.size
+  claim every row, sample in result {
+    sample.letter == aligned.plants[row].letters[column] and sample.membership == members[row]
+  }
 
   List.filled_by(members.size, row => {
     Sample { letter: aligned.plants[row].letters[column], membership: members[row] }
@@ -41,19 +51,43 @@ const kind_count = Letter.all.size * Membership.all.size
 fn Sample.index(self) -> Size { Int(@letter) * Membership.all.size + Int(@membership) }
 
 // How many there are of each kind of sample. A column of hundreds of plants has only a few kinds.
-pub type Tally { pub readonly kinds: List<Sample>, counts: [Size; kind_count] }
+pub type Tally {
+  pub readonly column: ProofOnly<List<Sample>>,
+  pub readonly kinds: List<Sample>,
+  counts: [Size; kind_count],
+}
+  claim @kinds.all_distinct(kind => kind) and every sample in @column { @kinds.has(sample) }
+  claim every kind: Sample { @counts[kind.index()] == @column.count_of(kind) }
 
 pub fn Tally.of(column: [Sample]) -> Tally {
+  claim identical(result.column, column)
+
   var kinds = List<Sample>(), counts: [Size; kind_count] = [0; kind_count]
-  for sample in column {
+  for row, sample in column {
+    invariant kinds.all_distinct(kind => kind)
+    invariant every kind: Sample { counts[kind.index()] == column[..row].count_of(kind) }
+    invariant every kind: Sample { kinds.has(kind) == (counts[kind.index()] > 0) }
+    invariant every earlier in column[..row] { kinds.has(earlier) }
+
     if counts[sample.index()] == 0 { kinds.push(sample) }
     counts[sample.index()] += 1
   }
 
-  Tally { kinds, counts }
+  Tally { column: proof_only(column), kinds, counts }
 }
 
 // How many of the samples pass this test.
-pub fn Tally.count(self, passes: fn(Sample) -> Bool) -> Size {
+pub fn Tally.count(self, passes: pure fn(Sample) -> Bool) -> Size {
+  claim result == @column.count(passes)
+
+  proof kinds_add_up(@column, @kinds, passes)
   @kinds.sum(kind => if passes(kind) { @counts[kind.index()] } else { 0 })
+}
+
+proof fn kinds_add_up(column: [Sample], kinds: [Sample], passes: fn(Sample) -> Bool) {
+  require kinds.all_distinct(kind => kind)
+  claim kinds.sum(kind => if passes(kind) { column.count_of(kind) } else { 0 })
+    == column.count(sample => kinds.has(sample) and passes(sample))
+
+  if not kinds.is_empty() { kinds_add_up(column, kinds[..kinds.size - 1], passes) }
 }
