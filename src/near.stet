@@ -32,6 +32,14 @@ pub spec fn separates_without(column: [Sample], gone: [Int]) -> Bool {
     and keeps_most(column, :second, gone)
 }
 
+// Whether the column separates without these plants, and without no fewer.
+pub spec fn is_smallest_set(column: [Sample], gone: [Int]) -> Bool {
+  opaque
+  separates_without(column, gone) and every other: List<Int> {
+    if separates_without(column, other) { gone.size <= other.size }
+  }
+}
+
 // A split is written as the code for the first group's bases. The second group gets the rest.
 const splits: List<Letter> = [:a, :c, :g, :t, :r, :y, :s, :w, :k, :m, :b, :d, :h, :v]
 
@@ -146,11 +154,38 @@ pub fn by_column(aligned: Alignment, first: [Size], second: [Size]) -> List<Size
   List.filled_by(aligned.width, at => fewest(samples.in_column(aligned, members, at)))
 }
 
+fn cheapest_splits(tally: Tally) -> List<Letter> {
+  claim every split: Letter {
+    result.has(split) == (splits.has(split) and is_cheapest(tally.column, split))
+  }
+
+  least = least_cost(tally) else return []
+  splits.filter(split => cost(tally, split) == least)
+}
+
+// The rows of the plants that are a misfit in any of these splits.
+fn misfit_rows(column: [Sample], kinds: [Sample], best: [Letter]) -> List<Size> {
+  proved require every sample in column { kinds.has(sample) }
+  claim result.all_distinct(row => row)
+  claim every row: Size {
+    result.has(row) == (row < column.size and any split in best { is_misfit(column[row], split) })
+  }
+
+  blamed = kinds.filter(kind => best.any(split => is_misfit(kind, split)))
+  rows = List<Size>.filled_by(column.size, row => row)
+  prove every row in 0..column.size { rows[row] == row and rows.has(row) }
+  rows.filter(row => blamed.has(column[row]))
+}
+
 // The rows of the plants that are in any smallest set that this column separates without.
 pub fn suspects(column: [Sample]) -> List<Size> {
+  claim result.all_distinct(row => row)
+  claim every row: Size {
+    result.has(row) == any gone: List<Int> { is_smallest_set(column, gone) and gone.has(row) }
+  } by {
+    smallest_sets_are_misfits(column, row)
+  }
+
   tally = Tally.of(column)
-  least = least_cost(tally) else return []
-  best = splits.filter(split => cost(tally, split) == least)
-  blamed = tally.kinds.filter(kind => best.any(split => is_misfit(kind, split)))
-  List<Size>.filled_by(column.size, row => row).filter(row => blamed.has(column[row]))
+  misfit_rows(column, tally.kinds, cheapest_splits(tally))
 }

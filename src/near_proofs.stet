@@ -150,8 +150,67 @@ proof fn misfits_must_go(column: [Sample], gone: [Int]) {
   pigeonhole(misfits(column, split), row => row, gone)
 }
 
+spec fn is_cheapest(column: [Sample], split: Letter) -> Bool {
+  is_affordable(column, split) and every other in splits {
+    if is_affordable(column, other) { misfits(column, split).size <= misfits(column, other).size }
+  }
+}
+
+proof fn cheapest_is_smallest(column: [Sample], split: Letter) {
+  require column.size <= 1 << 48
+  require splits.has(split) and is_cheapest(column, split)
+  claim is_smallest_set(column, misfits(column, split))
+
+  misfits_are_enough(column, split)
+  prove every other: List<Int> {
+    if separates_without(column, other) { misfits(column, split).size <= other.size }
+  } by {
+    misfits_must_go(column, other)
+  }
+}
+
+proof fn smallest_is_cheapest(column: [Sample], gone: [Int]) {
+  require column.size <= 1 << 48
+  require is_smallest_set(column, gone)
+
+  spec split = split_left(column, gone)
+  claim splits.has(split) and is_cheapest(column, split)
+  claim every row in gone { misfits(column, split).has(row) }
+
+  misfits_must_go(column, gone)
+  prove every other in splits {
+    if is_affordable(column, other) { gone.size <= misfits(column, other).size }
+  } by {
+    misfits_are_enough(column, other)
+  }
+}
+
+proof fn smallest_sets_are_misfits(column: [Sample], row: Int) {
+  require column.size <= 1 << 48
+  claim (any gone: List<Int> { is_smallest_set(column, gone) and gone.has(row) })
+    == any split in splits {
+      is_cheapest(column, split) and misfits(column, split).has(row)
+    }
+
+  prove every split in splits {
+    if is_cheapest(column, split) { is_smallest_set(column, misfits(column, split)) }
+  } by {
+    cheapest_is_smallest(column, split)
+  }
+
+  prove every gone: List<Int> {
+    if is_smallest_set(column, gone) and gone.has(row) {
+      any split in splits {
+        is_cheapest(column, split) and misfits(column, split).has(row)
+      }
+    }
+  } by {
+    smallest_is_cheapest(column, gone)
+  }
+}
+
 // So ◆ needs no search of its own.
-pub proof fn zero_means_separating(aligned: Alignment, first: [Size], second: [Size], at: Size) {
+proof fn zero_means_separating(aligned: Alignment, first: [Size], second: [Size], at: Size) {
   require aligned.has_rows(first) and aligned.has_rows(second) and at < aligned.width
 
   spec column = samples.in_column(aligned, samples.memberships(aligned, first, second), at)

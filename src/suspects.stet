@@ -6,18 +6,63 @@ import ./samples { Membership }
 // A plant, how many columns it's a suspect in, and the first of them.
 pub data Suspect { row: Size, count: Size, first_column: Size }
 
+// In how many of these columns the plant in this row is a suspect.
+pub spec fn times_suspected(
+  aligned: Alignment,
+  members: [Membership],
+  columns: [Size],
+  row: Size,
+) -> Int {
+  columns.count(column => {
+    column < aligned.width
+      and members.size == aligned.plants.size
+      and near.suspects(samples.in_column(aligned, members, column)).has(row)
+  })
+}
+
 // Lists each suspect in these columns once. The one with the most columns is first, and ties are in
 // the file's order.
 pub fn rank(aligned: Alignment, members: [Membership], columns: [Size]) -> List<Suspect> {
+  claim every row in 0..aligned.plants.size {
+    result.any(suspect => suspect.row == row)
+      == (times_suspected(aligned, members, columns, row) > 0)
+  }
+
+  claim every suspect in result {
+    suspect.row < aligned.plants.size
+      and suspect.count == times_suspected(aligned, members, columns, suspect.row)
+  }
+
   var tallies =
     List.filled_by(aligned.plants.size, row => Suspect { row, count: 0, first_column: 0 })
-  for column in columns {
-    for row in near.suspects(samples.in_column(aligned, members, column)) {
-      edit tally = tallies[row]
-      if tally.count == 0 { tally.first_column = column }
-      tally.count += 1
+  for done, column in columns {
+    invariant tallies.size == aligned.plants.size
+    invariant every row, tally in tallies {
+      tally.row == row and tally.count == times_suspected(aligned, members, columns[..done], row)
     }
+
+    blame(edit tallies, near.suspects(samples.in_column(aligned, members, column)), column)
   }
 
   tallies.filter(tally => tally.count > 0).sorted_by(tally => -tally.count)
+}
+
+// Counts one more column against the plants in these rows.
+fn blame(edit tallies: [Suspect], rows: [Size], column: Size) {
+  proved require rows.all_distinct(row => row)
+  claim every row, tally in tallies {
+    tally.row == (old tallies)[row].row
+      and tally.count == (old tallies)[row].count + Int(rows.has(row))
+  }
+
+  for done, row in rows {
+    invariant every other, tally in tallies {
+      tally.row == (old tallies)[other].row
+        and tally.count == (old tallies)[other].count + Int(rows[..done].has(other))
+    }
+
+    edit tally = tallies[row]
+    if tally.count == 0 { tally.first_column = column }
+    tally.count += 1
+  }
 }
