@@ -4,6 +4,7 @@ import ./bands
 import ./comparison { Comparison, Side }
 import ./consensus { Summary }
 import ./groups { Group }
+import ./near
 import ./numbering
 import ./samples
 import ./separation { Heading }
@@ -83,12 +84,28 @@ pub fn App.counted(self) -> List<Size> { alignment.without(@alignment.all_rows()
 
 // How many plants this column separates without. Returns none unless it nearly separates.
 pub fn App.near_miss(self, column: Size) -> Size? {
+  require column < @alignment.width
+  claim if @comparison.first is some(one) and @comparison.second is some(other) {
+    members = samples.memberships(@alignment, one.counted, other.counted)
+    least = near.fewest(samples.in_column(@alignment, members, column))
+    is_near = not @comparison.separating[column] and least is some(count) and count <= @limit
+    result == if is_near { least } else { none }
+  } else {
+    result is none
+  }
+
+  prove @comparison.separating[column] == (@comparison.fewest[column] == 0)
   fewest = try @comparison.fewest[column]
   if 1 <= fewest <= @limit { fewest } else { none }
 }
 
 // The columns that nearly separate, in order.
 pub fn App.near_columns(self) -> List<Size> {
+  claim result.all_distinct(column => column)
+  claim every column: Size {
+    result.has(column) == (column < @alignment.width and @near_miss(column) is not none)
+  }
+
   @alignment.all_columns().filter(column => @near_miss(column) is not none)
 }
 
@@ -100,6 +117,14 @@ pub fn App.marked_columns(self) -> List<Size> {
 
 // The plants that keep those columns from separating. This is too slow to do for every key.
 pub fn App.suspects(self) -> List<Suspect> {
+  claim if @comparison.first is some(one) and @comparison.second is some(other) {
+    result == suspects.rank(
+      @alignment,
+      samples.memberships(@alignment, one.counted, other.counted),
+      @near_columns(),
+    )
+  }
+
   (some(first), some(second)) = (@comparison.first, @comparison.second) else return []
   members = samples.memberships(@alignment, first.counted, second.counted)
   suspects.rank(@alignment, members, @near_columns())

@@ -44,6 +44,7 @@ pub spec fn Comparison.is_up_to_date(self, aligned: Alignment, aside: [Size]) ->
     and has_own_profile(@second, aligned, aside)
     and @separating.size == aligned.width
     and @fewest.size == aligned.width
+    and (every column, count in @fewest { @separating[column] == (count == 0) })
     and if @first is some(one) and @second is some(other) {
       members = samples.memberships(aligned, one.counted, other.counted)
       every column, is_separating in @separating {

@@ -63,6 +63,13 @@ pub fn for_group(state: App, side: Side, columns: Span) -> Mark {
 // ◆ if one of these columns separates the groups, or else ◇ if one nearly does.
 pub fn for_separation(state: App, columns: Span) -> Mark? {
   require columns.first < columns.end <= state.alignment.width
+  claim if any column in columns.first..columns.end { state.comparison.separating[column] } {
+    result is some(mark) and mark.symbol == "◆"
+  } else if any column in columns.first..columns.end { state.near_miss(column) is not none } {
+    result is some(mark) and mark.symbol == "◇"
+  } else {
+    result is none
+  }
 
   if state.comparison.separating[columns.first..columns.end].has(true) {
     return Mark { symbol: "◆", style: theme.separating }

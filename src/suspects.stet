@@ -23,6 +23,7 @@ pub spec fn times_suspected(
 // Lists each suspect in these columns once. The one with the most columns is first, and ties are in
 // the file's order.
 pub fn rank(aligned: Alignment, members: [Membership], columns: [Size]) -> List<Suspect> {
+  claim result.all_distinct(suspect => suspect.row)
   claim every row in 0..aligned.plants.size {
     result.any(suspect => suspect.row == row)
       == (times_suspected(aligned, members, columns, row) > 0)
