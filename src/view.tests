@@ -677,6 +677,30 @@ test "s scrolls" {
   expect screen(state, "t40\rs{down.repeat(30)}\r").has("G at position 1 of 1 in h72")
 }
 
+// Opens these made-up plants, and compares those tagged x with those tagged y.
+fn x_against_y(plants: [model.Sequence]) -> App {
+  aligned = fasta.parse(plants.map(plant => ">{plant.name}\n{plant.letters}\n").join(""))
+  named = ["x", "y"].map(tag => groups.search(aligned, tag))
+  App.new("test.fasta", aligned, named)
+}
+
+// Returns the rows above the plants, the counts below them, and the suspects.
+fn findings(state: App, typed: Str) -> List<Text> {
+  lines = screen(state, typed, (200, 24))
+  (lines[2..7] + lines[21..23]).map(line => line.words().list().join(" "))
+    + lines_listed(screen(state, "{typed}s", (200, 80)))
+}
+
+test "with a plant aside, the findings are those of a file that never had it" {
+  seed = each(0..20)
+  var plants = model.made_up(u16(seed))
+  for edit plant in plants { plant.name = plant.name.cut(' ').0 }  // so the grid doesn't shift
+  row = seed % plants.size
+  with_it_aside = findings(x_against_y(plants), "{"j".repeat(row)}xt99\r")
+  _ = plants.remove(row)
+  expect with_it_aside == findings(x_against_y(plants), "t99\r")
+}
+
 test "an empty list says so, and stays open until Esc" {
   key = each("m", "s")
   expect says_nothing_to_list(screen(mislabeled(), "Gxkxkx{key}{each("", "\r")}"))
