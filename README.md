@@ -28,7 +28,24 @@ A file in which two groups' names differ only in case, such as `hill` and `Hill`
 | `c` | Go to a column |
 | `1` `2` | Choose the two groups |
 | `n` `N` | Next and previous column that separates them |
+| `m` | List the columns that separate them, or nearly do. Enter jumps to one |
+| `s` | List the suspects. Enter goes to one, at the first column where it's a suspect |
+| `t` | Set the most plants that a ◇ may need set aside, from 0 to 99. It starts at 3, and 0 turns ◇ off |
+| `x` `X` | Set the current plant aside or bring it back, and bring them all back |
 | `?` `q` | Help, quit |
+
+## Finding a mislabeled plant
+One wrong label or misread letter is enough to hide a marker. Here h4 is labeled hill, but looks like a fen plant.
+
+    printf '>h1\n-CGAT\n>h2\nACGAC\n>h3\nACGAT\n>h4\nAT-GT\n>f1\nATAGC\n>f2\nATAGC\n>f3\nATARC\n' > oaks.fasta
+    printf 'h1,hill\nh2,hill\nh3,hill\nh4,hill\nf1,fen\nf2,fen\nf3,fen\n' > oaks.csv
+    tmp/main oaks.fasta oaks.csv
+
+1. Press `m`. Only column 3 separates the groups (◆), but 2, 4 and 5 nearly do (◇). Esc closes the list.
+2. Press `s` to see who's in the way. h4 is first, as it's a suspect in two columns. A plant that's a suspect in many may be mislabeled, while h2 and f3, with one each, more likely have a misread letter.
+3. Press Enter to go to h4, at column 2. It has fen's T, where the rest of hill has C.
+4. Press `x` to set it aside. Column 2 is now ◆. h4 keeps its row, marked `x`, but counts for nothing.
+5. Press `x` again, or `X`, to bring it back. No file is changed, so to keep what you found, mend the label in your groups file.
 
 ## Reading the screen
 - The upper ruler counts columns, and the lower one counts the current plant's own positions.
@@ -36,14 +53,18 @@ A file in which two groups' names differ only in case, such as `hill` and `Hill`
 - **agreement** is the share of the known letters that are the commonest one: ▇ all, ▆ 95% or more, ▄ 85%, ▃ 70%, ▁ fewer, · none known.
 - Zoomed out, a plant's bars show how many of its known letters match the consensus, and **coverage** shows how many cells have a known letter at all. Dashes don't lower a plant's bar, so a deletion that doesn't fill a band shows only in the coverage row.
 - **◆** marks a column that separates the groups. One known letter on each side is enough, so check the counts at the bottom.
+- **◇** marks a column that would separate them without at most three more plants, or the limit that you set with `t`, while each group keeps more than half of its known letters there. The last line of counts gives the fewest plants that would do. The plants of any such smallest set are the column's **suspects**. Zoomed out, a band that has both marks shows ◆.
 
 ## What's proved
 For every alignment:
 - **Positions.** A plant's own positions never count its dashes. Going from a position to a column and back gives the same position, and so does the reverse. A jump to a position or a column lands on it, and is refused only if there's no such place.
 - **Separating columns.** A column separates two groups only if both have known letters there and share none. Every such column does, unless an ambiguity code in one group may be a letter of the other (see NOTES.md). The search for the next or previous one never skips any.
 - **Consensus.** It stands for exactly a column's commonest known letters, so a tie never has one winner. The list of tied letters has them all, and no letter that the plants lack. The counts of known and agreeing letters are right, and a percentage rounds down.
-- **Nothing is stale or partial.** The stored consensus and counts, of the whole alignment and of each chosen group, come from all of its plants, and the separating columns are those of the groups now chosen. Choosing a group leaves the other one alone.
-- **What a cell shows, given its columns.** Zoomed in, a plant's cell has that plant's letter, and a consensus cell, a group's too, has the right letter and is highlighted exactly when it's a tie. At any zoom, a plant's cell is faint only if every letter under it is its column's outright winner, dashes aside. A full agreement bar, a group's too, never covers a column whose known letters disagree.
+- **Nothing is stale or partial.** The stored consensus and counts, of the whole alignment and of each chosen group, come from just those of its plants that aren't aside. So do the ◆ and ◇ columns, which are those of the groups now chosen. Choosing a group leaves the other one alone, and the same plants aside.
+- **Setting aside.** Setting a plant aside or bringing it back changes no other plant, and bringing all back leaves none aside. Neither changes the cursor, the zoom or which groups are chosen.
+- **Nearly separating.** A column is found to nearly separate just if it doesn't separate, and some set of plants within the limit would make it, with each group keeping more than half of its known letters. Some set of the size that's found will do, and no smaller one will.
+- **Suspects.** A column's suspects are exactly the plants of its smallest sets. The list for `s` has each suspect of a ◇ column once, with the right number of columns, and no other plant.
+- **What a cell shows, given its columns.** Zoomed in, a plant's cell has that plant's letter, and a consensus cell, a group's too, has the right letter and is highlighted exactly when it's a tie. At any zoom, a plant's cell is faint only if every letter under it is its column's outright winner, dashes aside. A full agreement bar, a group's too, never covers a column whose known letters disagree. A cell is ◆ if one of its columns separates, or else ◇ if one nearly does, and otherwise neither.
 - **The window and the rulers.** The cursor is always on a cell of the alignment. The window's columns include the cursor's, and none is skipped or repeated. A number on the upper ruler is one of its cell's columns, and one on the lower ruler is a position that the plant has in that cell.
 - **Names.** No two groups from a file have the same name as a search sees it. The list of plants for `/` and the list of named groups for `1` and `2` have every match. If what's typed is a whole name, one of that name is first.
 
@@ -54,9 +75,10 @@ These proofs stop at the answer for each cell or number. Putting it in its place
 - How a search evens out case, spacing and accents, and the order of the other matches.
 - The keys, reading what's typed, and that Enter takes the choice that's selected.
 - Placing everything on the screen, including how wide the names are, and that at either width each letter is beside its plant's name and under its column.
-- The ◆ marks, the lines under the grid, and which numbers the rulers pick.
+- The order of the suspects, and which column Enter goes to from one.
+- The heading, the lines under the grid, the list for `m`, and which numbers the rulers pick.
 - That matching letters do get dimmed, and that each bar's height comes from the right counts, beyond what's said above.
 
-src/screen.tests takes generated steps on made-up alignments of up to 45 plants and 150 columns. After each step it compares the grid's letters, bars, rulers, highlights and dimming, and the lines under it, with src/model.tests, a plain model that shares no code with the program. It doesn't check the colors.
+src/screen.tests takes generated steps on made-up alignments of up to 45 plants and 150 columns. After each step it compares the grid's letters, bars, rulers, highlights and dimming, and the lines under it, with src/model.tests, a plain model that shares no code with the program. It doesn't check the colors. src/near.tests compares the search for suspects with trying every set of plants, on 1,500 small columns.
 
-A script browses 500 sequences of 150,000 letters in the built program. At that size it starts in about two seconds, and a key takes up to 0.2 s when zoomed all the way out.
+A script browses 500 sequences of 150,000 letters in the built program. At that size it starts in about two seconds, and a move takes up to 0.2 s when zoomed all the way out. `x`, `X` and `s` take up to two seconds, or five if every column has many kinds of letters.
