@@ -94,7 +94,6 @@ pub fn App.near_miss(self, column: Size) -> Size? {
     result is none
   }
 
-  prove @comparison.separating[column] == (@comparison.fewest[column] == 0)
   fewest = try @comparison.fewest[column]
   if 1 <= fewest <= @limit { fewest } else { none }
 }

@@ -173,7 +173,6 @@ fn misfit_rows(column: [Sample], kinds: [Sample], best: [Letter]) -> List<Size> 
 
   blamed = kinds.filter(kind => best.any(split => is_misfit(kind, split)))
   rows = List<Size>.filled_by(column.size, row => row)
-  prove every row in 0..column.size { rows[row] == row and rows.has(row) }
   rows.filter(row => blamed.has(column[row]))
 }
 

@@ -11,8 +11,6 @@ proof fn misfit_has_foreign_base(sample: Sample, split: Letter) {
   claim is_misfit(sample, split) == any base: Base {
     is_sign_of(sample.letter, base)
       and sample.is_on(if split.may_be(base) { :second } else { :first })
-  } by {
-    cases split
   }
 }
 

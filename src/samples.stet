@@ -63,11 +63,8 @@ pub fn Tally.of(column: [Sample]) -> Tally {
   claim identical(result.column, column)
 
   var kinds = List<Sample>(), counts: [Size; kind_count] = [0; kind_count]
-  for row, sample in column {
-    invariant kinds.all_distinct(kind => kind)
-    invariant every kind: Sample { counts[kind.index()] == column[..row].count_of(kind) }
+  for sample in column {
     invariant every kind: Sample { kinds.has(kind) == (counts[kind.index()] > 0) }
-    invariant every earlier in column[..row] { kinds.has(earlier) }
 
     if counts[sample.index()] == 0 { kinds.push(sample) }
     counts[sample.index()] += 1

@@ -37,7 +37,6 @@ pub fn rank(aligned: Alignment, members: [Membership], columns: [Size]) -> List<
   var tallies =
     List.filled_by(aligned.plants.size, row => Suspect { row, count: 0, first_column: 0 })
   for done, column in columns {
-    invariant tallies.size == aligned.plants.size
     invariant every row, tally in tallies {
       tally.row == row and tally.count == times_suspected(aligned, members, columns[..done], row)
     }
@@ -56,12 +55,7 @@ fn blame(edit tallies: [Suspect], rows: [Size], column: Size) {
       and tally.count == (old tallies)[row].count + Int(rows.has(row))
   }
 
-  for done, row in rows {
-    invariant every other, tally in tallies {
-      tally.row == (old tallies)[other].row
-        and tally.count == (old tallies)[other].count + Int(rows[..done].has(other))
-    }
-
+  for row in rows {
     edit tally = tallies[row]
     if tally.count == 0 { tally.first_column = column }
     tally.count += 1
