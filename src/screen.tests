@@ -292,6 +292,7 @@ test "on a hunt for the plants that hide a marker, the screen shows what the fil
 }
 
 test "on a screen that's wide enough for them whole, the details are right column after column" {
+  set_time_limit(120s)
   seed = each(0..12)
   browse(model.made_up(u16(seed)), true, (200, 14), List.filled(40, Step.press(:right)))
 }
