@@ -16,6 +16,8 @@ None.
 10. Every consensus, count of letters, ◆ and ◇ is what it would be if the plants set aside weren't there. Bringing them back restores it.
 11. Every column that nearly separates is marked ◇, and no other. Its number is truly the fewest.
 12. No suspect is left out, and no other plant is named.
+13. No column is ◆ unless each group has at least the minimum of known letters there.
+14. With the minimum at 1, or put back to 1, every answer is what it would be if there were no minimum.
 
 ## Other rules
 - Letters may be in either case, and are shown in capitals. The IUPAC codes, ? and - are accepted. Anything else, such as a protein's letters or a dot, is refused with its line, and so are sequences of unequal length.
@@ -43,9 +45,12 @@ None.
 - `n` and `N` visit only ◆. They go round at the alignment's ends, and say so. Where there's no ◆ but there are ◇, their notice says how many, and points to `m`.
 - A plant that's set aside counts for nothing in the consensus, agreement and coverage rows, the groups' rows and sizes, the counts under the grid, or whether a column separates. It keeps its row, letters and own positions, `/` still finds it, and its dimming and bars go by the consensus of the others.
 - Any number of plants may be aside, and they stay so when other groups are chosen. The heading counts them among the plants, and then says how many are aside. Where none is left to count, the counts say "no plants". `x` and `X` don't change the cursor's plant or column, or the zoom.
-- A column that doesn't separate nearly does if setting aside at most the limit's number of further plants would make it separate, while each group keeps more than half of the known letters that it now has there. A plant in both groups counts as one plant. The column's suspects are the plants of every smallest such set.
+- A column that doesn't separate nearly does if setting aside at most the limit's number of further plants would make it separate, while each group keeps more than half of the known letters that it now has there. It has to meet the minimum without them, so a column that falls short is never ◇, and a higher minimum can change a ◇'s number and suspects. A plant in both groups counts as one plant. The column's suspects are the plants of every smallest such set.
 - Zoomed out, a band shows ◆ if it has one, and otherwise ◇ if it has one.
 - The limit starts at 3, and `t` takes one from 0 to 99, with or without groups. An empty answer changes nothing, and any other is refused with a notice.
+- The minimum is the fewest known letters that each group must have in a column for it to separate them. They needn't be alike, and those of plants that are aside don't count. A column that falls short is treated like any other that doesn't separate.
+- The minimum starts at 1, and `e` takes one from 1 to 999, with or without groups. An empty answer changes nothing, and any other is refused with a notice. It stays when other groups are chosen or plants are set aside. While it's above 1, the heading gives it just before the file's name.
+- `e` doesn't change the cursor or the zoom. The consensus, the groups' rows, the bars and the counts of letters don't depend on the minimum.
 - `m` lists the ◆ and ◇ columns in order. `s` lists each suspect once, by its number of ◇ columns, with the highest first and ties in the file's order. Both open on their first line, and an empty one says so. Until both groups are chosen, their keys give the notice that `n` gives.
 - A jump to a position, a column or a separating column, or from `m` or `s`, zooms in to the letters. Zooming out stops once the whole alignment fits.
 - No file is ever written. The exit code is 0 after `q`, 1 if a file or the terminal can't be used, 2 for a wrong command line and 130 after Ctrl-C.
