@@ -7,7 +7,7 @@ import ./groups { Group }
 import ./near
 import ./numbering
 import ./samples
-import ./separation { Heading }
+import ./separation { Heading, Minimum }
 import ./suspects { Suspect }
 import ./window { Count, Room, Span, Window }
 
@@ -37,6 +37,7 @@ pub type App {
   // The rows of the plants that are set aside.
   pub readonly aside: List<Size> = [],
   pub readonly limit: Limit = 3,
+  pub readonly minimum: Minimum,
   pub readonly dims_matches: Bool = false,
   pub readonly has_wide_names: Bool = false,
   // How many columns each cell of the screen stands for.
@@ -55,16 +56,17 @@ pub type App {
     @alignment,
     alignment.without(@alignment.all_rows(), @aside),
   )
-  claim @comparison.is_up_to_date(@alignment, @aside)
+  claim @comparison.is_up_to_date(@alignment, @aside, @minimum)
 
 // The first two groups start out being compared.
 pub fn App.new(title: Str, take aligned: Alignment, take named: List<Group> = []) -> App {
   claim result.alignment.plants == (old aligned).plants and result.aside.is_empty()
 
   profile = Frozen.of(consensus.profile(aligned, aligned.all_rows()))
-  var compared = Comparison.new(aligned, [], none, none)
+  minimum: Minimum = 1
+  var compared = Comparison.new(aligned, [], minimum, none, none)
   for index, group in named.first_items(2) {
-    compared = compared.choosing(aligned, [], Side.all[index], group)
+    compared = compared.choosing(aligned, [], minimum, Side.all[index], group)
   }
 
   App {
@@ -73,6 +75,7 @@ pub fn App.new(title: Str, take aligned: Alignment, take named: List<Group> = []
     profile,
     groups: Frozen.of(named),
     comparison: Frozen.of(compared),
+    minimum,
   }
 }
 
@@ -87,7 +90,7 @@ pub fn App.near_miss(self, column: Size) -> Size? {
   require column < @alignment.width
   claim if @comparison.first is some(one) and @comparison.second is some(other) {
     members = samples.memberships(@alignment, one.counted, other.counted)
-    least = near.fewest(samples.in_column(@alignment, members, column))
+    least = near.fewest(samples.in_column(@alignment, members, column), @minimum)
     is_near = not @comparison.separating[column] and least is some(count) and count <= @limit
     result == if is_near { least } else { none }
   } else {
@@ -121,12 +124,13 @@ pub fn App.suspects(self) -> List<Suspect> {
       @alignment,
       samples.memberships(@alignment, one.counted, other.counted),
       @near_columns(),
+      @minimum,
     )
   }
 
   (some(first), some(second)) = (@comparison.first, @comparison.second) else return []
   members = samples.memberships(@alignment, first.counted, second.counted)
-  suspects.rank(@alignment, members, @near_columns())
+  suspects.rank(@alignment, members, @near_columns(), @minimum)
 }
 
 fn App.band_count(self) -> Size { @alignment.width.ceil_div(@scale) }
@@ -193,7 +197,7 @@ pub fn App.apply(edit self, action: Action, room: Room) {
 fn App.set_aside(edit self, take rows: List<Size>) {
   @profile =
     Frozen.of(consensus.profile(@alignment, alignment.without(@alignment.all_rows(), rows)))
-  @comparison = Frozen.of(@comparison.recounting(@alignment, rows))
+  @comparison = Frozen.of(@comparison.recounting(@alignment, rows, @minimum))
   @aside = rows
 }
 
@@ -231,7 +235,7 @@ pub fn App.choose(edit self, side: Side, take group: Group) {
 
   claim @aside == old @aside
 
-  @comparison = Frozen.of(@comparison.choosing(@alignment, @aside, side, group))
+  @comparison = Frozen.of(@comparison.choosing(@alignment, @aside, @minimum, side, group))
 }
 
 pub fn App.set_limit(edit self, limit: Limit) { @limit = limit }

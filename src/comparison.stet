@@ -5,7 +5,7 @@ import ./consensus { Summary }
 import ./groups { Group }
 import ./near
 import ./samples
-import ./separation
+import ./separation { Minimum }
 
 pub table Side | tag: Str {
   first        | "1"
@@ -37,9 +37,14 @@ fn Chosen.new(aligned: Alignment, aside: [Size], take group: Group) -> Chosen {
   Chosen { profile: consensus.profile(aligned, counted), group, counted }
 }
 
-// Whether the profiles, `separating` and `fewest` are right for these groups, without the plants
-// that are aside. No column separates until both are chosen.
-pub spec fn Comparison.is_up_to_date(self, aligned: Alignment, aside: [Size]) -> Bool {
+// Whether the profiles, `separating` and `fewest` are right for these groups and this minimum,
+// without the plants that are aside. No column separates until both are chosen.
+pub spec fn Comparison.is_up_to_date(
+  self,
+  aligned: Alignment,
+  aside: [Size],
+  minimum: Minimum,
+) -> Bool {
   has_own_profile(@first, aligned, aside)
     and has_own_profile(@second, aligned, aside)
     and @separating.size == aligned.width
@@ -48,10 +53,9 @@ pub spec fn Comparison.is_up_to_date(self, aligned: Alignment, aside: [Size]) ->
     and if @first is some(one) and @second is some(other) {
       members = samples.memberships(aligned, one.counted, other.counted)
       every column, is_separating in @separating {
-        is_separating == separation.separates(
-          aligned.cells(one.counted, column),
-          aligned.cells(other.counted, column),
-        ) and @fewest[column] == near.fewest(samples.in_column(aligned, members, column))
+        is_separating
+            == separation.separates_at(aligned, one.counted, other.counted, column, minimum)
+          and @fewest[column] == near.fewest(samples.in_column(aligned, members, column), minimum)
       }
     } else {
       not @separating.has(true) and every count in @fewest { count is none }
@@ -61,15 +65,16 @@ pub spec fn Comparison.is_up_to_date(self, aligned: Alignment, aside: [Size]) ->
 pub fn Comparison.new(
   aligned: Alignment,
   aside: [Size],
+  minimum: Minimum,
   take first: Chosen?,
   take second: Chosen?,
 ) -> Comparison {
   proved require has_own_profile(first, aligned, aside) and has_own_profile(second, aligned, aside)
-  claim result.is_up_to_date(aligned, aside)
+  claim result.is_up_to_date(aligned, aside, minimum)
   claim result.first == old first and result.second == old second
 
   fewest: List<Size?> = if first is some(one) and second is some(other) {
-    near.by_column(aligned, one.counted, other.counted)
+    near.by_column(aligned, one.counted, other.counted, minimum)
   } else {
     List.filled(aligned.width, none)
   }
@@ -81,29 +86,35 @@ pub fn Comparison.choosing(
   self,
   aligned: Alignment,
   aside: [Size],
+  minimum: Minimum,
   side: Side,
   take group: Group,
 ) -> Comparison {
-  proved require @is_up_to_date(aligned, aside)
-  claim result.is_up_to_date(aligned, aside)
+  proved require @is_up_to_date(aligned, aside, minimum)
+  claim result.is_up_to_date(aligned, aside, minimum)
   claim result.on(side) is some(chosen) and chosen.group == old group
   claim every other: Side { other == side or result.on(other) == @on(other) }
 
   chosen = Chosen.new(aligned, aside, group)
   match side {
-    :first => Comparison.new(aligned, aside, chosen, copy @second)
-    :second => Comparison.new(aligned, aside, copy @first, chosen)
+    :first => Comparison.new(aligned, aside, minimum, chosen, copy @second)
+    :second => Comparison.new(aligned, aside, minimum, copy @first, chosen)
   }
 }
 
 // Compares the same groups afresh, with these plants aside.
-pub fn Comparison.recounting(self, aligned: Alignment, aside: [Size]) -> Comparison {
-  claim result.is_up_to_date(aligned, aside)
+pub fn Comparison.recounting(
+  self,
+  aligned: Alignment,
+  aside: [Size],
+  minimum: Minimum,
+) -> Comparison {
+  claim result.is_up_to_date(aligned, aside, minimum)
   claim every side: Side { result.on(side)?.group == @on(side)?.group }
 
   first = @first.map(chosen => Chosen.new(aligned, aside, chosen.group))
   second = @second.map(chosen => Chosen.new(aligned, aside, chosen.group))
-  Comparison.new(aligned, aside, first, second)
+  Comparison.new(aligned, aside, minimum, first, second)
 }
 
 pub fn Comparison.on(self, side: Side) -> read Chosen? {

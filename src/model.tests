@@ -13,6 +13,7 @@ pub data Model {
   groups: List<Group?> = [none, none],
   aside: Set<Int> = Set(),
   limit: Int = 3,
+  minimum: Int = 1,
   row: Int = 0,
   column: Int = 0,
   scale: Int = 1,
@@ -112,9 +113,9 @@ fn possible(column: Str) -> Text {
   known(column) + codes.filter(code => column.contains(code.0)).map(code => code.1).join("")
 }
 
-fn tells_apart(one: Str, other: Str) -> Bool {
-  not known(one).is_empty()
-    and not known(other).is_empty()
+fn tells_apart(one: Str, other: Str, minimum: Int) -> Bool {
+  known(one).size >= minimum
+    and known(other).size >= minimum
     and not possible(one).bytes.any(base => possible(other).has(base))
 }
 
@@ -154,12 +155,12 @@ fn keeps_most(samples: [Sample], gone: [Int]) -> Bool {
 
 // Tries every set of up to `limit` plants, and returns the smallest ones that the column separates
 // without, while each group keeps more than half of its known letters.
-pub fn smallest_sets(samples: [Sample], limit: Int) -> List<List<Int>> {
+pub fn smallest_sets(samples: [Sample], limit: Int, minimum: Int = 1) -> List<List<Int>> {
   var sets: List<List<Int>> = [[]]
   for _ in 0..=limit {
     enough = sets.filter(gone => {
       (one, other) = sides_without(samples, gone)
-      tells_apart(one, other) and keeps_most(samples, gone)
+      tells_apart(one, other, minimum) and keeps_most(samples, gone)
     })
 
     if not enough.is_empty() { return enough }
@@ -185,10 +186,14 @@ fn clash(samples: [Sample], gone: [Int]) -> List<Int>? {
 
 // Finds the same sets as `smallest_sets`, quickly enough for a whole screen. One plant of any two
 // that clash has to go, so it tries each.
-pub fn smallest_sets_by_clashes(samples: [Sample], limit: Int) -> List<List<Int>> {
+pub fn smallest_sets_by_clashes(samples: [Sample], limit: Int, minimum: Int) -> List<List<Int>> {
   var sets: List<List<Int>> = [[]]
   for _ in 0..=limit {
-    sets.retain(gone => keeps_most(samples, gone))
+    sets.retain(gone => {
+      (one, other) = sides_without(samples, gone)
+      known(one).size >= minimum and known(other).size >= minimum and keeps_most(samples, gone)
+    })
+
     enough = sets.filter(gone => clash(samples, gone) is none)
     if not enough.is_empty() { return enough }
     sets = sets.flat_map(
@@ -246,7 +251,7 @@ pub fn Model.letters_in(self, column: Int, tag: Str = "") -> Text {
 
 pub fn Model.separates(self, column: Int) -> Bool {
   [some(first), some(second)] = @groups else return false
-  tells_apart(@letters_in(column, first.tag), @letters_in(column, second.tag))
+  tells_apart(@letters_in(column, first.tag), @letters_in(column, second.tag), @minimum)
 }
 
 // The smallest sets of rows that a column separates without. There are none unless it nearly does.
@@ -259,7 +264,7 @@ pub fn Model.near_sets(self, column: Int) -> List<List<Int>> {
     is_second: @plants[row].name.contains(second.tag) and not @aside.has(row),
   })
 
-  smallest_sets_by_clashes(samples, @limit)
+  smallest_sets_by_clashes(samples, @limit, @minimum)
 }
 
 // Each suspect's row, and the columns where it is one, in the order that s lists them.

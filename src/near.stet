@@ -11,7 +11,7 @@ import ./alignment { Alignment }
 import ./comparison { Side }
 import ./letters { Base, Letter }
 import ./samples { Sample, Tally }
-import ./separation
+import ./separation { Minimum }
 
 // A group's letters, without the plants in the rows that are gone.
 pub spec fn letters_left(column: [Sample], side: Side, gone: [Int]) -> [Letter] {
@@ -25,18 +25,24 @@ pub spec fn keeps_most(column: [Sample], side: Side, gone: [Int]) -> Bool {
     > letters_left(column, side, []).count(letter => letter.base is not none)
 }
 
+pub spec fn keeps_minimum(column: [Sample], side: Side, gone: [Int], minimum: Minimum) -> Bool {
+  letters_left(column, side, gone).count(letter => letter.base is not none) >= minimum
+}
+
 // The rule itself, which knows nothing of splits.
-pub spec fn separates_without(column: [Sample], gone: [Int]) -> Bool {
+pub spec fn separates_without(column: [Sample], gone: [Int], minimum: Minimum) -> Bool {
   separation.separates(letters_left(column, :first, gone), letters_left(column, :second, gone))
+    and keeps_minimum(column, :first, gone, minimum)
+    and keeps_minimum(column, :second, gone, minimum)
     and keeps_most(column, :first, gone)
     and keeps_most(column, :second, gone)
 }
 
 // Whether the column separates without these plants, and without no fewer.
-pub spec fn is_smallest_set(column: [Sample], gone: [Int]) -> Bool {
+pub spec fn is_smallest_set(column: [Sample], gone: [Int], minimum: Minimum) -> Bool {
   opaque
-  separates_without(column, gone) and every other: List<Int> {
-    if separates_without(column, other) { gone.size <= other.size }
+  separates_without(column, gone, minimum) and every other: List<Int> {
+    if separates_without(column, other, minimum) { gone.size <= other.size }
   }
 }
 
@@ -73,94 +79,109 @@ fn is_misfit(sample: Sample, split: Letter) -> Bool {
   (signs(sample.letter) & foreign) != 0
 }
 
-// Whether a group keeps more than half of its known letters without the misfits.
-fn can_spare(tally: Tally, split: Letter, side: Side) -> Bool {
+// Whether a group keeps the minimum, and more than half of its known letters, without the misfits.
+fn can_spare(tally: Tally, split: Letter, side: Side, minimum: Minimum) -> Bool {
   kept = tally.count(sample => sample.is_known_on(side) and not is_misfit(sample, split))
-  2 * kept > tally.count(sample => sample.is_known_on(side))
+  kept >= minimum and 2 * kept > tally.count(sample => sample.is_known_on(side))
 }
 
 // How many misfits this split has. Returns none if a group can't spare them.
-fn cost(tally: Tally, split: Letter) -> Size? {
-  claim (result is not none) == is_affordable(tally.column, split)
+fn cost(tally: Tally, split: Letter, minimum: Minimum) -> Size? {
+  claim (result is not none) == is_affordable(tally.column, split, minimum)
   claim if result is some(count) { count == misfits(tally.column, split).size }
 
-  if not can_spare(tally, split, :first) or not can_spare(tally, split, :second) { return none }
+  if not can_spare(tally, split, :first, minimum) or not can_spare(tally, split, :second, minimum) {
+    return none
+  }
+
   tally.count(sample => is_misfit(sample, split))
 }
 
-fn least_cost(tally: Tally) -> Size? {
+fn least_cost(tally: Tally, minimum: Minimum) -> Size? {
   claim every split in splits {
-    if is_affordable(tally.column, split) {
+    if is_affordable(tally.column, split, minimum) {
       result is some(least) and least <= misfits(tally.column, split).size
     }
   }
 
   claim if result is some(least) {
     any split in splits {
-      is_affordable(tally.column, split) and misfits(tally.column, split).size == least
+      is_affordable(tally.column, split, minimum) and misfits(tally.column, split).size == least
     }
   }
 
-  splits.filter_map(split => cost(tally, split)).min()
+  splits.filter_map(split => cost(tally, split, minimum)).min()
 }
 
 // The fewest plants that this column separates without, which is 0 if it already does. Returns none
-// if it can't while each group keeps more than half of its known letters.
-pub fn fewest(column: [Sample]) -> Size? {
+// if it can't while each group keeps the minimum, and more than half of its known letters.
+pub fn fewest(column: [Sample], minimum: Minimum) -> Size? {
   // Some set of that many plants will do, and no smaller one will.
   claim if result is some(least) {
-    any gone: List<Int> { separates_without(column, gone) and gone.size == least }
+    any gone: List<Int> {
+      separates_without(column, gone, minimum) and gone.size == least
+    }
   }
 
   claim every gone: List<Int> {
-    if separates_without(column, gone) { result is some(least) and least <= gone.size }
+    if separates_without(column, gone, minimum) { result is some(least) and least <= gone.size }
   }
 
   prove every split in splits {
-    if is_affordable(column, split) { separates_without(column, misfits(column, split)) }
+    if is_affordable(column, split, minimum) {
+      separates_without(column, misfits(column, split), minimum)
+    }
   } by {
-    misfits_are_enough(column, split)
+    misfits_are_enough(column, split, minimum)
   }
 
   prove every gone: List<Int> {
-    if separates_without(column, gone) {
+    if separates_without(column, gone, minimum) {
       split = split_left(column, gone)
       splits.has(split)
-        and is_affordable(column, split)
+        and is_affordable(column, split, minimum)
         and misfits(column, split).size <= gone.size
     }
   } by {
-    misfits_must_go(column, gone)
+    misfits_must_go(column, gone, minimum)
   }
 
-  least_cost(Tally.of(column))
+  least_cost(Tally.of(column), minimum)
 }
 
 // Returns `fewest` for each column, between the plants in these two lists of rows.
-pub fn by_column(aligned: Alignment, first: [Size], second: [Size]) -> List<Size?> {
+pub fn by_column(
+  aligned: Alignment,
+  first: [Size],
+  second: [Size],
+  minimum: Minimum,
+) -> List<Size?> {
   proved require aligned.has_rows(first) and aligned.has_rows(second)
   claim result.size == aligned.width
   claim every at, count in result {
-    count == fewest(samples.in_column(aligned, samples.memberships(aligned, first, second), at))
+    count == fewest(
+      samples.in_column(aligned, samples.memberships(aligned, first, second), at),
+      minimum,
+    )
   }
 
   claim every at, count in result {
-    (count == 0) == separation.separates(aligned.cells(first, at), aligned.cells(second, at))
+    (count == 0) == separation.separates_at(aligned, first, second, at, minimum)
   } by {
-    zero_means_separating(aligned, first, second, at)
+    zero_means_separating(aligned, first, second, at, minimum)
   }
 
   members = samples.memberships(aligned, first, second)
-  List.filled_by(aligned.width, at => fewest(samples.in_column(aligned, members, at)))
+  List.filled_by(aligned.width, at => fewest(samples.in_column(aligned, members, at), minimum))
 }
 
-fn cheapest_splits(tally: Tally) -> List<Letter> {
+fn cheapest_splits(tally: Tally, minimum: Minimum) -> List<Letter> {
   claim every split: Letter {
-    result.has(split) == (splits.has(split) and is_cheapest(tally.column, split))
+    result.has(split) == (splits.has(split) and is_cheapest(tally.column, split, minimum))
   }
 
-  least = least_cost(tally) else return []
-  splits.filter(split => cost(tally, split) == least)
+  least = least_cost(tally, minimum) else return []
+  splits.filter(split => cost(tally, split, minimum) == least)
 }
 
 // The rows of the plants that are a misfit in any of these splits.
@@ -177,14 +198,15 @@ fn misfit_rows(column: [Sample], kinds: [Sample], best: [Letter]) -> List<Size> 
 }
 
 // The rows of the plants that are in any smallest set that this column separates without.
-pub fn suspects(column: [Sample]) -> List<Size> {
+pub fn suspects(column: [Sample], minimum: Minimum) -> List<Size> {
   claim result.all_distinct(row => row)
   claim every row: Size {
-    result.has(row) == any gone: List<Int> { is_smallest_set(column, gone) and gone.has(row) }
+    result.has(row)
+      == any gone: List<Int> { is_smallest_set(column, gone, minimum) and gone.has(row) }
   } by {
-    smallest_sets_are_misfits(column, row)
+    smallest_sets_are_misfits(column, row, minimum)
   }
 
   tally = Tally.of(column)
-  misfit_rows(column, tally.kinds, cheapest_splits(tally))
+  misfit_rows(column, tally.kinds, cheapest_splits(tally, minimum))
 }

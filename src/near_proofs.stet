@@ -24,10 +24,10 @@ spec fn misfits(column: [Sample], split: Letter) -> [Int] {
   range_list(0, column.size).filter(row => is_misfit(column[row], split))
 }
 
-spec fn is_affordable(column: [Sample], split: Letter) -> Bool {
+spec fn is_affordable(column: [Sample], split: Letter, minimum: Minimum) -> Bool {
   every side: Side {
-    2 * column.count(sample => sample.is_known_on(side) and not is_misfit(sample, split))
-      > column.count(sample => sample.is_known_on(side))
+    kept = column.count(sample => sample.is_known_on(side) and not is_misfit(sample, split))
+    kept >= minimum and 2 * kept > column.count(sample => sample.is_known_on(side))
   }
 }
 
@@ -63,11 +63,13 @@ proof fn carries_by_letters(column: [Sample], side: Side, gone: [Int]) {
   }
 }
 
-proof fn rule_by_bases(column: [Sample], gone: [Int]) {
+proof fn rule_by_bases(column: [Sample], gone: [Int], minimum: Minimum) {
   require column.size <= 1 << 48
-  claim separates_without(column, gone)
+  claim separates_without(column, gone, minimum)
     == (keeps_most(column, :first, gone)
       and keeps_most(column, :second, gone)
+      and known_left(column, :first, gone) >= minimum
+      and known_left(column, :second, gone) >= minimum
       and every base: Base {
         not (carries(column, :first, gone, base) and carries(column, :second, gone, base))
       })
@@ -76,13 +78,15 @@ proof fn rule_by_bases(column: [Sample], gone: [Int]) {
   carries_by_letters(column, :second, gone)
 }
 
-proof fn misfits_are_enough(column: [Sample], split: Letter) {
+proof fn misfits_are_enough(column: [Sample], split: Letter, minimum: Minimum) {
   require column.size <= 1 << 48
-  require splits.has(split) and is_affordable(column, split)
-  claim separates_without(column, misfits(column, split))
+  require splits.has(split) and is_affordable(column, split, minimum)
+  claim separates_without(column, misfits(column, split), minimum)
 
   gone = misfits(column, split)
-  prove every side: Side { keeps_most(column, side, gone) } by {
+  prove every side: Side {
+    keeps_most(column, side, gone) and known_left(column, side, gone) >= minimum
+  } by {
     keeps_most_by_rows(column, side, gone)
     prove known_left(column, side, gone)
       == column.count(sample => sample.is_known_on(side) and not is_misfit(sample, split))
@@ -98,7 +102,7 @@ proof fn misfits_are_enough(column: [Sample], split: Letter) {
     misfit_has_foreign_base(sample, split)
   }
 
-  rule_by_bases(column, gone)
+  rule_by_bases(column, gone, minimum)
 }
 
 // Gives the first group just the bases that it still carries.
@@ -115,18 +119,18 @@ spec fn split_left(column: [Sample], gone: [Int]) -> Letter {
 }
 
 // Any set that will do has all of one split's misfits, and those alone would do.
-proof fn misfits_must_go(column: [Sample], gone: [Int]) {
+proof fn misfits_must_go(column: [Sample], gone: [Int], minimum: Minimum) {
   require column.size <= 1 << 48
-  require separates_without(column, gone)
+  require separates_without(column, gone, minimum)
 
   spec split = split_left(column, gone)
-  claim splits.has(split) and is_affordable(column, split)
+  claim splits.has(split) and is_affordable(column, split, minimum)
   claim misfits(column, split).size <= gone.size
   claim if misfits(column, split).size == gone.size {
     every row in gone { misfits(column, split).has(row) }
   }
 
-  rule_by_bases(column, gone)
+  rule_by_bases(column, gone, minimum)
   prove splits.has(split) by {
     carries_by_letters(column, :first, gone)
     carries_by_letters(column, :second, gone)
@@ -148,77 +152,87 @@ proof fn misfits_must_go(column: [Sample], gone: [Int]) {
   pigeonhole(misfits(column, split), row => row, gone)
 }
 
-spec fn is_cheapest(column: [Sample], split: Letter) -> Bool {
-  is_affordable(column, split) and every other in splits {
-    if is_affordable(column, other) { misfits(column, split).size <= misfits(column, other).size }
+spec fn is_cheapest(column: [Sample], split: Letter, minimum: Minimum) -> Bool {
+  is_affordable(column, split, minimum) and every other in splits {
+    if is_affordable(column, other, minimum) {
+      misfits(column, split).size <= misfits(column, other).size
+    }
   }
 }
 
-proof fn cheapest_is_smallest(column: [Sample], split: Letter) {
+proof fn cheapest_is_smallest(column: [Sample], split: Letter, minimum: Minimum) {
   require column.size <= 1 << 48
-  require splits.has(split) and is_cheapest(column, split)
-  claim is_smallest_set(column, misfits(column, split))
+  require splits.has(split) and is_cheapest(column, split, minimum)
+  claim is_smallest_set(column, misfits(column, split), minimum)
 
-  misfits_are_enough(column, split)
+  misfits_are_enough(column, split, minimum)
   prove every other: List<Int> {
-    if separates_without(column, other) { misfits(column, split).size <= other.size }
+    if separates_without(column, other, minimum) { misfits(column, split).size <= other.size }
   } by {
-    misfits_must_go(column, other)
+    misfits_must_go(column, other, minimum)
   }
 }
 
-proof fn smallest_is_cheapest(column: [Sample], gone: [Int]) {
+proof fn smallest_is_cheapest(column: [Sample], gone: [Int], minimum: Minimum) {
   require column.size <= 1 << 48
-  require is_smallest_set(column, gone)
+  require is_smallest_set(column, gone, minimum)
 
   spec split = split_left(column, gone)
-  claim splits.has(split) and is_cheapest(column, split)
+  claim splits.has(split) and is_cheapest(column, split, minimum)
   claim every row in gone { misfits(column, split).has(row) }
 
-  misfits_must_go(column, gone)
+  misfits_must_go(column, gone, minimum)
   prove every other in splits {
-    if is_affordable(column, other) { gone.size <= misfits(column, other).size }
+    if is_affordable(column, other, minimum) { gone.size <= misfits(column, other).size }
   } by {
-    misfits_are_enough(column, other)
+    misfits_are_enough(column, other, minimum)
   }
 }
 
-proof fn smallest_sets_are_misfits(column: [Sample], row: Int) {
+proof fn smallest_sets_are_misfits(column: [Sample], row: Int, minimum: Minimum) {
   require column.size <= 1 << 48
-  claim (any gone: List<Int> { is_smallest_set(column, gone) and gone.has(row) })
+  claim (any gone: List<Int> { is_smallest_set(column, gone, minimum) and gone.has(row) })
     == any split in splits {
-      is_cheapest(column, split) and misfits(column, split).has(row)
+      is_cheapest(column, split, minimum) and misfits(column, split).has(row)
     }
 
   prove every split in splits {
-    if is_cheapest(column, split) { is_smallest_set(column, misfits(column, split)) }
+    if is_cheapest(column, split, minimum) {
+      is_smallest_set(column, misfits(column, split), minimum)
+    }
   } by {
-    cheapest_is_smallest(column, split)
+    cheapest_is_smallest(column, split, minimum)
   }
 
   prove every gone: List<Int> {
-    if is_smallest_set(column, gone) and gone.has(row) {
+    if is_smallest_set(column, gone, minimum) and gone.has(row) {
       any split in splits {
-        is_cheapest(column, split) and misfits(column, split).has(row)
+        is_cheapest(column, split, minimum) and misfits(column, split).has(row)
       }
     }
   } by {
-    smallest_is_cheapest(column, gone)
+    smallest_is_cheapest(column, gone, minimum)
   }
 }
 
 // So ◆ needs no search of its own.
-proof fn zero_means_separating(aligned: Alignment, first: [Size], second: [Size], at: Size) {
+proof fn zero_means_separating(
+  aligned: Alignment,
+  first: [Size],
+  second: [Size],
+  at: Size,
+  minimum: Minimum,
+) {
   require aligned.has_rows(first) and aligned.has_rows(second) and at < aligned.width
 
   spec column = samples.in_column(aligned, samples.memberships(aligned, first, second), at)
-  claim (fewest(column) == 0)
-    == separation.separates(aligned.cells(first, at), aligned.cells(second, at))
+  claim (fewest(column, minimum) == 0)
+    == separation.separates_at(aligned, first, second, at, minimum)
 
   same_letters(column, :first, first, aligned.cells(first, at))
   same_letters(column, :second, second, aligned.cells(second, at))
-  rule_by_bases(column, [])
-  prove (fewest(column) == 0) == separates_without(column, [])
+  rule_by_bases(column, [], minimum)
+  prove (fewest(column, minimum) == 0) == separates_without(column, [], minimum)
 }
 
 proof fn same_letters(column: [Sample], side: Side, rows: [Size], cells: [Letter]) {

@@ -2,6 +2,9 @@
 import ./alignment { Alignment }
 import ./letters { Base, Letter }
 
+// The fewest known letters that each group must have in a column, for it to separate them.
+pub type Minimum = Int where 1 <= it <= 999
+
 pub spec fn has_known(cells: [Letter]) -> Bool {
   any cell in cells { cell.base is not none }
 }
@@ -30,7 +33,7 @@ fn may_carry(cells: [Letter], base: Base) -> Bool {
   cells.any(cell => cell.may_be(base) and not cell is :n | :missing)
 }
 
-// Takes what each group has in one column.
+// Takes what each group has in one column. The column has to meet the minimum as well.
 pub fn separates(first: [Letter], second: [Letter]) -> Bool {
   claim if result { known_letters_differ(first, second) }
 
@@ -58,6 +61,28 @@ pub fn separates(first: [Letter], second: [Letter]) -> Bool {
   first.any(cell => cell.base is not none)
     and second.any(cell => cell.base is not none)
     and not Base.all.any(base => may_carry(first, base) and may_carry(second, base))
+}
+
+// How many of the plants in these rows have a known letter in a column. Each plant counts once.
+pub spec fn known_in(aligned: Alignment, rows: [Size], column: Size) -> Int {
+  range_list(0, aligned.plants.size).count(row => {
+    rows.has(row)
+      and column < aligned.width
+      and aligned.plants[row].letters[column].base is not none
+  })
+}
+
+// The whole rule, between the plants in these two lists of rows.
+pub spec fn separates_at(
+  aligned: Alignment,
+  first: [Size],
+  second: [Size],
+  column: Size,
+  minimum: Minimum,
+) -> Bool {
+  separates(aligned.cells(first, column), aligned.cells(second, column))
+    and known_in(aligned, first, column) >= minimum
+    and known_in(aligned, second, column) >= minimum
 }
 
 pub type Heading = forward | backward
