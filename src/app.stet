@@ -240,6 +240,17 @@ pub fn App.choose(edit self, side: Side, take group: Group) {
 
 pub fn App.set_limit(edit self, limit: Limit) { @limit = limit }
 
+pub fn App.set_minimum(edit self, minimum: Minimum) {
+  // Only the minimum changes, and what's found with it.
+  claim identical(self, App { ..old self, minimum, comparison: @comparison })
+  claim every side: Side { @comparison.on(side) == (old @comparison).on(side) }
+
+  @comparison = Frozen.of(
+    Comparison.new(@alignment, @aside, minimum, copy @comparison.first, copy @comparison.second)
+  )
+  @minimum = minimum
+}
+
 // Returns false if no column separates the groups.
 pub fn App.go_to_separating(edit self, heading: Heading) -> Bool {
   claim identical(@comparison, old @comparison) and identical(@alignment, old @alignment)

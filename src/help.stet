@@ -12,10 +12,10 @@ const entries = [
   ("d", "dim what matches the consensus"),
   ("w", "widen the names, or put them back"),
   ("/", "find a plant by name"),
-  ("p", "go to a position in this plant's own numbering"),
-  ("c", "go to a column"),
+  ("p c", "go by this plant's own numbering, or to a column"),
   ("1 2", "choose the two groups to compare"),
   ("n N", "next and previous column that separates them (◆)"),
+  ("e", "the minimum of known letters per group for a ◆"),
   ("m", "list the ◆ and ◇ columns"),
   ("s", "list the suspects, whose letters spoil a ◇"),
   ("t", "the most plants to set aside for a ◇"),

@@ -7,6 +7,7 @@ import ./details
 import ./groups
 import ./help
 import ./numbering
+import ./separation { Minimum }
 import ./suspects { Suspect }
 import ./theme
 
@@ -17,6 +18,7 @@ pub type Question =
   | plant
   | group(Side)
   | limit
+  | minimum
   | marked
   | suspects(List<Suspect>)
   | help
@@ -38,6 +40,7 @@ pub fn show(edit prompt: Prompt, edit state: App, question: Question) {
     :number(kind) => ask_number(edit prompt, edit state, kind)
     :group(side) => ask_group(edit prompt, edit state, side)
     :limit => ask_limit(edit prompt, edit state)
+    :minimum => ask_minimum(edit prompt, edit state)
     :marked => list_marked(edit prompt, edit state)
     :suspects(ranked) => list_suspects(edit prompt, edit state, ranked)
     :help => show_help(edit prompt)
@@ -113,6 +116,31 @@ fn change_limit(edit state: App, typed: Str) -> Text {
   }
 
   "The limit must be from 0 to 99, so it's still {state.limit}."
+}
+
+fn ask_minimum(edit prompt: Prompt, edit state: App) {
+  ui.row(gap: 1, () => {
+    ui.label(
+      "Minimum known letters per group (1 to 999, now {state.minimum}):",
+      style: theme.strong,
+    )
+    if ui.text_input("minimum", edit prompt.typed) {
+      prompt.close(change_minimum(edit state, prompt.typed.trim()))
+    }
+  })
+
+  if ui.is_pressed(:escape) { prompt.close() }
+}
+
+// Returns a notice, which is empty unless the answer is refused.
+fn change_minimum(edit state: App, typed: Str) -> Text {
+  if typed.is_empty() { return "" }
+  if typed.to_int() is some(number) and Minimum.of(number) is some(minimum) {
+    state.set_minimum(minimum)
+    return ""
+  }
+
+  "The minimum must be from 1 to 999, so it's still {state.minimum}."
 }
 
 fn ask_plant(edit prompt: Prompt, edit state: App) {

@@ -50,7 +50,8 @@ fn heading(state: App) -> Text {
   columns = state.alignment.width.with_noun("column", "columns")
   aside = if state.aside.is_empty() { "" } else { " · {state.aside.size.with_commas()} set aside" }
   zoom = if state.scale > 1 { " · {state.scale} to a cell" } else { "" }
-  "{plants} × {columns}{aside}{zoom} · {state.title}"
+  minimum = if state.minimum > 1 { " · min {state.minimum} per group" } else { "" }
+  "{plants} × {columns}{aside}{zoom}{minimum} · {state.title}"
 }
 
 fn handle_keys(edit screen: Screen, room: Room) {
@@ -71,6 +72,7 @@ fn handle_keys(edit screen: Screen, room: Room) {
       :char('n') => screen.prompt.close(seek(edit screen.state, :forward))
       :char('N') => screen.prompt.close(seek(edit screen.state, :backward))
       :char('t') => screen.prompt.ask(:limit)
+      :char('e') => screen.prompt.ask(:minimum)
       :char('?') => screen.prompt.ask(:help)
       :char('q') => ui.quit()
       else => if keys.action_for(key, mods.has_shift) is some(action) {

@@ -430,6 +430,7 @@ test "? lists the keys, and they all fit on a standard terminal" {
   expect text.contains("bring all back") and text.contains("◇ nearly does")
   expect text.contains("list the suspects") and text.starts_with("5 ╭") and text.contains("─╯")
   expect text.contains("widen the names") and text.contains("no known letters")
+  expect text.contains("or to a column") and text.contains("the minimum of known letters")
   expect screen(woodland(), each("?\x1b", "??", "?q")) == screen(woodland(), "")
 }
 
@@ -723,6 +724,113 @@ test "where no column separates, n says how many nearly do" {
   expect column_on(lines) == 1
 }
 
+// The tests from here on are about the minimum of known letters.
+
+fn ragged() -> App {
+  hill_and_fen("ACACTAA -CACTAA --ATTAA --ANT-A", "GTGACCA GTGACCA G-GA?YA")
+}
+
+test "a column that falls short of the minimum doesn't separate, and the heading gives it" {
+  start = screen(ragged(), "")
+  expect diamonds(start, 7) == "◆◆◆◆◆◆." and start[0] == "7 plants × 7 columns · test.fasta"
+
+  lines = screen(ragged(), "e2\r")
+  expect diamonds(lines, 7) == ".◆◆◆◆◆."
+  expect column_on(lines) == 1 and lines.has("A at position 1 of 7 in h1")
+  expect lines[0] == "7 plants × 7 columns · min 2 per group · test.fasta"
+  expect lines[22] == "doesn't separate (5 columns do): hill -×3 A×1 | fen G×3"
+}
+
+test "m, n and N pass over a column that falls short, and the rows stay as they were" {
+  lines = screen(ragged(), "e3\r")
+  expect diamonds(lines, 7) == "..◆◆..."
+  expect beside(lines, "consensus") == "GYAATAA" and beside(lines, "1 hill") == "ACACTAA"
+  expect lines[1..6] == screen(ragged(), "")[1..6]
+  expect lines_listed(screen(ragged(), "e3\rm"))
+    == ["◆ 3 3 hill A×4 | fen G×3", "◆ 4 4 hill C×2 T×1 N×1 | fen A×3"]
+
+  expect screen(ragged(), "e3\rn")[22] == "◆ separates (1 of 2): hill A×4 | fen G×3"
+  expect ["n", "nn", "nnn", "N", "NN", "NNN"].map(keys => column_on(screen(ragged(), "e3\r{keys}")))
+    == [3, 4, 3, 4, 3, 4]
+}
+
+test "a minimum that no column meets leaves none marked, and 1 puts everything back" {
+  typed = "e{each(4, 999)}\r"
+  expect diamonds(screen(ragged(), typed), 7) == "......."
+  expect screen(ragged(), "{typed}n")[23] == "No column separates these groups."
+  expect frame_after(ragged(), "{typed}ne1\r", (80, 24)).runs()
+    == frame_after(ragged(), "", (80, 24)).runs()
+}
+
+test "an answer that isn't 1 to 999 is refused, and the minimum stays" {
+  typed = "e3\re{each("0", "1000", "-2", "2.5", "x", "1 2", "99999999999999999999")}\r"
+  lines = screen(ragged(), typed)
+  expect lines[23] == "The minimum must be from 1 to 999, so it's still 3."
+  expect lines[..23] == screen(ragged(), "e3\r")[..23]
+}
+
+test "e shows the minimum, and Esc or an empty answer leaves it" {
+  expect screen(ragged(), "e")[23].contains("(1 to 999, now 1)")
+  typed = "e3\r{each("e\r", "e \r", "e2\x1b")}"
+  expect screen(ragged(), typed) == screen(ragged(), "e3\r")
+  expect screen(ragged(), "{typed}e")[23].contains("(1 to 999, now 3)")
+}
+
+test "the minimum can be set before groups are chosen, and stays when others are" {
+  state = App.new("test.fasta", copy ragged().alignment.value)
+  expect screen(state, "e3\r")[0] == "7 plants × 7 columns · min 3 per group · test.fasta"
+  expect diamonds(screen(state, "e3\r1h\r2f\r"), 7) == "..◆◆..."
+  expect diamonds(screen(state, "e3\r1h\r2f\r2f1\r"), 7) == "......."
+}
+
+test "zoomed out, a column that falls short loses its ◆ too, and e keeps the cursor and the zoom" {
+  [usual, whole, late] =
+    ["A", "GAAG", "-AAG"].map(start => start.pad_end(200, 'A')) else panic("there are three")
+
+  state = hill_and_fen("{usual} {usual} {usual}", "{whole} {late} {late}")
+  expect diamonds(screen(state, "-"), 3) == "◆◆."
+  lines = screen(state, "-e2\r")
+  expect diamonds(lines, 3) == ".◆."
+  expect lines[0] == "6 plants × 200 columns · 2 to a cell · min 2 per group · test.fasta"
+  expect screen(state, "-j$hhe2\r")[1..22] == screen(state, "-j$hh")[1..22]
+}
+
+test "a plant that's aside doesn't help to reach the minimum" {
+  typed = each("e3\rx", "xe3\r")
+  lines = screen(ragged(), typed)
+  expect diamonds(lines, 7) == "..◆...."
+  expect lines[0] == "7 plants × 7 columns · 1 set aside · min 3 per group · test.fasta"
+  expect screen(ragged(), typed + each("x", "X")) == screen(ragged(), "e3\r")
+}
+
+test "a plant that the groups file lists twice counts once" {
+  aligned = fasta.parse(">a\nA\n>b\nG\n>c\nG")
+  state = App.new("test.fasta", aligned, groups.parse("a,hill\na,hill\nb,fen\nc,fen", aligned))
+  expect diamonds(screen(state, ""), 1) == "◆" and diamonds(screen(state, "e2\r"), 1) == "."
+}
+
+test "a column is ◇ only if it would meet the minimum without its suspects" {
+  expect diamonds(screen(mislabeled(), "e3\r")) == ".◇◆.◇"
+  expect lines_listed(screen(mislabeled(), "e3\rs")) == ["1 h2", "1 h4"]
+  expect diamonds(screen(mislabeled(), "e3\r/h4\rx")) == ".◆◆.."
+  expect screen(mislabeled(), "e4\rn")[23] == "No column separates these groups."
+}
+
+test "a higher minimum can change a ◇'s number and its suspects" {
+  state = hill_and_fen("A A C", "G G G C C")
+  expect screen(state, "")[22].starts_with("◇ separates without 1 plant:")
+  expect lines_listed(screen(state, "s")) == ["1 h3"]
+  expect screen(state, "e3\r")[22].starts_with("◇ separates without 2 plants:")
+  expect lines_listed(screen(state, "e3\rs")) == ["1 f4", "1 f5"]
+  expect screen(state, "e3\rGxkx")[22] == "◆ separates (1 of 1): hill A×2 C×1 | fen G×3"
+}
+
+test "the highest minimum takes 999 known letters" {
+  count = each(998, 999)
+  lines = screen(hill_and_fen("A ".repeat(999), "G ".repeat(count)), "e999\r")
+  expect diamonds(lines, 1) == if count == 999 { "◆" } else { "." }
+}
+
 // The tests from here on read the screen as a user would, and check it against the file's own text.
 
 type Symbol = Int where 0 <= it < 8
@@ -892,7 +1000,7 @@ test "whichever key is in a plant's name, typing the name goes to that plant" {
 }
 
 test "no keys cause a panic, at any size" (choices: List<u8>, columns: u8, rows: u8) {
-  offered = "hjklHJKL0$gGdwxXtms-+/pc12nN?ao9\r\r\r\x1b\x7f\t"
+  offered = "hjklHJKL0$gGdwxXtems-+/pc12nN?ao9\r\r\r\x1b\x7f\t"
   typed = choices.first_items(25).map(choice => "{Char(offered[choice % offered.size])}").join("")
   _ = frame_after(woodland(), typed, (columns % 50, rows % 20))
 }
