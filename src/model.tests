@@ -361,6 +361,7 @@ pub type Step =
   | go_to_column(u8)
   | choose(is_second: Bool, Tag)
   | set_limit(u8)
+  | set_minimum(u8)
   | pick_marked(u8)
   | pick_suspect(u8)
 
@@ -426,6 +427,11 @@ pub fn Model.follow(edit self, step: Step, room: (Int, Int)) -> Text {
       // Each one more doubles the model's work, so near.tests tries the larger sets.
       @limit = Int(number) % 5
       "t{@limit}\r"
+    }
+    :set_minimum(number) => {
+      // The highest is more than the x or the y plants can reach.
+      @minimum = 1 + Int(number) % (@plants.size / 2 + 2)
+      "e{@minimum}\r"
     }
     :pick_marked(number) => {
       if @groups.has(none) { return "m" }

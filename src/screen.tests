@@ -291,6 +291,24 @@ test "on a hunt for the plants that hide a marker, the screen shows what the fil
   browse(model.made_up(u16(seed)), true, (60, 17), steps)
 }
 
+test "with a minimum that some columns just meet, the screen shows what the file says" {
+  seed = each(0..24)
+  plants = model.made_up(u16(seed))
+  steps: List<Step> = [
+    :set_minimum(u8(max(plants.size / 2 - 1 - seed % 3, 1))),
+    :press(:next),
+    :pick_suspect(u8(seed)),
+    :press(:aside),
+    :press(:zoom_out),
+    :choose(true, if seed % 4 == 0 { :z } else { :y }),
+    :set_minimum(1),
+    :pick_marked(u8(seed)),
+    :set_minimum(0),
+  ]
+
+  browse(plants, true, (60, 17), steps)
+}
+
 test "on a screen that's wide enough for them whole, the details are right column after column" {
   set_time_limit(120s)
   seed = each(0..12)

@@ -59,5 +59,9 @@ fn main() {
     ("\r", "at position 971 of 149970 in plant7"),
     ("xc149000\r", "even A×250 | odd G×249"),
     ("X", "◆ separates (1 of 1): even A×250 | odd G×250"),
+    ("e251\r", "doesn't separate (0 columns do): even A×250 | odd G×250"),
+    ("n", "No column separates these groups."),
+    ("e250\r", "◆ separates (1 of 1): even A×250 | odd G×250"),
+    ("---------", "1000 to a cell · min 250 per group"),
   ])
 }
