@@ -173,6 +173,8 @@ pub fn App.apply(edit self, action: Action, room: Room) {
     @comparison.on(side)?.group == (old @comparison).on(side)?.group
   }
 
+  claim @minimum == old @minimum
+
   shown = @window(room)
   (@left, @top) = (shown.bands.first, shown.rows.first)
   match action {
@@ -233,7 +235,7 @@ pub fn App.choose(edit self, side: Side, take group: Group) {
     other == side or @comparison.on(other) == (old @comparison).on(other)
   }
 
-  claim @aside == old @aside
+  claim @aside == old @aside and @minimum == old @minimum
 
   @comparison = Frozen.of(@comparison.choosing(@alignment, @aside, @minimum, side, group))
 }
@@ -249,6 +251,18 @@ pub fn App.set_minimum(edit self, minimum: Minimum) {
     Comparison.new(@alignment, @aside, minimum, copy @comparison.first, copy @comparison.second)
   )
   @minimum = minimum
+}
+
+// Nobody is offered a marker that rests on fewer plants than she asked for, or on ones that she has
+// set aside.
+pub proof fn markers_rest_on_enough_plants(state: App, column: Size, side: Side) {
+  require column < state.alignment.width and state.comparison.separating[column]
+  claim state.comparison.on(side) is some(chosen)
+    and state.minimum <= range_list(0, state.alignment.plants.size).count(row => {
+      chosen.group.rows.has(row)
+        and not state.aside.has(row)
+        and state.alignment.plants[row].letters[column] is :a | :c | :g | :t | :u
+    })
 }
 
 // Returns false if no column separates the groups.

@@ -215,6 +215,37 @@ proof fn smallest_sets_are_misfits(column: [Sample], row: Int, minimum: Minimum)
   }
 }
 
+// A minimum of 1 adds nothing to the rules for ◆ and ◇.
+pub proof fn one_is_no_minimum(
+  aligned: Alignment,
+  first: [Size],
+  second: [Size],
+  at: Size,
+  gone: [Int],
+) {
+  require aligned.has_rows(first) and aligned.has_rows(second) and at < aligned.width
+
+  spec column = samples.in_column(aligned, samples.memberships(aligned, first, second), at)
+  claim separation.separates_at(aligned, first, second, at, 1)
+    == separation.separates(aligned.cells(first, at), aligned.cells(second, at))
+
+  claim every side: Side {
+    if keeps_most(column, side, gone) { keeps_minimum(column, side, gone, 1) }
+  }
+
+  known_means_counted(aligned, first, at)
+  known_means_counted(aligned, second, at)
+}
+
+proof fn known_means_counted(aligned: Alignment, rows: [Size], at: Size) {
+  require aligned.has_rows(rows) and at < aligned.width
+  claim if separation.has_known(aligned.cells(rows, at)) {
+    separation.known_in(aligned, rows, at) >= 1
+  }
+
+  prove every row in rows { range_list(0, aligned.plants.size)[row] == row }
+}
+
 // So ◆ needs no search of its own.
 proof fn zero_means_separating(
   aligned: Alignment,
@@ -231,6 +262,8 @@ proof fn zero_means_separating(
 
   same_letters(column, :first, first, aligned.cells(first, at))
   same_letters(column, :second, second, aligned.cells(second, at))
+  prove known_left(column, :first, []) == separation.known_in(aligned, first, at)
+  prove known_left(column, :second, []) == separation.known_in(aligned, second, at)
   rule_by_bases(column, [], minimum)
   prove (fewest(column, minimum) == 0) == separates_without(column, [], minimum)
 }
