@@ -233,8 +233,9 @@ pub proof fn one_is_no_minimum(
     if keeps_most(column, side, gone) { keeps_minimum(column, side, gone, 1) }
   }
 
+  // The rule already asks each group for one known letter.
   known_means_counted(aligned, first, at)
-  known_means_counted(aligned, second, at)
+  known_means_counted(aligned, second, at)  // The same goes for the other group.
 }
 
 proof fn known_means_counted(aligned: Alignment, rows: [Size], at: Size) {
