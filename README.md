@@ -28,6 +28,7 @@ A file in which two groups' names differ only in case, such as `hill` and `Hill`
 | `c` | Go to a column |
 | `1` `2` | Choose the two groups |
 | `n` `N` | Next and previous column that separates them |
+| `e` | Set the minimum of known letters that each group needs for a column to separate them, from 1 to 999. It starts at 1 |
 | `m` | List the columns that separate them, or nearly do. Enter jumps to one |
 | `s` | List the suspects. Enter goes to one, at the first column where it's a suspect |
 | `t` | Set the most plants that a ◇ may need set aside, from 0 to 99. It starts at 3, and 0 turns ◇ off |
@@ -52,17 +53,18 @@ One wrong label or misread letter is enough to hide a marker. Here h4 is labeled
 - **consensus** is the commonest known letter (A, C, G, T or U). A tie is highlighted and shown as the IUPAC code for the tied letters, such as R for A and G, and is spelled out when the cursor is on it. Each chosen group has a consensus row too.
 - **agreement** is the share of the known letters that are the commonest one: ▇ all, ▆ 95% or more, ▄ 85%, ▃ 70%, ▁ fewer, · none known.
 - Zoomed out, a plant's bars show how many of its known letters match the consensus, and **coverage** shows how many cells have a known letter at all. Dashes don't lower a plant's bar, so a deletion that doesn't fill a band shows only in the coverage row.
-- **◆** marks a column that separates the groups. One known letter on each side is enough, so check the counts at the bottom.
-- **◇** marks a column that would separate them without at most three more plants, or the limit that you set with `t`, while each group keeps more than half of its known letters there. The last line of counts gives the fewest plants that would do. The plants of any such smallest set are the column's **suspects**. Zoomed out, a band that has both marks shows ◆.
+- **◆** marks a column that separates the groups. At first, one known letter on each side is enough. To weed out the columns that rest on so few, as at the reads' ragged ends, raise the minimum with `e`. The heading then shows it, as in "min 3 per group". Dashes, N, ?, ambiguity codes and plants that are aside don't help to reach it.
+- **◇** marks a column that would separate them without at most three more plants, or the limit that you set with `t`, while each group keeps the minimum, and more than half of its known letters there. The last line of counts gives the fewest plants that would do. The plants of any such smallest set are the column's **suspects**. Zoomed out, a band that has both marks shows ◆.
 
 ## What's proved
 For every alignment:
 - **Positions.** A plant's own positions never count its dashes. Going from a position to a column and back gives the same position, and so does the reverse. A jump to a position or a column lands on it, and is refused only if there's no such place.
-- **Separating columns.** A column separates two groups only if both have known letters there and share none. Every such column does, unless an ambiguity code in one group may be a letter of the other (see NOTES.md). The search for the next or previous one never skips any.
+- **Separating columns.** A column separates two groups only if both have at least the minimum of known letters there, and share none. Every such column does, unless an ambiguity code in one group may be a letter of the other (see NOTES.md). The search for the next or previous one never skips any.
+- **The minimum.** Wherever a column is ◆, each group has at least that many different plants that aren't aside and have A, C, G, T or U there. A minimum of 1 adds nothing to the rules for ◆ and ◇. Setting it changes only which columns separate or nearly do, and their numbers and suspects. It stays when a group is chosen or a plant is set aside.
 - **Consensus.** It stands for exactly a column's commonest known letters, so a tie never has one winner. The list of tied letters has them all, and no letter that the plants lack. The counts of known and agreeing letters are right, and a percentage rounds down.
-- **Nothing is stale or partial.** The stored consensus and counts, of the whole alignment and of each chosen group, come from just those of its plants that aren't aside. So do the ◆ and ◇ columns, which are those of the groups now chosen. Choosing a group leaves the other one alone, and the same plants aside.
+- **Nothing is stale or partial.** The stored consensus and counts, of the whole alignment and of each chosen group, come from just those of its plants that aren't aside. So do the ◆ and ◇ columns, which are those of the groups now chosen and the present minimum. Choosing a group leaves the other one alone, and the same plants aside.
 - **Setting aside.** Setting a plant aside or bringing it back changes no other plant, and bringing all back leaves none aside. Neither changes the cursor, the zoom or which groups are chosen.
-- **Nearly separating.** A column is found to nearly separate just if it doesn't separate, and some set of plants within the limit would make it, with each group keeping more than half of its known letters. Some set of the size that's found will do, and no smaller one will.
+- **Nearly separating.** A column is found to nearly separate just if it doesn't separate, and some set of plants within the limit would make it, with each group keeping the minimum and more than half of its known letters. Some set of the size that's found will do, and no smaller one will.
 - **Suspects.** A column's suspects are exactly the plants of its smallest sets. The list for `s` has each suspect of a ◇ column once, with the right number of columns, and no other plant.
 - **What a cell shows, given its columns.** Zoomed in, a plant's cell has that plant's letter, and a consensus cell, a group's too, has the right letter and is highlighted exactly when it's a tie. At any zoom, a plant's cell is faint only if every letter under it is its column's outright winner, dashes aside. A full agreement bar, a group's too, never covers a column whose known letters disagree. A cell is ◆ if one of its columns separates, or else ◇ if one nearly does, and otherwise neither.
 - **The window and the rulers.** The cursor is always on a cell of the alignment. The window's columns include the cursor's, and none is skipped or repeated. A number on the upper ruler is one of its cell's columns, and one on the lower ruler is a position that the plant has in that cell.
@@ -79,6 +81,6 @@ These proofs stop at the answer for each cell or number. Putting it in its place
 - The heading, the lines under the grid, the list for `m`, and which numbers the rulers pick.
 - That matching letters do get dimmed, and that each bar's height comes from the right counts, beyond what's said above.
 
-src/screen.tests takes generated steps on made-up alignments of up to 45 plants and 150 columns. After each step it compares the grid's letters, bars, rulers, highlights and dimming, and the lines under it, with src/model.tests, a plain model that shares no code with the program. It doesn't check the colors. src/near.tests compares the search for suspects with trying every set of plants, on 1,500 small columns.
+src/screen.tests takes generated steps on made-up alignments of up to 45 plants and 150 columns. After each step it compares the grid's letters, bars, rulers, highlights and dimming, and the lines under it, with src/model.tests, a plain model that shares no code with the program. It doesn't check the colors. src/near.tests compares the search for suspects with trying every set of plants, on 1,500 small columns, at each minimum from 1 to 4.
 
-A script browses 500 sequences of 150,000 letters in the built program. At that size it starts in about two seconds, and a move takes up to 0.2 s when zoomed all the way out. `x`, `X` and `s` take up to two seconds, or five if every column has many kinds of letters.
+A script browses 500 sequences of 150,000 letters in the built program. At that size it starts in about two seconds, and a move takes up to 0.2 s when zoomed all the way out. `x`, `X` and `s` take up to two seconds, or five if every column has many kinds of letters. `e` takes about a second.
