@@ -59,26 +59,26 @@ One wrong label or misread letter is enough to hide a marker. Here h4 is labeled
 ## What's proved
 For every alignment:
 - **Positions.** A plant's own positions never count its dashes. Going from a position to a column and back gives the same position, and so does the reverse. A jump to a position or a column lands on it, and is refused only if there's no such place.
-- **Separating columns.** A column separates two groups only if both have at least the minimum of known letters there, and share none. Every such column does, unless an ambiguity code in one group may be a letter of the other (see NOTES.md). The search for the next or previous one never skips any.
-- **The minimum.** Wherever a column is ◆, each group has at least that many different plants that aren't aside and have A, C, G, T or U there. A minimum of 1 adds nothing to the rules for ◆ and ◇. Setting it changes only which columns separate or nearly do, and their numbers and suspects. It stays when a group is chosen or a plant is set aside.
-- **Consensus.** It stands for exactly a column's commonest known letters, so a tie never has one winner. The list of tied letters has them all, and no letter that the plants lack. The counts of known and agreeing letters are right, and a percentage rounds down.
-- **Nothing is stale or partial.** The stored consensus and counts, of the whole alignment and of each chosen group, come from just those of its plants that aren't aside. So do the ◆ and ◇ columns, which are those of the groups now chosen and the present minimum. Choosing a group leaves the other one alone, and the same plants aside.
+- **Separating columns.** A column separates two groups only if both have at least the minimum of known letters there, and share none. Every such column does, unless one group has an ambiguity code that may stand for a letter that the other group has, or has a code for. The search for the next or previous one never skips any.
+- **The minimum.** Wherever a column is ◆, each group has at least the minimum of plants that aren't aside and have A, C, G, T or U there. A minimum of 1 adds nothing to the rules for ◆ and ◇. Setting it changes only which columns separate or nearly do, and their numbers and suspects. It stays when a group is chosen or a plant is set aside.
+- **Consensus.** It stands for exactly a column's commonest known letters, so a tie never has one winner. The list of tied letters has them all, and no letter that the plants lack. The percentage that agree is right, rounded down.
+- **Nothing is stale or partial.** The consensus and agreement, a group's too, count every plant that belongs and isn't aside, and no other. So do ◆ and ◇, which always go by the present groups and minimum. Choosing a group leaves the other one alone, and the same plants aside.
 - **Setting aside.** Setting a plant aside or bringing it back changes no other plant, and bringing all back leaves none aside. Neither changes the cursor, the zoom or which groups are chosen.
-- **Nearly separating.** A column is found to nearly separate just if it doesn't separate, and some set of plants within the limit would make it, with each group keeping the minimum and more than half of its known letters. Some set of the size that's found will do, and no smaller one will.
+- **Nearly separating.** A column is ◇ exactly when it doesn't separate, but would without a few more plants, up to the limit. Each group must keep the minimum, and more than half of its known letters. The number of plants found is the fewest that would do.
 - **Suspects.** A column's suspects are exactly the plants of its smallest sets. The list for `s` has each suspect of a ◇ column once, with the right number of columns, and no other plant.
 - **What a cell shows, given its columns.** Zoomed in, a plant's cell has that plant's letter, and a consensus cell, a group's too, has the right letter and is highlighted exactly when it's a tie. At any zoom, a plant's cell is faint only if every letter under it is its column's outright winner, dashes aside. A full agreement bar, a group's too, never covers a column whose known letters disagree. A cell is ◆ if one of its columns separates, or else ◇ if one nearly does, and otherwise neither.
 - **The window and the rulers.** The cursor is always on a cell of the alignment. The window's columns include the cursor's, and none is skipped or repeated. A number on the upper ruler is one of its cell's columns, and one on the lower ruler is a position that the plant has in that cell.
-- **Names.** No two groups from a file have the same name as a search sees it. The list of plants for `/` and the list of named groups for `1` and `2` have every match. If what's typed is a whole name, one of that name is first.
+- **Names.** A search can tell any two groups from a file apart. `/` lists every plant that matches, and `1` and `2` every such group. A match of the whole name comes first. Which names count as the same is only tested, and two that look the same may not (see REVIEWS.md).
 
-These proofs stop at the answer for each cell or number. Putting it in its place on the screen is only tested. They also take the tables of IUPAC codes and of the bars' symbols as given, and are about calls that return: a bad index or an overflow that the compiler can't rule out is checked at run time, and would panic.
+The proofs start from the plants and groups as they were read. Each sequence counts as a plant, so one that's in the FASTA file twice votes twice, and counts twice toward the minimum. They stop at the answer for each cell or number, and putting it on the screen is only tested. They take the tables of IUPAC codes and of the bars' symbols as given, and don't rule out a crash.
 
 ## What's only tested
 - Reading the two files, including that a good groups file opens, that one which mixes tabs and commas is refused, and which plants it puts in a group.
 - How a search evens out case, spacing and accents, and the order of the other matches.
-- The keys, reading what's typed, and that Enter takes the choice that's selected.
+- The keys, reading what's typed, that the limit stays as `t` set it, and that Enter takes the choice that's selected.
 - Placing everything on the screen, including how wide the names are, and that at either width each letter is beside its plant's name and under its column.
 - The order of the suspects, and which column Enter goes to from one.
-- The heading, the lines under the grid, the list for `m`, and which numbers the rulers pick.
+- The heading, the lines under the grid, the list for `m`, their counts of letters such as A×3, and which numbers the rulers pick.
 - That matching letters do get dimmed, and that each bar's height comes from the right counts, beyond what's said above.
 
 src/screen.tests takes generated steps on made-up alignments of up to 45 plants and 150 columns. After each step it compares the grid's letters, bars, rulers, highlights and dimming, and the lines under it, with src/model.tests, a plain model that shares no code with the program. It doesn't check the colors. src/near.tests compares the search for suspects with trying every set of plants, on 1,500 small columns, at each minimum from 1 to 4.
