@@ -59,10 +59,10 @@ One wrong label or misread letter is enough to hide a marker. Here h4 is labeled
 ## What's proved
 For every alignment:
 - **Positions.** A plant's own positions never count its dashes. Going from a position to a column and back gives the same position, and so does the reverse. A jump to a position or a column lands on it, and is refused only if there's no such place.
-- **Separating columns.** A column separates two groups only if both have at least the minimum of known letters there, and share none. Every such column does, unless one group has an ambiguity code that may stand for a letter that the other group has, or has a code for. The search for the next or previous one never skips any.
+- **Separating columns.** A column separates two groups only if both have at least the minimum of known letters there, and share none. Every such column does, unless an ambiguity code means that they may share one, as with R (A or G) against G or R. The search for the next or previous one never skips any.
 - **The minimum.** Wherever a column is ◆, each group has at least the minimum of plants that aren't aside and have A, C, G, T or U there. A minimum of 1 adds nothing to the rules for ◆ and ◇. Setting it changes only which columns separate or nearly do, and their numbers and suspects. It stays when a group is chosen or a plant is set aside.
 - **Consensus.** It stands for exactly a column's commonest known letters, so a tie never has one winner. The list of tied letters has them all, and no letter that the plants lack. The percentage that agree is right, rounded down.
-- **Nothing is stale or partial.** The consensus and agreement, a group's too, count every plant that belongs and isn't aside, and no other. So do ◆ and ◇, which always go by the present groups and minimum. Choosing a group leaves the other one alone, and the same plants aside.
+- **Nothing is stale or partial.** The consensus and agreement of the alignment, or of a group, always count just its plants that aren't aside. So do ◆ and ◇, which go by the present groups and minimum. Choosing a group leaves the other one alone, and the same plants aside.
 - **Setting aside.** Setting a plant aside or bringing it back changes no other plant, and bringing all back leaves none aside. Neither changes the cursor, the zoom or which groups are chosen.
 - **Nearly separating.** A column is ◇ exactly when it doesn't separate, but would without a few more plants, up to the limit. Each group must keep the minimum, and more than half of its known letters. The number of plants found is the fewest that would do.
 - **Suspects.** A column's suspects are exactly the plants of its smallest sets. The list for `s` has each suspect of a ◇ column once, with the right number of columns, and no other plant.
@@ -70,7 +70,7 @@ For every alignment:
 - **The window and the rulers.** The cursor is always on a cell of the alignment. The window's columns include the cursor's, and none is skipped or repeated. A number on the upper ruler is one of its cell's columns, and one on the lower ruler is a position that the plant has in that cell.
 - **Names.** A search can tell any two groups from a file apart. `/` lists every plant that matches, and `1` and `2` every such group. A match of the whole name comes first. Which names count as the same is only tested, and two that look the same may not (see REVIEWS.md).
 
-The proofs start from the plants and groups as they were read. Each sequence counts as a plant, so one that's in the FASTA file twice votes twice, and counts twice toward the minimum. They stop at the answer for each cell or number, and putting it on the screen is only tested. They take the tables of IUPAC codes and of the bars' symbols as given, and don't rule out a crash.
+The proofs start from the plants and groups as they were read. Each sequence counts as a plant, so one that's in the FASTA file twice votes twice, and counts twice toward the minimum. The proofs stop at the answer for each cell or number, and putting it on the screen is only tested. They take the tables of IUPAC codes and of the bars' symbols as given, and don't rule out a crash.
 
 ## What's only tested
 - Reading the two files, including that a good groups file opens, that one which mixes tabs and commas is refused, and which plants it puts in a group.
