@@ -92,6 +92,17 @@ test "groups whose names differ only in case are refused, with both spellings an
   ]
 }
 
+test "an invisible character doesn't hide a slip of case, or stand for a group's name" {
+  run_as_written()
+  (line, message) = each(
+    ("b,Hill\u{200b}", "the groups hill on line 1 and Hill on line 3 differ only in case"),
+    ("b,\u{200b}", "line 3: expected a plant's name, a tab or a comma, and a group"),
+    ("b,", "line 3: expected a plant's name, a tab or a comma, and a group"),
+  )
+  expect run_with_groups("a,hill\nc,fen\n{line}\n") == 1
+  expect Log.lines == ["seqview: groups.csv: {message}"]
+}
+
 test "a group that's spelled the same on each line keeps all of its plants" {
   run_as_written()
   expect run_with_groups("a,hill\nc,fen\nb,hill\n") == 0

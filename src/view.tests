@@ -379,6 +379,27 @@ test "a misspelled group is another group, and 1 lists each with its size" {
     == ["hill (1 plant)", "fen (1 plant)", "hil (1 plant)"]
 }
 
+test "an invisible character in the groups file doesn't take a plant out of its group" {
+  line = each(
+    "b,hill\u{200b}",
+    "b,hill\u{ad}",
+    "b,hill\u{200e}",
+    "b,hill\u{2060}",
+    "b,hill\u{feff}",
+    "b\u{200b},hi\u{200b}ll",
+  )
+  state = three_plants("a,hill\nc,fen\n{line}")
+  expect diamonds(screen(state, ""), 2) == "◆."
+  expect screen(state, "").has("◆ separates (1 of 1): hill A×2 | fen C×1")
+  expect listed(screen(state, "1")) == ["hill (2 plants)", "fen (1 plant)"]
+}
+
+test "an invisible character in a plant's name doesn't mislead a search" {
+  expect screen(opened(">oak_10\nA\n>oak_1\u{200b}\nC"), "/oak_1\r")[21].starts_with("C at ")
+  state = opened(">oak_1\nAA\n>oak\u{200b}_2\nAG\n>c\nCG")
+  expect diamonds(screen(state, "1oak_\r2c\r"), 2) == "◆."
+}
+
 test "a group whose whole name is typed comes first" {
   state = three_plants("a,subalpine\nb,fen\nc,alpine")
   expect listed(screen(state, "1Alpine")) == ["alpine (1 plant)", "subalpine (1 plant)"]
