@@ -210,3 +210,85 @@ test "a file opens just if a search can tell all of its groups apart" (
     expect found.count(other => is_found(name, other) and is_found(other, name)) == 1
   }
 }
+
+// Unicode's default ignorable characters, as the first and last of each range.
+const invisible_ranges = [
+  (0xad, 0xad),
+  (0x34f, 0x34f),
+  (0x61c, 0x61c),
+  (0x115f, 0x1160),
+  (0x17b4, 0x17b5),
+  (0x180b, 0x180f),
+  (0x200b, 0x200f),
+  (0x202a, 0x202e),
+  (0x2060, 0x206f),
+  (0x3164, 0x3164),
+  (0xfe00, 0xfe0f),
+  (0xfeff, 0xfeff),
+  (0xffa0, 0xffa0),
+  (0xfff0, 0xfff8),
+  (0x1bca0, 0x1bca3),
+  (0x1d173, 0x1d17a),
+  (0xe0000, 0xe0fff),
+]
+
+// The numbers go round, so that any will do.
+data Speck { place: u8, range: u8, offset: u16 }
+
+// Puts invisible characters anywhere in the text, even at its ends or before an accent.
+fn speckled(text: Str, specks: [Speck]) -> Text {
+  var chars = text.char_list()
+  for speck in specks {
+    (first, last) = invisible_ranges[Int(speck.range) % invisible_ranges.size]
+    char = Char.of(u32(first + Int(speck.offset) % (last - first + 1))) else panic("it's no Char")
+    chars.insert(Int(speck.place) % (chars.size + 1), char)
+  }
+
+  Text.from_chars(chars)
+}
+
+fn named_plants(names: [Text]) -> Alignment {
+  fasta.parse(names.map(name => ">{name}\nA\n").join(""))
+}
+
+// Returns a file's groups, or else the message that it's refused with.
+fn outcome(contents: Str, aligned: Alignment) -> Text {
+  found = parse(contents, aligned) catch e { return e.message() }
+  "{found}"
+}
+
+test "invisible characters anywhere in a groups file or a plant's name change nothing" (
+  lines: List<(Line, List<Speck>)>,
+  in_names: [[Speck; 2]; 5],
+  has_comments: Bool,
+) {
+  names: List<Text> = [
+    "a 1",
+    "a 2",
+    "b\tKew",
+    "c, wild",
+    if has_comments { "d" } else { "# plant" },
+  ]
+  odd_names = List.filled_by(names.size, row => speckled(names[row], in_names[row]))
+
+  // Most long files are refused, so each line is tried alone too.
+  for some_lines in lines.chunks(each(1, max(lines.size, 1))) {
+    plain = some_lines.map(((line, _)) => line.text).join("\n")
+    odd = some_lines.map(((line, specks)) => speckled(line.text, specks)).join("\n")
+    expect outcome(odd, named_plants(odd_names)) == outcome(plain, named_plants(names))
+  }
+}
+
+test "invisible characters in a name or in what's typed don't change what a search finds" (
+  in_names: [[Speck; 2]; 5],
+  in_typed: List<Speck>,
+) {
+  names: List<Text> = ["So\u{308}l", "o\u{308}land", "o\u{308}l Kew", "o\u{308}l", "ol"]
+  odd_names = List.filled_by(names.size, row => speckled(names[row], in_names[row]))
+  aligned = named_plants(odd_names)
+  named = List.filled_by(names.size, row => Group { name: odd_names[row], rows: [row] })
+  typed = speckled(each("öl", "O\u{308}L"), in_typed)
+  expect search(aligned, typed).rows == [0, 1, 2, 3]
+  expect ranked_rows(aligned, typed) == [3, 2, 0, 1]
+  expect ranked_groups(named, typed).map(group => group.rows[0]) == [3, 0, 1, 2]
+}

@@ -400,6 +400,12 @@ test "an invisible character in a plant's name doesn't mislead a search" {
   expect diamonds(screen(state, "1oak_\r2c\r"), 2) == "◆."
 }
 
+test "a search for nothing but an invisible character offers what an empty one does" {
+  (state, key) = (three_plants(each("", "a,hill")), each("/", "1"))
+  typed = "{key}{each("\u{200b}", "\u{ad}", "\u{200e} ")}"
+  expect listed(screen(state, typed)) == listed(screen(state, key))
+}
+
 test "a group whose whole name is typed comes first" {
   state = three_plants("a,subalpine\nb,fen\nc,alpine")
   expect listed(screen(state, "1Alpine")) == ["alpine (1 plant)", "subalpine (1 plant)"]
