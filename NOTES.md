@@ -18,6 +18,7 @@ None.
 12. No suspect is left out, and no other plant is named.
 13. No column is ◆ unless each group has at least the minimum of known letters there.
 14. With the minimum at 1, or put back to 1, every answer is what it would be if there were no minimum.
+15. In UTF-8 files, invisible characters never change which plants are in a group.
 
 ## Other rules
 - Letters may be in either case, and are shown in capitals. The IUPAC codes, ? and - are accepted. Anything else, such as a protein's letters or a dot, is refused with its line, and so are sequences of unequal length.
@@ -39,6 +40,7 @@ None.
 - After `w`, the cursor keeps its plant and column, and stays in view. The zoom, dimming and groups don't change. Moving by a screenful and zooming out go by the room that's left.
 - If a line with the groups' counts is too long, under the grid or in `m`, their names are shortened before any count is cut.
 - Searches of names ignore case. They, and the names of groups, also ignore the kind and amount of space between words, and whether an accent was saved as one character or two. In a search, the Tab key adds a space at the end.
+- Invisible characters, which are those that Unicode calls default ignorable, are ignored wherever names are compared or searched, and anywhere in a line of the groups file. So a group's name that has nothing else is missing, and a search for nothing else is empty. A group from a file is shown without them, while a plant's name keeps them.
 - `/` lists the plants whose whole name is what's typed, then those whose first word is, and then the other matches. `1` and `2` list the group whose whole name is what's typed, then the other matching groups, and last the plants that share the text. Names are compared as searches compare them, each kind is in the file's order, and each match is listed once.
 - Of plants named `Oak` and `oak`, the earlier in the file comes first, whichever is typed.
 - `p` and `c` take commas only as thousands separators: one to three digits, and then groups of exactly three, each after a comma. Any other use gets the usual notice, and the cursor stays.

@@ -41,22 +41,23 @@ pub fn parse(contents: [u8], aligned: Alignment) -> List<Group> {
 
   var rows_by_group = Map<Text, Set<Size>>(), first_mentions = Map<Text, Mention>()
   var first_splits = Map<Ascii, Int>()  // the line where each separator was first used
-  has_comments = not aligned.plants.any(plant => plant.name.starts_with("#"))
+  names: List<Text> = aligned.plants.map(plant => "{visible(plant.name).trim()}")
+  has_comments = not names.any(name => name.starts_with("#"))
   for index, bytes in text_file.lines(contents) {
     invariant every name, _ in rows_by_group {
       first_mentions.get(search_key(name)) is some(known) and known.name == name
     }
 
-    line = text_file.decode(bytes)
+    line = visible(text_file.decode(bytes))
     if line.is_blank() or (has_comments and line.starts_with("#")) { continue }
-    separator: Ascii = if is_tab_separated(line.trim(), aligned) { '\t' } else { ',' }
+    separator: Ascii = if is_tab_separated(line.trim(), names) { '\t' } else { ',' }
     (plant, group) = split_pair(line.trim(), separator) else fail BadLine.not_a_pair(index + 1)
     _ = first_splits.get_or_insert(separator, index + 1)
     if first_splits.get(',') is some(comma_line) and first_splits.get('\t') is some(tab_line) {
       fail BadLine.mixed_separators(comma_line, tab_line)
     }
 
-    rows = rows_named(aligned, plant)
+    rows = rows_named(aligned, names, plant)
     if rows.is_empty() { fail BadLine.no_such_plant(index + 1, plant) }
 
     mention = Mention { name: group, line: index + 1 }
@@ -76,21 +77,27 @@ fn split_pair(line: Str, separator: Ascii) -> (Str, Text)? {
 }
 
 // A tab comes before the group, unless it's inside a plant's whole name, which a comma follows.
-fn is_tab_separated(line: Str, aligned: Alignment) -> Bool {
+fn is_tab_separated(line: Str, names: [Text]) -> Bool {
   if not line.has('\t') { return false }
   (name, some(rest)) = line.cut_last(',') else return true
-  rest.has('\t') or not aligned.plants.any(plant => plant.name == name.trim())
+  rest.has('\t') or not names.any(known => known == name.trim())
 }
 
 // A plant goes by its whole name or, if none has that name, by the first word, which is FASTA's id.
-fn rows_named(aligned: Alignment, name: Str) -> List<Size> {
-  exact = aligned.all_rows().filter(row => aligned.plants[row].name == name)
+fn rows_named(aligned: Alignment, names: [Text], name: Str) -> List<Size> {
+  exact = aligned.all_rows().filter(row => names[row] == name)
   if not exact.is_empty() { return exact }
-  aligned.all_rows().filter(row => aligned.plants[row].name.words().first() == name)
+  aligned.all_rows().filter(row => names[row].words().first() == name)
 }
 
-// Evens out what a reader can't tell apart: kinds of spacing, and the ways to save an accent.
-fn as_read(name: Str) -> Text { unicode.nfc(unicode.words(name).join(" ")) }
+// Leaves out the characters that don't show, such as a zero-width space or a soft hyphen.
+pub fn visible(text: Str) -> Text {
+  unicode.split_where(text, char => unicode.is_default_ignorable(char)).join("")
+}
+
+// Evens out what a reader can't tell apart: invisible characters, kinds of spacing, and the ways to
+// save an accent. The invisible ones go first, as one may stand between a letter and its accent.
+fn as_read(name: Str) -> Text { unicode.nfc(unicode.words(visible(name)).join(" ")) }
 
 // A name as a search sees it, which evens out its case too.
 fn search_key(name: Str) -> Text { unicode.name_key(as_read(name)) }

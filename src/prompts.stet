@@ -157,7 +157,7 @@ fn ask_group(edit prompt: Prompt, edit state: App, side: Side) {
   typed = prompt.typed.trim()
   var offered = groups.ranked_groups(state.groups.value, typed)
   found = groups.search(state.alignment, typed)
-  if not typed.is_empty() and not found.rows.is_empty() { offered.push(found) }
+  if not groups.visible(typed).is_blank() and not found.rows.is_empty() { offered.push(found) }
 
   labels = offered.map(group => {
     size = alignment.without(group.rows, state.aside).size
@@ -181,7 +181,7 @@ fn pick(edit prompt: Prompt, title: Str, placeholder: Str, choices: [Text]) -> S
     if ui.is_pressed(:tab) { prompt.typed.add(" ") }
     if ui.has_changed("typed", prompt.typed) { prompt.selected = 0 }
     ui.separator()
-    if choices.is_empty() and not prompt.typed.is_blank() {
+    if choices.is_empty() and not groups.visible(prompt.typed).is_blank() {
       ui.label("Nothing matches.", style: theme.faint)
     }
 
