@@ -368,11 +368,13 @@ fn listed(lines: [Text]) -> List<Text> {
   inside[1..].filter(text => not text.is_empty() and not text.starts_with("─"))
 }
 
-fn three_plants(groups_file: Str) -> App {
-  aligned = fasta.parse(">a\nAA\n>b\nAG\n>c\nCG")
+fn opened_with(contents: [u8], groups_file: [u8]) -> App {
+  aligned = fasta.parse(contents)
   named = groups.parse(groups_file, aligned)
   App.new("test.fasta", aligned, named)
 }
+
+fn three_plants(groups_file: Str) -> App { opened_with(">a\nAA\n>b\nAG\n>c\nCG", groups_file) }
 
 test "a misspelled group is another group, and 1 lists each with its size" {
   expect listed(screen(three_plants("a,hill\nc,fen\nb,hil"), "1"))
@@ -404,6 +406,22 @@ test "a search for nothing but an invisible character offers what an empty one d
   (state, key) = (three_plants(each("", "a,hill")), each("/", "1"))
   typed = "{key}{each("\u{200b}", "\u{ad}", "\u{200e} ")}"
   expect listed(screen(state, typed)) == listed(screen(state, key))
+}
+
+test "an odd space or accent in a header doesn't take a read out of its plant's group" {
+  (first, second, id) = each(
+    ("oak1 read1", "oak1\u{a0}read2", "oak1"),
+    ("oak1 read1", "oak1\u{3000}read2", "oak1"),
+    ("\u{c5}re1 read1", "A\u{30a}re1 read2", "\u{c5}re1"),
+    ("\u{c5}re1 read1", "A\u{30a}re1 read2", "A\u{30a}re1"),
+  )
+  lines = screen(opened_with(">{first}\nAA\n>{second}\nAG\n>ash1\nCG", "{id},hill\nash1,fen"), "")
+  expect lines[22] == "◆ separates (1 of 1): hill A×2 | fen C×1"
+}
+
+test "in the groups file, the case of a plant's name counts" {
+  expect screen(opened_with(">Oak\nA\n>oak\nG", "Oak,hill\noak,fen"), "")
+    .has("◆ separates (1 of 1): hill A×1 | fen G×1")
 }
 
 test "a group whose whole name is typed comes first" {
