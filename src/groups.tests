@@ -170,6 +170,73 @@ test "names that read the same are one group, in a file or a search, and others 
     == if other_typed.contains(typed) { [0, 1, 2] } else { [0, 1] }
 }
 
+// A word of a plant's name, and another way to save it that looks the same.
+table Word | plain: Str  | twin: Str {
+  ring     | "\u{c5}re"  | "A\u{30a}re"
+  recased  | "\u{e5}re"  | "a\u{30a}re"
+  longer   | "\u{c5}re1" | "\u{212b}r\u{200b}e1"
+}
+
+table Gap     | text: Str {
+  space       | " "
+  spaces      | "  "
+  no_break    | "\u{a0}"
+  ideographic | "\u{3000}"
+  mixed       | "\u{2009}\u{200b} "
+}
+
+data SavedWord { word: Word, is_twin: Bool, gap_after: Gap }
+
+type SavedName = List<SavedWord> where 1 <= it.size <= 3
+
+fn words_of(name: SavedName) -> List<Word> { name.map(saved => saved.word) }
+
+fn text_of(name: SavedName) -> Text {
+  name
+    .map(
+      saved => (if saved.is_twin { saved.word.twin } else { saved.word.plain })
+        + saved.gap_after.text
+    )
+    .join("")
+}
+
+test "however their words are saved, a line means the plants with its name, or else its first word" (
+  first: SavedName,
+  others: List<SavedName>,
+  listed: SavedName,
+) {
+  plants: List<SavedName> = [first] + others
+  aligned = named_plants(plants.map(name => text_of(name)))
+  whole = aligned.all_rows().filter(row => words_of(plants[row]) == words_of(listed))
+  by_id = aligned.all_rows().filter(row => words_of(plants[row])[..1] == words_of(listed))
+  rows = if whole.is_empty() { by_id } else { whole }
+  line = "{text_of(listed)}{each(",", "\t")}hill"
+  if rows.is_empty() {
+    expect parse(line, aligned) fails BadLine.no_such_plant(1, _)
+  } else {
+    expect parse(line, aligned) == [Group { name: "hill", rows }]
+  }
+}
+
+test "however its words are saved, a tab is inside a name just if the plant has one there" (
+  saved: [(Bool, Gap); 4],
+  is_tab_in_plant: Bool,
+) {
+  [id, rest, listed_id, listed_rest] = [0, 1, 2, 3].map(at => {
+    text_of([SavedWord { word: :ring, is_twin: saved[at].0, gap_after: saved[at].1 }])
+  }) else panic("there are four")
+
+  aligned = named_plants(["{id}{if is_tab_in_plant { "\t" } else { " " }}{rest}Kew"])
+  name = if is_tab_in_plant { "hill" } else { "{Word.ring.plain} Kew,hill" }
+  expect parse("{listed_id}\t{listed_rest}Kew,hill", aligned) == [Group { name, rows: [0] }]
+  expect parse("{listed_id}{listed_rest}Kew,hill", aligned) == [Group { name: "hill", rows: [0] }]
+}
+
+test "a plant whose name starts with # after any kind of space isn't taken for a comment" {
+  expect parse("#12,hill\noak,hill", named_plants(["{each(Gap.all).text}#12", "oak"]))
+    == [Group { name: "hill", rows: [0, 1] }]
+}
+
 // A group's name, another way to save it that looks the same, and the name in another case.
 table Place | plain: Str   | twin: Str        | recased: Str {
   hill      | "hill"       | "hill\u{a0}"     | "Hill"
