@@ -18,7 +18,7 @@ None.
 12. No suspect is left out, and no other plant is named.
 13. No column is ◆ unless each group has at least the minimum of known letters there.
 14. With the minimum at 1, or put back to 1, every answer is what it would be if there were no minimum.
-15. In UTF-8 files, invisible characters never change which plants are in a group.
+15. In UTF-8 files, invisible characters, odd spaces between words and how an accent was saved never change which plants are in a group.
 
 ## Other rules
 - Letters may be in either case, and are shown in capitals. The IUPAC codes, ? and - are accepted. Anything else, such as a protein's letters or a dot, is refused with its line, and so are sequences of unequal length.
@@ -32,7 +32,7 @@ None.
 - Zoomed out, a plant's band is dimmed only if all of its letters there match, leaving out its dashes. The dot for a band of nothing but dashes is always faint.
 - Percentages round down, so 100% means all.
 - Groups come from a second file, or from a piece of text that the plants' names share.
-- A plant's name is its whole FASTA header. A line of the groups file means every plant with that name or, if there's none, every plant whose name has it as its first word. A name that matches no plant is refused. Blank lines are skipped, and so are lines that start with #, unless some plant's name does too. The group follows a line's last tab, or its last comma if it has no tab outside a plant's whole name. There's no heading row and no quoting.
+- A plant's name is its whole FASTA header. A line of the groups file means every plant with that name or, if there's none, every plant whose name has it as its first word. Case counts there, but the kind and amount of space don't, and nor does how an accent was saved. A name that matches no plant is refused. Blank lines are skipped, and so are lines that start with #, unless some plant's name does too. The group follows a line's last tab, or its last comma if it has no tab outside a plant's whole name. A tab is inside a name only if the plant has its tabs between the same words. There's no heading row and no quoting.
 - A groups file that has lines split at a tab and lines split at a comma is refused with the first line of each kind. If a file has several faults, only the first is reported.
 - The file's first two groups are compared from the start.
 - A plant may be in several groups. The mark before its name is 1 or 2 for the chosen group that it's in, or + for both. A plant that's set aside has x in its place, even with no group chosen.

@@ -16,7 +16,7 @@ Press `n`, and the cursor goes to column 6, which is position 4 of oak_1. Withou
 
 A file in which two groups' names differ only in case, such as `hill` and `Hill`, is refused, with the line where each first appears. A misspelling such as `hil` makes another group, and can give a false ◆. To check for one, press `1`, which lists every group with its size.
 
-Invisible characters in a name, such as a zero-width space or a soft hyphen, are ignored.
+Invisible characters in a name, such as a zero-width space or a soft hyphen, are ignored. So are the kind and amount of space between words, and whether an accent was saved as one character or two. In the groups file, a plant's name must have the same case as in the FASTA file.
 
 | Key | What it does |
 |-|-|

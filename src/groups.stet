@@ -41,7 +41,7 @@ pub fn parse(contents: [u8], aligned: Alignment) -> List<Group> {
 
   var rows_by_group = Map<Text, Set<Size>>(), first_mentions = Map<Text, Mention>()
   var first_splits = Map<Ascii, Int>()  // the line where each separator was first used
-  names: List<Text> = aligned.plants.map(plant => "{visible(plant.name).trim()}")
+  names = aligned.plants.map(plant => as_read(plant.name))
   has_comments = not names.any(name => name.starts_with("#"))
   for index, bytes in text_file.lines(contents) {
     invariant every name, _ in rows_by_group {
@@ -50,7 +50,7 @@ pub fn parse(contents: [u8], aligned: Alignment) -> List<Group> {
 
     line = visible(text_file.decode(bytes))
     if line.is_blank() or (has_comments and line.starts_with("#")) { continue }
-    separator: Ascii = if is_tab_separated(line.trim(), names) { '\t' } else { ',' }
+    separator: Ascii = if is_tab_separated(line.trim(), aligned, names) { '\t' } else { ',' }
     (plant, group) = split_pair(line.trim(), separator) else fail BadLine.not_a_pair(index + 1)
     _ = first_splits.get_or_insert(separator, index + 1)
     if first_splits.get(',') is some(comma_line) and first_splits.get('\t') is some(tab_line) {
@@ -77,17 +77,31 @@ fn split_pair(line: Str, separator: Ascii) -> (Str, Text)? {
 }
 
 // A tab comes before the group, unless it's inside a plant's whole name, which a comma follows.
-fn is_tab_separated(line: Str, names: [Text]) -> Bool {
+// That plant must have its tabs between the same words.
+fn is_tab_separated(line: Str, aligned: Alignment, names: [Text]) -> Bool {
   if not line.has('\t') { return false }
   (name, some(rest)) = line.cut_last(',') else return true
-  rest.has('\t') or not names.any(known => known == name.trim())
+  if rest.has('\t') { return true }
+  rows = rows_with_name(aligned, names, name)
+  not rows.any(row => between_tabs(aligned.plants[row].name) == between_tabs(name))
+}
+
+fn between_tabs(name: Str) -> List<Text> {
+  name.split('\t').map(part => as_read(part)).filter(part => not part.is_empty())
 }
 
 // A plant goes by its whole name or, if none has that name, by the first word, which is FASTA's id.
 fn rows_named(aligned: Alignment, names: [Text], name: Str) -> List<Size> {
-  exact = aligned.all_rows().filter(row => names[row] == name)
+  exact = rows_with_name(aligned, names, name)
   if not exact.is_empty() { return exact }
-  aligned.all_rows().filter(row => names[row].words().first() == name)
+  id = as_read(name)
+  aligned.all_rows().filter(row => names[row].words().first() == id)
+}
+
+// `names` has each plant's name as it's read, which is too slow to work out again for every line.
+fn rows_with_name(aligned: Alignment, names: [Text], name: Str) -> List<Size> {
+  wanted = as_read(name)
+  aligned.all_rows().filter(row => names[row] == wanted)
 }
 
 // Leaves out the characters that don't show, such as a zero-width space or a soft hyphen.
