@@ -75,9 +75,9 @@ test "a misspelled plant in the groups file is refused" {
 }
 
 // Runs the program on three plants and this groups file, and quits if it opens.
-fn run_with_groups(listed: Str, second_plant: Str = "b") -> u8 {
-  Fs.files["trees.fasta"] = copy ">a\nAA\n>{second_plant}\nAG\n>c\nCG\n".bytes
-  Fs.files["groups.csv"] = copy listed.bytes
+fn run_with_groups(listed: [u8], second_plant: [u8] = "b") -> u8 {
+  Fs.files["trees.fasta"] = concat([">a\nAA\n>", second_plant, "\nAG\n>c\nCG\n"])
+  Fs.files["groups.csv"] = copy listed
   Env.arguments = ["trees.fasta", "groups.csv"]
   Stdin.after(1s, "q")
   main()
@@ -150,6 +150,21 @@ test "groups that a spreadsheet saved in Latin-1 stay apart" {
   Stdin.after(1s, "n")
   Stdin.after(2s, "q")
   expect main() == 0 and Stdout.out.contains("separates (1 of 1): Åland T×1 | Öland A×1")
+}
+
+const not_utf8 = "this isn't UTF-8, so its names could be misread. Save the file as UTF-8"
+
+test "a groups file is refused if its old encoding would make two groups one" {
+  run_as_written()
+  (name, byte) = each(("N", 0x85), ("Par", 0xa0))  // NÖ in Mac Roman, and Pará in code page 850
+  expect run_with_groups(concat(["a,{name}\nc,S\nb,{name}", [u8(byte)], "\n"])) == 1
+  expect Log.lines == ["seqview: groups.csv: line 3: {not_utf8}"]
+}
+
+test "a FASTA file is refused if its old encoding would hide a letter of a name" {
+  run_as_written()
+  expect run_with_groups("a,N\nc,S\n", concat(["b", [0xad]])) == 1
+  expect Log.lines == ["seqview: trees.fasta: line 3: {not_utf8}"]
 }
 
 type Encoding = utf8 | utf8_with_mark | latin1

@@ -424,6 +424,22 @@ test "in the groups file, the case of a plant's name counts" {
     .has("◆ separates (1 of 1): hill A×1 | fen G×1")
 }
 
+test "in UTF-8, NÖ is a group of its own" {
+  state = opened_with(">a\n-A\n>b\nAG\n>c\nGG", "a,N\nc,S\nb,NÖ")
+  expect listed(screen(state, "1")) == ["N (1 plant)", "S (1 plant)", "NÖ (1 plant)"]
+  lines = screen(state, "n")
+  expect column_on(lines) == 2 and lines[22] == "◆ separates (1 of 1): N A×1 | S G×1"
+}
+
+test "both files may be in Latin-1" {
+  [contents, members] = [">Åre\nA\n>b\nG", "Åre,fjäll\nb,kärr"].map(
+    text => text.char_list().map(char => u8(Int(char)))
+  ) else panic("there are two")
+
+  expect screen(opened_with(contents, members), "")[22]
+    == "◆ separates (1 of 1): fjäll A×1 | kärr G×1"
+}
+
 test "a group whose whole name is typed comes first" {
   state = three_plants("a,subalpine\nb,fen\nc,alpine")
   expect listed(screen(state, "1Alpine")) == ["alpine (1 plant)", "subalpine (1 plant)"]
