@@ -9,7 +9,7 @@ fn read_groups(contents: Str) -> List<Text> {
 }
 
 // Returns the message that a file is refused with, which is empty if it opens.
-fn refusal(contents: Str, aligned: Alignment) -> Text {
+fn refusal(contents: [u8], aligned: Alignment) -> Text {
   _ = parse(contents, aligned) catch e { return e.message() }
   ""
 }
@@ -359,3 +359,33 @@ test "invisible characters in a name or in what's typed don't change what a sear
   expect ranked_rows(aligned, typed) == [3, 2, 0, 1]
   expect ranked_groups(named, typed).map(group => group.rows[0]) == [3, 0, 1, 2]
 }
+
+// In an old encoding, any byte from 0x80 up may be a letter.
+test "in any old encoding, a name with one more letter is another name, or the file is refused" {
+  (before, after) = each(("", "N"), ("N", ""), ("N", "S"), ("N ", "S"))
+  for byte in 0x80..=0xff {
+    (short, long) = (before + after, concat([before, [u8(byte)], after]))
+    as_groups = concat(["oak,", short, "\n\noak 2,", long])
+    as_plants = concat([">", short, "\nA\n>", long, "\nA"])
+    if byte is 0x85 | 0xa0 | 0xad {
+      expect refusal(as_groups, trees()).starts_with("line 3: this isn't UTF-8")
+      expect fasta.parse(as_plants) fails fasta.BadLine(_)
+    } else {
+      expect parse(as_groups, trees()).map(group => group.rows) == [[0], [1]]
+      expect parse(concat([long, ",hill"]), fasta.parse(as_plants))[0].rows == [1]
+    }
+  }
+}
+
+test "in an old encoding, those three bytes may be in a comment, and in no other line" {
+  byte = [u8(each(0x85, 0xa0, 0xad))]
+  comment = concat(["# N", byte, "\noak,hill"])
+  expect parse(comment, trees()) == [Group { name: "hill", rows: [0] }]
+  expect refusal(comment, named_plants(["oak", "#12"])).starts_with("line 1: this isn't UTF-8")
+
+  line = concat([byte, each("", "# a comment", "oak,hill")])
+  expect refusal(line, trees()).starts_with("line 1: this isn't UTF-8")
+}
+
+// In UTF-8, they end Å, à and í.
+expect read_groups("oak,Åàí") == ["Åàí [0]"]
