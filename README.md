@@ -18,6 +18,8 @@ A file in which two groups' names differ only in case, such as `hill` and `Hill`
 
 Invisible characters in a name, such as a zero-width space or a soft hyphen, are ignored. So are the kind and amount of space between words, and whether an accent was saved as one character or two. In the groups file, a plant's name must have the same case as in the FASTA file.
 
+Save both files as UTF-8 if you can. Other text is read as Latin-1, with one limit: if a FASTA header, or a groups line that isn't a comment, isn't UTF-8 and has the byte 0x85, 0xA0 or 0xAD, the file is refused with that line's number and exit code 1. Those bytes are spaces or invisible in Latin-1, but letters in other encodings, such as Ö in Mac Roman, and a file doesn't say which it's in.
+
 | Key | What it does |
 |-|-|
 | arrows, `h` `j` `k` `l` | Move. With Shift, or by PgUp and PgDn, move by a screenful |
@@ -75,7 +77,7 @@ For every alignment:
 The proofs start from the plants and groups as they were read. Each sequence counts as a plant, so one that's in the FASTA file twice votes twice, and counts twice toward the minimum. The proofs stop at the answer for each cell or number, and putting it on the screen is only tested. They take the tables of IUPAC codes and of the bars' symbols as given, and don't rule out a crash.
 
 ## What's only tested
-- Reading the two files, including that a good groups file opens, that one which mixes tabs and commas is refused, and which plants it puts in a group.
+- Reading the two files, including that a good groups file opens, that one which mixes tabs and commas is refused, which text in an old encoding is refused, and which plants it puts in a group.
 - How names are compared apart from invisible characters, spacing, accents and, in a search, case, and the order of the other matches.
 - The keys, reading what's typed, that the limit stays as `t` set it, and that Enter takes the choice that's selected.
 - Placing everything on the screen, including how wide the names are, and that at either width each letter is beside its plant's name and under its column.

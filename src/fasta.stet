@@ -4,11 +4,12 @@ import ./alignment { Alignment, Plant }
 import ./letters { Letter }
 import ./text_file
 
-pub type BadLine = no_name(line: Int) | not_a_letter(line: Int, byte: u8)
+pub type BadLine = no_name(line: Int) | not_utf8(line: Int) | not_a_letter(line: Int, byte: u8)
 
 pub fn BadLine.message(self) -> Text {
   match self {
     :no_name(line) => "line {line}: expected > and a name, as in aligned FASTA"
+    :not_utf8(line) => "line {line}: {text_file.not_utf8}"
     :not_a_letter(line, byte) => {
       shown = if byte is '!'..='~' { "'{Char(byte)}'" } else { "the byte {byte}" }
       "line {line}: {shown} isn't a DNA or RNA letter, or a dash"
@@ -21,9 +22,10 @@ pub fn parse(contents: [u8]) -> Alignment {
   for index, untrimmed in text_file.lines(contents) {
     line_number = index + 1
     line = untrimmed.trim()
-    if line.strip_prefix(">") is some(name) {
-      if name.is_empty() { fail BadLine.no_name(line_number) }
-      plants.push(Plant { name: text_file.decode(name.trim()), letters: [] })
+    if line.strip_prefix(">") is some(header) {
+      if header.is_empty() { fail BadLine.no_name(line_number) }
+      name = text_file.decode(header.trim()) else fail BadLine.not_utf8(line_number)
+      plants.push(Plant { name, letters: [] })
     } else if not line.is_empty() {
       if plants.is_empty() { fail BadLine.no_name(line_number) }
       add_letters(edit plants[plants.size - 1].letters, line, line_number)

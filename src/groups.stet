@@ -9,6 +9,7 @@ pub data Group { name: Text, rows: List<Size> }
 pub data Mention { name: Text, line: Int }
 
 pub type BadLine =
+  | not_utf8(line: Int)
   | not_a_pair(line: Int)
   | no_such_plant(line: Int, name: Text)
   | mixed_case(first: Mention, later: Mention)
@@ -16,6 +17,7 @@ pub type BadLine =
 
 pub fn BadLine.message(self) -> Text {
   match self {
+    :not_utf8(line) => "line {line}: {text_file.not_utf8}"
     :not_a_pair(line) => "line {line}: expected a plant's name, a tab or a comma, and a group"
     :no_such_plant(line, name) => "line {line}: the alignment has no plant named {name}"
     :mixed_case(first, later) => {
@@ -48,7 +50,12 @@ pub fn parse(contents: [u8], aligned: Alignment) -> List<Group> {
       first_mentions.get(search_key(name)) is some(known) and known.name == name
     }
 
-    line = visible(text_file.decode(bytes))
+    decoded = text_file.decode(bytes) else {
+      if has_comments and bytes.starts_with("#") { continue }
+      fail BadLine.not_utf8(index + 1)
+    }
+
+    line = visible(decoded)
     if line.is_blank() or (has_comments and line.starts_with("#")) { continue }
     separator: Ascii = if is_tab_separated(line.trim(), aligned, names) { '\t' } else { ',' }
     (plant, group) = split_pair(line.trim(), separator) else fail BadLine.not_a_pair(index + 1)

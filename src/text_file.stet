@@ -11,7 +11,12 @@ pub fn lines(contents: [u8]) -> List<[u8]> {
 }
 
 // What isn't UTF-8 is read as Latin-1, which has a character for every byte, so that names which
-// differ stay different.
-pub fn decode(bytes: [u8]) -> Text {
-  if bytes.utf8() is some(text) { text } else { Text.from_latin1(bytes) }
+// differ stay different. Returns none if they might not: three of those characters are spaces or
+// invisible, so names ignore them, but in another old encoding their bytes are letters.
+pub fn decode(bytes: [u8]) -> Text? {
+  if bytes.utf8() is some(text) { return "{text}" }
+  if bytes.any(byte => byte is 0x85 | 0xa0 | 0xad) { none } else { Text.from_latin1(bytes) }
 }
+
+// What to say of a line that `decode` can't read.
+pub const not_utf8 = "this isn't UTF-8, so its names could be misread. Save the file as UTF-8"
