@@ -892,6 +892,29 @@ test "the highest minimum takes 999 known letters" {
   expect diamonds(lines, 1) == if count == 999 { "◆" } else { "." }
 }
 
+// The tests from here on are about text that has too little room.
+
+// Returns one column in which each group has these counts, such as "A×3 -×1".
+fn with_counts(hill: Str, fen: Str) -> App {
+  [one, other] = [hill, fen].map(
+    counts => counts.words()
+      .map(count => {
+        (letter, number) = count.cut_text("×")
+        "{letter} ".repeat(number?.to_int() else panic("{count} has no number"))
+      })
+      .join("")
+  ) else panic("there are two groups")
+
+  hill_and_fen(one, other)
+}
+
+test "a count that doesn't fit is left out" {
+  (hill, fen) = ("A×110 -×20 N×12 ?×10 R×2 G×1", "G×110 -×20 T×15 N×5")
+  state = with_counts(hill, fen)
+  expect screen(state, "")[22] == "◇ separates without 3 plants: … {hill} | … G×110 -×20 …"
+  expect screen(state, "", (100, 24))[22] == "◇ separates without 3 plants: hill {hill} | fen {fen}"
+}
+
 // The tests from here on read the screen as a user would, and check it against the file's own text.
 
 type Symbol = Int where 0 <= it < 8
