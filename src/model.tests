@@ -322,6 +322,21 @@ pub fn cut_short(text: Str, width: Int) -> Text {
   text.char_list()[..width - 1].map(char => "{char}").join("") + "…"
 }
 
+// A count that doesn't fit before the … is left out, where any other word just loses its end.
+pub fn cut_between_counts(line: Str, width: Int) -> Text {
+  if line.char_count() <= width { return line }
+  var kept = ""
+  for word in line.split(' ') {
+    if kept.char_count() < width <= (kept + word).char_count() and word.contains("×") {
+      return "{kept}…"
+    }
+
+    kept.add("{word} ")
+  }
+
+  cut_short(line, width)
+}
+
 pub fn Model.groups_line(self, columns: Int) -> Text? {
   [some(first), some(second)] = @groups else return none
   separating = indexes(0, @width()).filter(column => @separates(column))

@@ -183,7 +183,7 @@ fn check_details(seen: Seen, truth: Model) {
   // Zoomed out, the legend comes first, and the last line is for hints and notices.
   lines = seen.lines[seen.bottom + if truth.scale > 1 { 2 } else { 1 }..seen.lines.size - 1]
   expect lines.map(line => "{text_of(line).trim_end()}")
-    == expected.filter_map(line => line.map(text => cut_short(text, columns)))
+    == expected.filter_map(line => line.map(text => model.cut_between_counts(text, columns)))
 }
 
 fn check_screen(seen: Seen, truth: Model) {

@@ -915,6 +915,44 @@ test "a count that doesn't fit is left out" {
   expect screen(state, "", (100, 24))[22] == "◇ separates without 3 plants: hill {hill} | fen {fen}"
 }
 
+// Returns the words of a line that have a × in them, without brackets or a closing ….
+fn counts_in(line: Str) -> List<Text> {
+  line.words()
+    .filter(word => word.contains("×"))
+    .map(word => word.trim_chars(ascii_set("()")).replace("…", ""))
+}
+
+test "at any width, a line has its first counts whole, and ends in … if it lost any" {
+  state = with_counts("A×110 -×20 N×12 ?×10 R×2 G×1", "G×110 -×20 T×15 N×5")
+  (wide, columns) = (screen(state, "m", (200, 24)), each(20..=100))
+  narrow = screen(state, "m", (columns, 24))
+  for (whole, line) in [
+    (wide[22], narrow[22]),
+    (wide[23], narrow[23]),
+    (listed(wide)[0], listed(narrow)[0]),
+  ] {
+    (all, shown) = (counts_in(whole), counts_in(line))
+    expect all.size >= 7 and shown == all.first_items(shown.size)
+    expect line.ends_with("…") == (shown.size < all.size)
+  }
+}
+
+test "in a window of any height, no dialog leaves a part of a count in sight" {
+  state = with_counts("A×11 -×12 N×13", "G×14 T×15")
+  size = (each(100, 160, 400), each(1..=30))
+  whole = screen(state, "", (size.0, 24))
+  for key in ["?", "/", "1", "s"] {
+    for line in screen(state, key, size)[1..] {
+      if line.contains("×") { expect whole.has(line) }
+    }
+  }
+}
+
+test "the help leaves the counts in sight if the window is tall enough" {
+  rows = each(27..=31)
+  expect screen(mislabeled(), "?", (80, rows))[rows - 2..] == screen(mislabeled(), "")[21..23]
+}
+
 // The tests from here on read the screen as a user would, and check it against the file's own text.
 
 type Symbol = Int where 0 <= it < 8
