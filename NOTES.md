@@ -19,6 +19,7 @@ None.
 13. No column is ◆ unless each group has at least the minimum of known letters there.
 14. With the minimum at 1, or put back to 1, every answer is what it would be if there were no minimum.
 15. In UTF-8 files, invisible characters, odd spaces between words and how an accent was saved never change which plants are in a group.
+16. Every count of letters on the screen has all of its digits.
 
 ## Other rules
 - Letters may be in either case, and are shown in capitals. The IUPAC codes, ? and - are accepted. Anything else, such as a protein's letters or a dot, is refused with its line, and so are sequences of unequal length.
@@ -38,7 +39,8 @@ None.
 - A plant may be in several groups. The mark before its name is 1 or 2 for the chosen group that it's in, or + for both. A plant that's set aside has x in its place, even with no group chosen.
 - The names start narrow, at a third of the screen at most, but always get 12 columns. A name that doesn't fit loses its end. `w` fits the longest plant's name with its mark, whatever the groups are called, and never narrows the names.
 - After `w`, the cursor keeps its plant and column, and stays in view. The zoom, dimming and groups don't change. Moving by a screenful and zooming out go by the room that's left.
-- If a line with the groups' counts is too long, under the grid or in `m`, their names are shortened before any count is cut.
+- If a line with the groups' counts is too long, under the grid or in `m`, their names are shortened first. Then a count that doesn't fit whole is left out with all that follow it, and the line ends with …. So it is in the column's line.
+- So that no count is partly hidden, the lines under the grid are left out in a window of fewer than 7 rows, which is too small for the grid anyway, and behind the help in one of fewer than 27.
 - Searches of names ignore case. They, and the names of groups, also ignore the kind and amount of space between words, and whether an accent was saved as one character or two. In a search, the Tab key adds a space at the end.
 - Invisible characters, which are those that Unicode calls default ignorable, are ignored wherever names are compared or searched, and anywhere in a line of the groups file. So a group's name that has nothing else is missing, and a search for nothing else is empty. A group from a file is shown without them, while a plant's name keeps them.
 - `/` lists the plants whose whole name is what's typed, then those whose first word is, and then the other matches. `1` and `2` list the group whose whole name is what's typed, then the other matching groups, and last the plants that share the text. Names are compared as searches compare them, each kind is in the file's order, and each match is listed once.

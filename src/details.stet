@@ -26,7 +26,7 @@ pub fn plant_line(state: App) -> Text {
   "{place} in {plant.name}"
 }
 
-pub fn column_line(state: App) -> Text {
+pub fn column_line(state: App, columns: Size) -> Text {
   cells = state.alignment.cells(state.counted(), state.column)
   summary = state.profile.value[state.column]
   verdict = if summary.known == 0 {
@@ -37,7 +37,7 @@ pub fn column_line(state: App) -> Text {
     "{summary.percent()}% agree on {summary.letter.symbol}"
   }
 
-  "column {state.column + 1}: {verdict} ({census(cells)})"
+  cut_between_counts("column {state.column + 1}: {verdict} ({census(cells)})", columns)
 }
 
 // Says whether this column separates the groups. Returns none until both are chosen.
@@ -92,7 +92,18 @@ fn with_counts(start: Str, state: App, column: Size, columns: Size) -> Text {
   )
   spare = columns - tui.display_width("{start}  {one} |  {other}")
   (first_name, second_name) = fit_names(first.group.name, second.group.name, spare)
-  "{start} {first_name} {one} | {second_name} {other}"
+  cut_between_counts("{start} {first_name} {one} | {second_name} {other}", columns)
+}
+
+// Cuts a line that's too long, and ends it with …. A count that doesn't fit whole is left out,
+// since a part of T×15 would read as T×1.
+fn cut_between_counts(line: Str, columns: Size) -> Text {
+  if tui.display_width(line) <= columns { return line }
+  kept = tui.truncate(line, columns).trim_suffix("…").size
+  word_start = line[..kept].find_last(' ').map(space => space + 1) else 0
+  word = line[word_start..].cut(' ').0
+  is_count_split = word.contains("×") and kept < word_start + word.size
+  "{line[..if is_count_split { word_start } else { kept }]}…"
 }
 
 // Each name gets half of the columns, and whatever the other doesn't need, but at least one.

@@ -15,7 +15,21 @@ const hints = "-/+ zoom  / plant  p position  1/2 groups  n next ◆  d dim  ? h
 
 // This runs several times for each key, so change the state only inside a handler.
 pub fn show(edit screen: Screen) {
-  ui.label(heading(screen.state), style: theme.strong)
+  ui.with_size((columns, rows) => {
+    ui.label(heading(screen.state), style: theme.strong)
+    show_grid(edit screen)
+    if has_room_for_details(screen.prompt, rows) { show_details(screen.state, columns) }
+    if screen.prompt.question is some(question) {
+      prompts.show(edit screen.prompt, edit screen.state, question)
+    } else if screen.prompt.notice.is_empty() {
+      ui.label(hints, style: theme.faint)
+    } else {
+      ui.label(screen.prompt.notice, style: theme.notice)
+    }
+  })
+}
+
+fn show_grid(edit screen: Screen) {
   ui.with_size((columns, rows) => {
     layout = grid.lay_out(screen.state, columns, rows)
     if layout is some(fitting) {
@@ -27,21 +41,19 @@ pub fn show(edit screen: Screen) {
     room = layout?.room else Room { columns: 1, rows: 1 }
     if screen.prompt.question is none { handle_keys(edit screen, room) }
   })
+}
 
-  if screen.state.scale > 1 { ui.styled_text(details.legend(), wraps: false) }
-  ui.label(details.plant_line(screen.state))
-  ui.label(details.column_line(screen.state))
-  ui.with_size(height: :fit, (columns, _) => {
-    if details.groups_line(screen.state, columns) is some(line) { ui.label(line) }
-  })
+// Whether the window is tall enough for the two lines of counts to be clear of its edge, and of a
+// dialog in its middle. Either could hide a part of a count. The help is the tallest dialog.
+fn has_room_for_details(prompt: Prompt, rows: Size) -> Bool {
+  rows >= if prompt.question is some(:help) { 27 } else { 7 }
+}
 
-  if screen.prompt.question is some(question) {
-    prompts.show(edit screen.prompt, edit screen.state, question)
-  } else if screen.prompt.notice.is_empty() {
-    ui.label(hints, style: theme.faint)
-  } else {
-    ui.label(screen.prompt.notice, style: theme.notice)
-  }
+fn show_details(state: App, columns: Size) {
+  if state.scale > 1 { ui.styled_text(details.legend(), wraps: false) }
+  ui.label(details.plant_line(state))
+  ui.label(details.column_line(state, columns))
+  if details.groups_line(state, columns) is some(line) { ui.label(line) }
 }
 
 // The file's name is last, as it may be long.
