@@ -953,6 +953,11 @@ test "the help leaves the counts in sight if the window is tall enough" {
   expect screen(mislabeled(), "?", (80, rows))[rows - 2..] == screen(mislabeled(), "")[21..23]
 }
 
+test "a tab in a name shows as one space, and a name that's cut ends in …" {
+  expect screen(opened(">abcdefghi\tk\nA\n>a\tbcdefghijklmnop\nA"), "", (40, 14))[5..7]
+    == ["abcdefghi k  A", "a bcdefghij… A"]
+}
+
 // The tests from here on read the screen as a user would, and check it against the file's own text.
 
 type Symbol = Int where 0 <= it < 8
