@@ -958,6 +958,51 @@ test "a tab in a name shows as one space, and a name that's cut ends in …" {
     == ["abcdefghi k  A", "a bcdefghij… A"]
 }
 
+// A piece of a name, and what the screen shows for it.
+table Glyph | saved: Str | shown: Str {
+  letter    | "b"        | "b"
+  space     | " "        | " "
+  tab       | "\t"       | " "
+  control   | "\x07"     | "?"
+  wide      | "樫"       | "樫"
+  accented  | "o\u{308}" | "o\u{308}"
+}
+
+test "in the grid, any name is whole, or else has as much as fits and then …" (
+  glyphs: List<Glyph>,
+  extra_columns: u8,
+) {
+  name = "a{glyphs.map(glyph => glyph.saved).join("")}z"
+  (typed, tag) = each(("", ""), ("w", ""), ("x", "x "))
+  line = screen(opened(">{name}\nC"), typed, (24 + Int(extra_columns) % 60, 14))[5]
+  room = tui.display_width(line) - " C".size
+  var pieces: List<Text> = ["{tag}a"] + glyphs.map(glyph => "{glyph.shown}") + ["z"]
+  if tui.display_width(pieces.join("")) > room {
+    while tui.display_width(pieces.join("")) >= room { pieces.pop() }
+    pieces.push("…")
+  }
+
+  expect line.trim_suffix("C").trim_end() == pieces.join("")
+}
+
+test "wherever a name is shown, a tab in it is one space" {
+  [with_tabs, with_spaces] = ["\t", " "].map(gap => {
+    opened(">h{gap}1\nG\n>h{gap}2\nA\n>h{gap}{gap}3 of the old{gap}wood\nA\n>x{gap}1\nG")
+  }) else panic("there are two")
+
+  typed = each("", "/", "jjw", "1h\r2x\r", "1h\r2x\rs")
+  size = (each(40, 80), 24)
+  expect screen(with_tabs, typed, size) == screen(with_spaces, typed, size)
+}
+
+test "a tab in the text that chose a group is one space in its name" {
+  typed = "1\x1b[200~b\tKew\x1b[201~"
+  state = opened(">b\tKew\nA\n>c\nG")
+  expect listed(screen(state, typed)) == ["*b Kew* (1 plant)"]
+  lines = screen(state, "{typed}\r2c\r")
+  expect beside(lines, "1 *b Kew*") == "A" and lines[22].contains(": *b Kew* A×1")
+}
+
 // The tests from here on read the screen as a user would, and check it against the file's own text.
 
 type Symbol = Int where 0 <= it < 8
