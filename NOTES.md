@@ -37,7 +37,7 @@ None.
 - A groups file that has lines split at a tab and lines split at a comma is refused with the first line of each kind. If a file has several faults, only the first is reported.
 - The file's first two groups are compared from the start.
 - A plant may be in several groups. The mark before its name is 1 or 2 for the chosen group that it's in, or + for both. A plant that's set aside has x in its place, even with no group chosen.
-- The names start narrow, at a third of the screen at most, but always get 12 columns. A name that doesn't fit loses its end. `w` fits the longest plant's name with its mark, whatever the groups are called, and never narrows the names.
+- The names start narrow, at a third of the screen at most, but always get 12 columns. A name that doesn't fit loses its end, and ends with …. Wherever a name is shown, a tab in it is one space. `w` fits the longest plant's name with its mark, whatever the groups are called, and never narrows the names.
 - After `w`, the cursor keeps its plant and column, and stays in view. The zoom, dimming and groups don't change. Moving by a screenful and zooming out go by the room that's left.
 - If a line with the groups' counts is too long, under the grid or in `m`, their names are shortened first. Then a count that doesn't fit whole is left out with all that follow it, and the line ends with …. So it is in the column's line.
 - So that no count is partly hidden, the lines under the grid are left out in a window of fewer than 7 rows, which is too small for the grid anyway, and behind the help in one of fewer than 27.

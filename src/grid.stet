@@ -1,8 +1,8 @@
 // Draws the alignment. The names are pinned at the left, and the rulers above and below.
-import unicode
 import extra/tui { Frame, Style }
 import ./app { App }
 import ./comparison { Side }
+import ./details
 import ./marks
 import ./rulers
 import ./theme { Mark }
@@ -29,18 +29,10 @@ pub fn lay_out(state: App, columns: Size, rows: Size) -> Layout? {
 // How many of the screen's columns go to the names, with the tags before them and a space after.
 fn names_width(state: App, columns: Size) -> Size {
   tag = if has_tags(state) { "  " } else { "" }
-  measured = longest_name(state, name => tag.size + unicode.display_width(name))
-  narrow = max(min(measured + 1, columns / 3), narrowest_names)
-  if not state.has_wide_names { return narrow }
-
-  // To show whole, a name needs room for its tabs too, whose width depends on what's before them.
-  drawn = longest_name(state, name => tui.display_width(tag + name))
-  max(min(drawn + 1, columns * 2 / 3), narrow)
-}
-
-fn longest_name(state: App, width_of: fn(Str) -> Size) -> Size {
-  state.alignment.plants.map(plant => width_of(plant.name)).max()
-    else panic("an alignment has plants")
+  widths = state.alignment.plants.map(plant => tui.display_width(details.shown_name(plant.name)))
+  needed = tag.size + (widths.max() else panic("an alignment has plants")) + 1
+  most = if state.has_wide_names { columns * 2 / 3 } else { columns / 3 }
+  max(min(needed, most), narrowest_names)
 }
 
 // Where the columns are on the screen. Every row is drawn through this, so they all line up.
@@ -61,10 +53,11 @@ pub fn draw(edit frame: Frame, state: App, layout: Layout) {
   draw_own_ruler(edit frame, state, strip, layout.top + layout.room.rows)
 }
 
-// A name gets a frame of its own, since a tab or a control character is wider than it measures.
+// A name gets a frame of its own, so that it can't move the letters on a terminal that measures it
+// differently.
 fn Strip.put_name(self, edit frame: Frame, y: Int, name: Str, style: Style) {
   var box = Frame.new((@left - 1, 1))
-  box.put(0, 0, unicode.truncate(name, box.columns), style)
+  box.put(0, 0, tui.truncate(details.shown_name(name), box.columns), style)
   frame.put_frame(0, y, box)
 }
 

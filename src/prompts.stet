@@ -190,7 +190,7 @@ fn pick(edit prompt: Prompt, title: Str, placeholder: Str, choices: [Text]) -> S
       choices.size,
       prompt.selected,
       takes_focus: false,
-      index => { ui.label(choices[index]) },
+      index => { ui.label(details.shown_name(choices[index])) },
     )
 
     if is_entered and not choices.is_empty() { picked = prompt.selected }
