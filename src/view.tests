@@ -1003,6 +1003,20 @@ test "a tab in the text that chose a group is one space in its name" {
   expect beside(lines, "1 *b Kew*") == "A" and lines[22].contains(": *b Kew* A×1")
 }
 
+test "in a narrow window, e and t show the present value and the answer" {
+  size = (each(40, 48, 52, 54), 16)
+  expect screen(ragged(), "e25\re123", size)[15] == "Minimum (1 to 999, now 25): 123"
+  expect screen(ragged(), "e25\re123\x1bt12", size)[15] == "Limit for a ◇ (0 to 99, now 3): 12"
+}
+
+test "on 80 columns, e and t ask in full" {
+  expect screen(ragged(), "e123", (80, 16))[15]
+    == "Minimum known letters per group (1 to 999, now 1): 123"
+
+  expect screen(ragged(), "t12", (80, 16))[15]
+    == "Most plants to set aside for a ◇ (0 to 99, now 3): 12"
+}
+
 // The tests from here on read the screen as a user would, and check it against the file's own text.
 
 type Symbol = Int where 0 <= it < 8
