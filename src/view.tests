@@ -1017,6 +1017,44 @@ test "on 80 columns, e and t ask in full" {
     == "Most plants to set aside for a ◇ (0 to 99, now 3): 12"
 }
 
+// Each question that takes a number: its key, a word that tells it from the others, and what it
+// says after the keys in `before`.
+table Asked | key: Str | before: Str | word: Str  | value: Str {
+  minimum   | "e"      | ""          | "Minimum"  | "now 1)"
+  highest   | "e"      | "e999\r"    | "Minimum"  | "now 999)"
+  limit     | "t"      | ""          | "◇"        | "now 3)"
+  most      | "t"      | "t99\r"     | "◇"        | "now 99)"
+  position  | "p"      | ""          | "position" | "to 7)"
+  column    | "c"      | ""          | "column"   | "to 7)"
+}
+
+fn Asked.shows(self, line: Str, answer: Str) -> Bool {
+  line.contains(@word) and line.trim_end().ends_with("{@value}: {answer}".trim_end())
+}
+
+test "from 40 columns up, a question shows which it is, its value and each digit of the answer" {
+  asked = each(Asked.all)
+  for columns in 40..=81 {
+    for answer in ["", "1", "12", "123"] {
+      line = screen(ragged(), "{asked.before}{asked.key}{answer}", (columns, 16))[15]
+      expect (columns, line, asked.shows(line, answer)) == (columns, line, true)
+    }
+  }
+}
+
+test "so it does after the window is resized, however short that makes it" (
+  asked: Asked,
+  sizes: List<(u8, u8)>,
+) {
+  var current = Screen { state: ragged() }, session = ui.Session.new((80, 24))
+  session.send_keys("{asked.before}{asked.key}123", uses_alt: false)
+  for (extra_columns, extra_rows) in sizes + [(0, 0)] {
+    session.resize((40 + Int(extra_columns) % 40, 1 + Int(extra_rows) % 12))
+    frame = session.render((edit provider) => with ui.View = edit provider { show(edit current) })
+    expect frame.text().lines().any(line => asked.shows(line, "123"))
+  }
+}
+
 // The tests from here on read the screen as a user would, and check it against the file's own text.
 
 type Symbol = Int where 0 <= it < 8
