@@ -20,6 +20,7 @@ None.
 14. With the minimum at 1, or put back to 1, every answer is what it would be if there were no minimum.
 15. In UTF-8 files, invisible characters, odd spaces between words and how an accent was saved never change which plants are in a group.
 16. Every count of letters on the screen has all of its digits.
+17. From 40 columns up, the whole of any minimum or limit of up to three digits can be seen before Enter takes it.
 
 ## Other rules
 - Letters may be in either case, and are shown in capitals. The IUPAC codes, ? and - are accepted. Anything else, such as a protein's letters or a dot, is refused with its line, and so are sequences of unequal length.
@@ -54,6 +55,7 @@ None.
 - The limit starts at 3, and `t` takes one from 0 to 99, with or without groups. An empty answer changes nothing, and any other is refused with a notice.
 - The minimum is the fewest known letters that each group must have in a column for it to separate them. They needn't be alike, and those of plants that are aside don't count. A column that falls short is treated like any other that doesn't separate.
 - The minimum starts at 1, and `e` takes one from 1 to 999, with or without groups. An empty answer changes nothing, and any other is refused with a notice. It stays when other groups are chosen or plants are set aside. While it's above 1, the heading gives it just before the file's name.
+- Where the full question would leave fewer than seven columns for the answer, `e` asks "Minimum" and `t` asks "Limit for a ◇", each with its range and present value. A longer answer scrolls. A window of one row has no heading, so that the question shows.
 - `e` doesn't change the cursor or the zoom. The consensus, the groups' rows, the bars and the counts of letters don't depend on the minimum.
 - `m` lists the ◆ and ◇ columns in order. `s` lists each suspect once, by its number of ◇ columns, with the highest first and ties in the file's order. Both open on their first line, and an empty one says so. Until both groups are chosen, their keys give the notice that `n` gives.
 - A jump to a position, a column or a separating column, or from `m` or `s`, zooms in to the letters. Zooming out stops once the whole alignment fits.

@@ -1,5 +1,6 @@
 // The questions that the program asks, and the notice that says what came of an answer.
 import extra/term_ui as ui
+import extra/tui
 import ./alignment
 import ./app { App, Limit }
 import ./comparison { Side }
@@ -35,12 +36,12 @@ pub fn Prompt.ask(edit self, question: Question) { self = Prompt { question } }
 pub fn Prompt.close(edit self, notice: Str = "") { self = Prompt { notice } }
 
 // Shows the question, and acts on the answer when Enter is pressed.
-pub fn show(edit prompt: Prompt, edit state: App, question: Question) {
+pub fn show(edit prompt: Prompt, edit state: App, question: Question, columns: Size) {
   match question {
     :number(kind) => ask_number(edit prompt, edit state, kind)
     :group(side) => ask_group(edit prompt, edit state, side)
-    :limit => ask_limit(edit prompt, edit state)
-    :minimum => ask_minimum(edit prompt, edit state)
+    :limit => ask_limit(edit prompt, edit state, columns)
+    :minimum => ask_minimum(edit prompt, edit state, columns)
     :marked => list_marked(edit prompt, edit state)
     :suspects(ranked) => list_suspects(edit prompt, edit state, ranked)
     :help => show_help(edit prompt)
@@ -96,9 +97,25 @@ fn parse_number(typed: Str) -> Int? {
   if is_grouped { typed.replace(",", "").to_int() } else { none }
 }
 
-fn ask_limit(edit prompt: Prompt, edit state: App) {
+// The columns that a question leaves for a gap, three digits, the cursor and a few stray spaces.
+// The short wordings leave this many on a screen of 40.
+const answer_room = 8
+
+// Words a question in full, unless that would crowd out its answer.
+fn wording(full: Str, short: Str, values: Str, columns: Size) -> Text {
+  question = "{full} ({values}):"
+  if tui.display_width(question) + answer_room <= columns {
+    question
+  } else {
+    "{short} ({values}):"
+  }
+}
+
+fn ask_limit(edit prompt: Prompt, edit state: App, columns: Size) {
+  values = "0 to 99, now {state.limit}"
+  question = wording("Most plants to set aside for a ◇", "Limit for a ◇", values, columns)
   ui.row(gap: 1, () => {
-    ui.label("Most plants to set aside for a ◇ (0 to 99, now {state.limit}):", style: theme.strong)
+    ui.label(question, style: theme.strong)
     if ui.text_input("limit", edit prompt.typed) {
       prompt.close(change_limit(edit state, prompt.typed.trim()))
     }
@@ -118,12 +135,11 @@ fn change_limit(edit state: App, typed: Str) -> Text {
   "The limit must be from 0 to 99, so it's still {state.limit}."
 }
 
-fn ask_minimum(edit prompt: Prompt, edit state: App) {
+fn ask_minimum(edit prompt: Prompt, edit state: App, columns: Size) {
+  values = "1 to 999, now {state.minimum}"
+  question = wording("Minimum known letters per group", "Minimum", values, columns)
   ui.row(gap: 1, () => {
-    ui.label(
-      "Minimum known letters per group (1 to 999, now {state.minimum}):",
-      style: theme.strong,
-    )
+    ui.label(question, style: theme.strong)
     if ui.text_input("minimum", edit prompt.typed) {
       prompt.close(change_minimum(edit state, prompt.typed.trim()))
     }

@@ -16,11 +16,12 @@ const hints = "-/+ zoom  / plant  p position  1/2 groups  n next ◆  d dim  ? h
 // This runs several times for each key, so change the state only inside a handler.
 pub fn show(edit screen: Screen) {
   ui.with_size((columns, rows) => {
-    ui.label(heading(screen.state), style: theme.strong)
+    // A window of one row keeps it for the last line, where a question is answered.
+    if rows > 1 { ui.label(heading(screen.state), style: theme.strong) }
     show_grid(edit screen)
     if has_room_for_details(screen.prompt, rows) { show_details(screen.state, columns) }
     if screen.prompt.question is some(question) {
-      prompts.show(edit screen.prompt, edit screen.state, question)
+      prompts.show(edit screen.prompt, edit screen.state, question, columns)
     } else if screen.prompt.notice.is_empty() {
       ui.label(hints, style: theme.faint)
     } else {
