@@ -14,7 +14,7 @@ Give it DNA or RNA in aligned FASTA. You may add a file of groups, with a line f
 
 Press `n`, and the cursor goes to column 6, which is position 4 of oak_1. Without a groups file, press `1` and type text that one group's names share, such as `oak`, and Enter. Then do the same with `2`.
 
-A file in which two groups' names differ only in case, such as `hill` and `Hill`, is refused, with the line where each first appears. A misspelling such as `hil` makes another group, and can give a false ◆. To check for one, press `1`, which lists every group with its size.
+A file in which two groups' names differ only in case, such as `hill` and `Hill`, is refused, with the line where each first appears. Turkish ı and İ escape this check, so `Aydın` and `AYDIN` are two groups, and so are `İzmir` and `izmir`. A misspelling such as `hil` makes another group, and can give a false ◆. To check for one, press `1`, which lists every group with its size.
 
 Invisible characters in a name, such as a zero-width space or a soft hyphen, are ignored. So are the kind and amount of space between words, and whether an accent was saved as one character or two. In the groups file, a plant's name must have the same case as in the FASTA file.
 
@@ -59,6 +59,7 @@ One wrong label or misread letter is enough to hide a marker. Here h4 is labeled
 - Zoomed out, a plant's bars show how many of its known letters match the consensus, and **coverage** shows how many cells have a known letter at all. Dashes don't lower a plant's bar, so a deletion that doesn't fill a band shows only in the coverage row.
 - **◆** marks a column that separates the groups. At first, one known letter on each side is enough. To weed out the columns that rest on so few, as at the reads' ragged ends, raise the minimum with `e`. The heading then shows it, as in "min 3 per group". Dashes, N, ?, ambiguity codes and plants that are aside don't help to reach it.
 - **◇** marks a column that would separate them without at most three more plants, or the limit that you set with `t`, while each group keeps the minimum, and more than half of its known letters there. The last line of counts gives the fewest plants that would do. The plants of any such smallest set are the column's **suspects**. Zoomed out, a band that has both marks shows ◆.
+- **…** ends a name or a line that was cut to fit. A count such as T×15 is shown whole or not at all, so widen the window to see the rest.
 
 ## What's proved
 For every alignment:
@@ -83,6 +84,7 @@ The proofs start from the plants and groups as they were read. Each sequence cou
 - Placing everything on the screen, including how wide the names are, and that at either width each letter is beside its plant's name and under its column.
 - The order of the suspects, and which column Enter goes to from one.
 - The heading, the lines under the grid, the list for `m`, their counts of letters such as A×3, and which numbers the rulers pick.
+- That a count is shown whole or left out, that a name that's cut ends with …, and that `e` and `t` show an answer of up to three digits from 40 columns up.
 - That matching letters do get dimmed, and that each bar's height comes from the right counts, beyond what's said above.
 
 src/screen.tests takes generated steps on made-up alignments of up to 45 plants and 150 columns. After each step it compares the grid's letters, bars, rulers, highlights and dimming, and the lines under it, with src/model.tests, a plain model that shares no code with the program. It doesn't check the colors. src/near.tests compares the search for suspects with trying every set of plants, on 1,500 small columns, at each minimum from 1 to 4.

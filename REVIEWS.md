@@ -1,4 +1,5 @@
 # Reviews
+The bugs in the two reviews of 2027-01-06 are fixed, and so are counts that were cut between their digits. The owner has settled their other questions: those things stay as built.
 
 ## 2027-01-06, at 1831758
 I ran the built program in a terminal, and found one bug.

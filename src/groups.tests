@@ -278,6 +278,11 @@ test "a file opens just if a search can tell all of its groups apart" (
   }
 }
 
+test "Turkish ı and İ escape the check on case, as README.md says" {
+  (one, other) = each(("Aydın", "AYDIN"), ("İzmir", "izmir"))
+  expect read_groups("oak,{one}\noak 2,{other}") == ["{one} [0]", "{other} [1]"]
+}
+
 // Unicode's default ignorable characters, as the first and last of each range.
 const invisible_ranges = [
   (0xad, 0xad),
