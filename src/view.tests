@@ -948,6 +948,16 @@ test "in a window of any height, no dialog leaves a part of a count in sight" {
   }
 }
 
+test "in a short window, m's counts are whole too, whether or not it scrolls" {
+  (width, rows) = (each(1, 9), each(1..=10))
+  state = hill_and_fen("{"A".repeat(width)} ".repeat(11), "{"G".repeat(width)} ".repeat(12))
+  for columns in 30..=44 {
+    for line in screen(state, "m", (columns, rows))[1..] {
+      expect counts_in(line.replace("┃", "")).all(count => count is "A×11" | "G×12")
+    }
+  }
+}
+
 test "the help leaves the counts in sight if the window is tall enough" {
   rows = each(27..=31)
   expect screen(mislabeled(), "?", (80, rows))[rows - 2..] == screen(mislabeled(), "")[21..23]
