@@ -24,7 +24,7 @@ None.
 
 ## Other rules
 - Letters may be in either case, and are shown in capitals. The IUPAC codes, ? and - are accepted. Anything else, such as a protein's letters or a dot, is refused with its line, and so are sequences of unequal length.
-- In either file, lines may end in LF, CR LF or CR. A name or a line of the groups file that isn't UTF-8 is read as Latin-1. In another old encoding its letters look wrong. If it has one of the three bytes that README.md gives, and isn't a comment, the file is refused, so that different names never become one.
+- In either file, lines may end in LF, CR LF or CR. A name or a line of the groups file that isn't UTF-8 is read as Latin-1. In another old encoding its letters look wrong. If such a line has one of the three bytes that README.md gives, and isn't a comment, the file is refused, so that two groups never become one.
 - Only A, C, G, T and U are known letters. But a plant marked R (A or G) may well carry a G, so an ambiguity code stops a column from separating its group from one that has one of its letters, or a code that may be one. N, ? and dashes stop nothing.
 - Dashes are missing letters. They don't vote or separate groups, and they don't lower a plant's bar.
 - T and U are the same letter. The consensus, and a tie that's spelled out, say U if the column has U and no T.

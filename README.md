@@ -73,13 +73,13 @@ For every alignment:
 - **Suspects.** A column's suspects are exactly the plants of its smallest sets. The list for `s` has each suspect of a ◇ column once, with the right number of columns, and no other plant.
 - **What a cell shows, given its columns.** Zoomed in, a plant's cell has that plant's letter, and a consensus cell, a group's too, has the right letter and is highlighted exactly when it's a tie. At any zoom, a plant's cell is faint only if every letter under it is its column's outright winner, dashes aside. A full agreement bar, a group's too, never covers a column whose known letters disagree. A cell is ◆ if one of its columns separates, or else ◇ if one nearly does, and otherwise neither.
 - **The window and the rulers.** The cursor is always on a cell of the alignment. The window's columns include the cursor's, and none is skipped or repeated. A number on the upper ruler is one of its cell's columns, and one on the lower ruler is a position that the plant has in that cell.
-- **Names.** A search can tell any two groups from a file apart. `/` lists every plant that matches, and `1` and `2` every such group. A match of the whole name comes first. Which names count as the same is only tested.
+- **Names.** A search can tell any two groups from a file apart. `/` lists every plant that matches, and `1` and `2` every such group. A match of the whole name comes first. Which names count as the same is only tested, and two that look the same may not, as with a Latin a and a Cyrillic one.
 
 The proofs start from the plants and groups as they were read. Each sequence counts as a plant, so one that's in the FASTA file twice votes twice, and counts twice toward the minimum. The proofs stop at the answer for each cell or number, and putting it on the screen is only tested. They take the tables of IUPAC codes and of the bars' symbols as given, and don't rule out a crash.
 
 ## What's only tested
 - Reading the two files, including that a good groups file opens, that one which mixes tabs and commas is refused, which text in an old encoding is refused, and which plants it puts in a group.
-- How names are compared apart from invisible characters, spacing, accents and, in a search, case, and the order of the other matches.
+- How names are evened out for invisible characters, spacing and accents, that a search ignores case, and the order of the other matches.
 - The keys, reading what's typed, that the limit stays as `t` set it, and that Enter takes the choice that's selected.
 - Placing everything on the screen, including how wide the names are, and that at either width each letter is beside its plant's name and under its column.
 - The order of the suspects, and which column Enter goes to from one.
