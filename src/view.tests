@@ -1,19 +1,11 @@
-// A Session runs the view with no terminal.
 import extra/tui
 import ./comparison { Side }
 import ./fasta
 import ./groups
 import ./model
-
-fn frame_after(take state: App, typed: Str, size: (Int, Int)) -> tui.Frame {
-  var current = Screen { state }, session = ui.Session.new(size)
-  session.send_keys(typed, uses_alt: false)
-  session.render((edit provider) => with ui.View = edit provider { show(edit current) })
-}
-
-// Returns the lines on the screen after these keys are typed.
-fn screen(take state: App, typed: Str, size: (Int, Int) = (80, 24)) -> List<Text> {
-  frame_after(state, typed, size).text().lines().map(line => "{line.trim_end()}")
+import ./on_screen/user {
+  beside, column_on, diamonds, down, frame_after, listed, listed_unpadded, render,
+  says_nothing_to_list, screen, styled,
 }
 
 fn opened(contents: Str) -> App { App.new("test.fasta", fasta.parse(contents)) }
@@ -30,12 +22,6 @@ fn diagonal(plants: Size, width: Size) -> App {
   }
 
   opened(contents)
-}
-
-// Returns what's beside this name or label on the screen.
-fn beside(lines: [Text], name: Str) -> Text {
-  line = lines.first_where(line => line.starts_with("{name} ")) else panic("no {name} in {lines}")
-  line[name.size..].trim_start()
 }
 
 test "the names stay pinned while the letters pan" {
@@ -194,16 +180,6 @@ test "the lower ruler skips the current plant's dashes" {
 
 const tied = ">oak\nAAC-T\n>ash\nAAC-T\n>elm\nAGTNN\n>yew\nAGC--"
 
-// Returns the letters on a line of the screen that have this style, with a dot for each other cell.
-fn styled(frame: tui.Frame, name: Str, style: tui.Style) -> Text {
-  y = frame.text().lines().find_where(line => line.starts_with(name)) else panic("no {name}")
-  pieces = frame.runs()[y].map(run => {
-    run.text.char_list().map(char => if char == ' ' or run.style == style { "{char}" } else { "." })
-  })
-
-  "{pieces.flat_map(piece => piece).join("").words().last() else panic("the line is blank")}"
-}
-
 test "the consensus row marks a tie, and the column's line spells it out" {
   expect beside(screen(opened(tied), ""), "consensus") == "ARC-T"
   expect styled(frame_after(opened(tied), "", (80, 24)), "consensus", theme.tie) == ".R..."
@@ -360,12 +336,6 @@ test "whatever the groups are called, both have their counts whole on any screen
 test "choosing another group finds its separating columns afresh" {
   expect screen(woodland(), "2yar\r").has("◆ separates (1 of 1): hill A×2 | yard C×1")
   expect screen(woodland(), "1\x1b[B\x1b[B\r").has("◆ separates (1 of 3): yard C×1 | fen A×2")
-}
-
-// Returns the choices that the open dialog lists, which are under its input and its divider.
-fn listed(lines: [Text]) -> List<Text> {
-  inside = lines.filter_map(line => line.split_text("│").get(1).map(text => "{text.trim()}"))
-  inside[1..].filter(text => not text.is_empty() and not text.starts_with("─"))
 }
 
 fn opened_with(contents: [u8], groups_file: [u8]) -> App {
@@ -579,13 +549,6 @@ test "x and X keep the cursor and the zoom" {
   expect screen(diagonal(2, 1000), "jc333\r--xX") == screen(diagonal(2, 1000), "jc333\r--")
 }
 
-// Returns the divider's marks over the first few cells, with a dot for each that has none.
-fn diamonds(lines: [Text], count: Size = 5) -> Text {
-  lines[6].char_list()[12..12 + count]
-    .map(char => if char is '◆' | '◇' { "{char}" } else { "." })
-    .join("")
-}
-
 test "a column that nearly separates is marked, and its line gives the fewest plants" {
   expect beside(screen(mislabeled(), ""), "consensus") == "ATRRC"
   expect diamonds(screen(mislabeled(), "")) == ".◇◆◇◇"
@@ -663,29 +626,18 @@ test "zoomed out, a band shows ◆ if it has one, and otherwise ◇ if it has on
   expect diamonds(lines, 3) == "◆◆." and lines[0].contains(" · 2 to a cell")
 }
 
-const down = "\x1b[B"
-
-// Returns the lines of the open list, with single spaces and no scroll bar.
-fn lines_listed(lines: [Text]) -> List<Text> {
-  listed(lines).map(line => line.replace("┃", "").words().list().join(" "))
-}
-
-fn says_nothing_to_list(lines: [Text]) -> Bool {
-  lines.any(line => line.contains("There's nothing to list.")) and lines_listed(lines).is_empty()
-}
-
 test "m lists the marked columns, with the current plant's positions and both groups' counts" {
-  expect lines_listed(screen(mislabeled(), "m")) == [
+  expect listed_unpadded(screen(mislabeled(), "m")) == [
     "◇ 2 1 hill C×3 T×1 | fen T×3",
     "◆ 3 2 hill G×3 -×1 | fen A×3",
     "◇ 4 3 hill A×3 G×1 | fen G×2 R×1",
     "◇ 5 4 hill T×3 C×1 | fen C×3",
   ]
 
-  expect lines_listed(screen(mislabeled(), "jjjm")).map(line => "{line.cut_text(" hill").0}")
+  expect listed_unpadded(screen(mislabeled(), "jjjm")).map(line => "{line.cut_text(" hill").0}")
     == ["◇ 2 2", "◆ 3 -", "◇ 4 3", "◇ 5 4"]
 
-  expect lines_listed(screen(mislabeled(), "jjjxt0\rm"))
+  expect listed_unpadded(screen(mislabeled(), "jjjxt0\rm"))
     == ["◆ 2 2 hill C×3 | fen T×3", "◆ 3 - hill G×3 | fen A×3"]
 }
 
@@ -697,7 +649,7 @@ test "Enter in m jumps as c does, and Esc only closes it" {
 
 test "m scrolls" {
   state = hill_and_fen("A".repeat(300), "G".repeat(300))
-  expect lines_listed(screen(state, "m{down.repeat(40)}")).last() == "◆ 41 41 hill A×1 | fen G×1"
+  expect listed_unpadded(screen(state, "m{down.repeat(40)}")).last() == "◆ 41 41 hill A×1 | fen G×1"
   expect column_on(screen(state, "m{down.repeat(40)}\r")) == 41
   expect column_on(screen(state, "m\x1b[F\r")) == 300
 }
@@ -706,14 +658,14 @@ test "long names don't push a group's counts out of m, whether or not it scrolls
   width = each(1, 50)
   aligned = fasta.parse(">a\n{"A".repeat(width)}\n>b\n{"G".repeat(width)}")
   named = groups.parse("a,{"hill".repeat(20)}\nb,{"fen".repeat(20)}", aligned)
-  line = lines_listed(screen(App.new("test.fasta", aligned, named), "m"))[0]
+  line = listed_unpadded(screen(App.new("test.fasta", aligned, named), "m"))[0]
   expect line.contains("… A×1 | fen") and line.ends_with("… G×1")
 }
 
 test "s lists the suspects, with the most columns first and ties in the file's order" {
-  expect lines_listed(screen(mislabeled(), "s")) == ["2 h4", "1 h2", "1 f3"]
-  expect lines_listed(screen(mislabeled(), "jjjxs")) == ["1 h2", "1 f3"]
-  expect lines_listed(screen(mislabeled(), "t1\rs")) == ["1 h2", "1 h4"]
+  expect listed_unpadded(screen(mislabeled(), "s")) == ["2 h4", "1 h2", "1 f3"]
+  expect listed_unpadded(screen(mislabeled(), "jjjxs")) == ["1 h2", "1 f3"]
+  expect listed_unpadded(screen(mislabeled(), "t1\rs")) == ["1 h2", "1 h4"]
   expect says_nothing_to_list(screen(mislabeled(), "t0\rs"))
 }
 
@@ -727,7 +679,7 @@ test "Enter in s goes to the plant, and jumps to the first column where it's a s
 test "if either of two plants would do, both are suspects" {
   state = hill_and_fen("A A C", "G G C")
   expect screen(state, "")[22].starts_with("◇ separates without 1 plant:")
-  expect lines_listed(screen(state, "s")) == ["1 h3", "1 f3"]
+  expect listed_unpadded(screen(state, "s")) == ["1 h3", "1 f3"]
   typed = each("jjx", "Gx")
   expect diamonds(screen(state, typed), 1) == "◆"
     and says_nothing_to_list(screen(state, "{typed}s"))
@@ -735,7 +687,7 @@ test "if either of two plants would do, both are suspects" {
 
 test "s scrolls" {
   state = hill_and_fen("A ".repeat(41) + "G ".repeat(40), "G")
-  expect lines_listed(screen(state, "t40\rs{down.repeat(30)}")).last() == "1 h72"
+  expect listed_unpadded(screen(state, "t40\rs{down.repeat(30)}")).last() == "1 h72"
   expect screen(state, "t40\rs{down.repeat(30)}\r").has("G at position 1 of 1 in h72")
 }
 
@@ -750,7 +702,7 @@ fn x_against_y(plants: [model.Sequence]) -> App {
 fn findings(state: App, typed: Str) -> List<Text> {
   lines = screen(state, typed, (200, 24))
   (lines[2..7] + lines[21..23]).map(line => line.words().list().join(" "))
-    + lines_listed(screen(state, "{typed}s", (200, 80)))
+    + listed_unpadded(screen(state, "{typed}s", (200, 80)))
 }
 
 test "with a plant aside, the findings are those of a file that never had it" {
@@ -807,7 +759,7 @@ test "m, n and N pass over a column that falls short, and the rows stay as they 
   expect diamonds(lines, 7) == "..◆◆..."
   expect beside(lines, "consensus") == "GYAATAA" and beside(lines, "1 hill") == "ACACTAA"
   expect lines[1..6] == screen(ragged(), "")[1..6]
-  expect lines_listed(screen(ragged(), "e3\rm"))
+  expect listed_unpadded(screen(ragged(), "e3\rm"))
     == ["◆ 3 3 hill A×4 | fen G×3", "◆ 4 4 hill C×2 T×1 N×1 | fen A×3"]
 
   expect screen(ragged(), "e3\rn")[22] == "◆ separates (1 of 2): hill A×4 | fen G×3"
@@ -872,7 +824,7 @@ test "a plant that the groups file lists twice counts once" {
 
 test "a column is ◇ only if it would meet the minimum without its suspects" {
   expect diamonds(screen(mislabeled(), "e3\r")) == ".◇◆.◇"
-  expect lines_listed(screen(mislabeled(), "e3\rs")) == ["1 h2", "1 h4"]
+  expect listed_unpadded(screen(mislabeled(), "e3\rs")) == ["1 h2", "1 h4"]
   expect diamonds(screen(mislabeled(), "e3\r/h4\rx")) == ".◆◆.."
   expect screen(mislabeled(), "e4\rn")[23] == "No column separates these groups."
 }
@@ -880,9 +832,9 @@ test "a column is ◇ only if it would meet the minimum without its suspects" {
 test "a higher minimum can change a ◇'s number and its suspects" {
   state = hill_and_fen("A A C", "G G G C C")
   expect screen(state, "")[22].starts_with("◇ separates without 1 plant:")
-  expect lines_listed(screen(state, "s")) == ["1 h3"]
+  expect listed_unpadded(screen(state, "s")) == ["1 h3"]
   expect screen(state, "e3\r")[22].starts_with("◇ separates without 2 plants:")
-  expect lines_listed(screen(state, "e3\rs")) == ["1 f4", "1 f5"]
+  expect listed_unpadded(screen(state, "e3\rs")) == ["1 f4", "1 f5"]
   expect screen(state, "e3\rGxkx")[22] == "◆ separates (1 of 1): hill A×2 C×1 | fen G×3"
 }
 
@@ -1052,7 +1004,7 @@ test "from 40 columns up, a question shows which it is, its value and each digit
   }
 }
 
-test "so it does after the window is resized, however short that makes it" (
+test "a question shows its value and its answer after any resize, however short the window" (
   asked: Asked,
   sizes: List<(u8, u8)>,
 ) {
@@ -1060,7 +1012,7 @@ test "so it does after the window is resized, however short that makes it" (
   session.send_keys("{asked.before}{asked.key}123", uses_alt: false)
   for (extra_columns, extra_rows) in sizes + [(0, 0)] {
     session.resize((40 + Int(extra_columns) % 40, 1 + Int(extra_rows) % 12))
-    frame = session.render((edit provider) => with ui.View = edit provider { show(edit current) })
+    frame = render(edit session, edit current)
     expect frame.text().lines().any(line => asked.shows(line, "123"))
   }
 }
@@ -1084,11 +1036,6 @@ fn opened_rows(rows: [Text]) -> App {
       .filled_by(rows.size, row => ">p{row}{if row < 3 { "x" } else { "y" }}\n{rows[row]}\n")
       .join("")
   )
-}
-
-fn column_on(lines: [Text]) -> Int {
-  line = lines.last_where(line => line.starts_with("column ")) else panic("no column in {lines}")
-  line["column ".size..].cut(':').0.to_int() else panic("no number in {line}")
 }
 
 type Move = Int where 0 <= it < 18
