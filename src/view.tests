@@ -1,27 +1,18 @@
 import extra/tui
 import ./comparison { Side }
-import ./fasta
-import ./groups
+import ./groups { Group }
 import ./model
+import ./on_screen/examples {
+  banded, diagonal, four_odd, gappy, hill_and_fen, mislabeled, opened, ragged, ragged_fasta, tied,
+  woodland,
+}
 import ./on_screen/user {
   beside, column_on, diamonds, down, frame_after, listed, listed_unpadded, render,
   says_nothing_to_list, screen, styled,
 }
 
-fn opened(contents: Str) -> App { App.new("test.fasta", fasta.parse(contents)) }
-
 test "the heading names the file and its size" {
   expect screen(opened(">oak\nAC-T\n>ash\nACGT"), "")[0] == "2 plants × 4 columns · test.fasta"
-}
-
-// Returns the plants p1, p2 and so on. Each has only As, but for a G in the column of its number.
-fn diagonal(plants: Size, width: Size) -> App {
-  var contents = ""
-  for row in 0..plants {
-    contents.add(">p{row + 1}\n{"A".repeat(row)}G{"A".repeat(width - row - 1)}\n")
-  }
-
-  opened(contents)
 }
 
 test "the names stay pinned while the letters pan" {
@@ -98,8 +89,6 @@ test "after w, whatever is in a name, its end shows if there's room" (middle: Te
 test "a tiny window says so" {
   expect screen(diagonal(3, 3), "lj", (12, 12)).join(" ").contains("The window is too small.")
 }
-
-const gappy = ">oak\n--AC--GTACGTACGT--\n>ash\nTTACAAGTACGTACGTCC\n>elm\n------------------"
 
 test "the cursor's place is given in the plant's own numbering" {
   (typed, line) = each(
@@ -178,8 +167,6 @@ test "the lower ruler skips the current plant's dashes" {
   expect screen(opened(gappy), "j", (32, 14)).has("position ───1────────10─────────")
 }
 
-const tied = ">oak\nAAC-T\n>ash\nAAC-T\n>elm\nAGTNN\n>yew\nAGC--"
-
 test "the consensus row marks a tie, and the column's line spells it out" {
   expect beside(screen(opened(tied), ""), "consensus") == "ARC-T"
   expect styled(frame_after(opened(tied), "", (80, 24)), "consensus", theme.tie) == ".R..."
@@ -199,7 +186,7 @@ test "a tie names every tied letter, as the plants spell it" {
     ("AU", "column 1: tie between A and U (A×1 U×1)"),
     ("AATU", "column 1: tie between A and T (A×2 T×1 U×1)"),
   )
-  expect screen(opened_rows(letters.char_list().map(letter => "{letter}")), "").has(line)
+  expect screen(opened(letters.char_list().map(letter => ">p\n{letter}\n").join("")), "").has(line)
 }
 
 test "one odd plant in 300 isn't rounded away" {
@@ -275,13 +262,6 @@ test "a search with no match stays open until Esc" {
   expect screen(opened(gappy), "/q\r\x1b") == screen(opened(gappy), "")
 }
 
-fn woodland() -> App {
-  aligned =
-    fasta.parse(">oak1\nAAC-TAT\n>oak2\nAAC-CAT\n>ash1\nAGCAGGT\n>ash2\nAGTA-RT\n>yew\nCAC-TAT")
-  named = groups.parse("oak1,hill\noak2,hill\nash1,fen\nash2,fen\nyew,yard", aligned)
-  App.new("test.fasta", aligned, named)
-}
-
 test "the chosen groups have their own rows, and each separating column is marked" {
   expect screen(woodland(), "", (19, 24))[4..12] == [
     "1 hill      AAC-YAT",
@@ -307,14 +287,15 @@ test "n and N go from one separating column to the next" {
   expect screen(woodland(), typed).has(line)
 }
 
-test "long names don't push a group's counts off the screen" {
-  aligned = fasta.parse(">a\nA\n>b\nA\n>c\nG\n>d\nN\n>e\nN")
-  named = [
-    groups.Group { name: "Primula veris subsp. macrocalyx", rows: [0, 1] },
-    groups.Group { name: "Primula veris subsp. columnae", rows: [2, 3, 4] },
-  ]
+// One column, in which the first group has A×2 and the second N×2 G×1.
+fn with_group_names(first: Str, second: Str) -> App {
+  named = [Group { name: first, rows: [0, 1] }, Group { name: second, rows: [2, 3, 4] }]
+  opened(">a\nA\n>b\nA\n>c\nG\n>d\nN\n>e\nN", more_groups: named)
+}
 
-  line = beside(screen(App.new("test.fasta", aligned, copy named), ""), "◆ separates")
+test "long names don't push a group's counts off the screen" {
+  state = with_group_names("Primula veris subsp. macrocalyx", "Primula veris subsp. columnae")
+  line = beside(screen(state, ""), "◆ separates")
   expect line.contains(" A×2 | ") and line.ends_with(" N×2 G×1")
 }
 
@@ -322,14 +303,9 @@ test "whatever the groups are called, both have their counts whole on any screen
   names: (Text, Text),
   extra_columns: u8,
 ) {
-  aligned = fasta.parse(">a\nA\n>b\nA\n>c\nG\n>d\nN\n>e\nN")
-  named: List<groups.Group> = [
-    groups.Group { name: "hill {names.0} side", rows: [0, 1] },
-    groups.Group { name: "fen {names.1} edge", rows: [2, 3, 4] },
-  ]
-
+  state = with_group_names("hill {names.0} side", "fen {names.1} edge")
   columns = "◆ separates (1 of 1): … A×2 | … N×2 G×1".char_count() + Int(extra_columns) % 60
-  line = beside(screen(App.new("test.fasta", aligned, named), "", (columns, 14)), "◆ separates")
+  line = beside(screen(state, "", (columns, 14)), "◆ separates")
   expect line.contains(" A×2 | ") and line.ends_with(" N×2 G×1")
 }
 
@@ -338,16 +314,10 @@ test "choosing another group finds its separating columns afresh" {
   expect screen(woodland(), "1\x1b[B\x1b[B\r").has("◆ separates (1 of 3): yard C×1 | fen A×2")
 }
 
-fn opened_with(contents: [u8], groups_file: [u8]) -> App {
-  aligned = fasta.parse(contents)
-  named = groups.parse(groups_file, aligned)
-  App.new("test.fasta", aligned, named)
-}
-
-fn three_plants(groups_file: Str) -> App { opened_with(">a\nAA\n>b\nAG\n>c\nCG", groups_file) }
+const three_plants = ">a\nAA\n>b\nAG\n>c\nCG"
 
 test "a misspelled group is another group, and 1 lists each with its size" {
-  expect listed(screen(three_plants("a,hill\nc,fen\nb,hil"), "1"))
+  expect listed(screen(opened(three_plants, "a,hill\nc,fen\nb,hil"), "1"))
     == ["hill (1 plant)", "fen (1 plant)", "hil (1 plant)"]
 }
 
@@ -360,7 +330,7 @@ test "an invisible character in the groups file doesn't take a plant out of its 
     "b,hill\u{feff}",
     "b\u{200b},hi\u{200b}ll",
   )
-  state = three_plants("a,hill\nc,fen\n{line}")
+  state = opened(three_plants, "a,hill\nc,fen\n{line}")
   expect diamonds(screen(state, ""), 2) == "◆."
   expect screen(state, "").has("◆ separates (1 of 1): hill A×2 | fen C×1")
   expect listed(screen(state, "1")) == ["hill (2 plants)", "fen (1 plant)"]
@@ -373,7 +343,7 @@ test "an invisible character in a plant's name doesn't mislead a search" {
 }
 
 test "a search for nothing but an invisible character offers what an empty one does" {
-  (state, key) = (three_plants(each("", "a,hill")), each("/", "1"))
+  (state, key) = (opened(three_plants, each("", "a,hill")), each("/", "1"))
   typed = "{key}{each("\u{200b}", "\u{ad}", "\u{200e} ")}"
   expect listed(screen(state, typed)) == listed(screen(state, key))
 }
@@ -385,17 +355,17 @@ test "an odd space or accent in a header doesn't take a read out of its plant's 
     ("\u{c5}re1 read1", "A\u{30a}re1 read2", "\u{c5}re1"),
     ("\u{c5}re1 read1", "A\u{30a}re1 read2", "A\u{30a}re1"),
   )
-  lines = screen(opened_with(">{first}\nAA\n>{second}\nAG\n>ash1\nCG", "{id},hill\nash1,fen"), "")
+  lines = screen(opened(">{first}\nAA\n>{second}\nAG\n>ash1\nCG", "{id},hill\nash1,fen"), "")
   expect lines[22] == "◆ separates (1 of 1): hill A×2 | fen C×1"
 }
 
 test "in the groups file, the case of a plant's name counts" {
-  expect screen(opened_with(">Oak\nA\n>oak\nG", "Oak,hill\noak,fen"), "")
+  expect screen(opened(">Oak\nA\n>oak\nG", "Oak,hill\noak,fen"), "")
     .has("◆ separates (1 of 1): hill A×1 | fen G×1")
 }
 
 test "in UTF-8, NÖ is a group of its own" {
-  state = opened_with(">a\n-A\n>b\nAG\n>c\nGG", "a,N\nc,S\nb,NÖ")
+  state = opened(">a\n-A\n>b\nAG\n>c\nGG", "a,N\nc,S\nb,NÖ")
   expect listed(screen(state, "1")) == ["N (1 plant)", "S (1 plant)", "NÖ (1 plant)"]
   lines = screen(state, "n")
   expect column_on(lines) == 2 and lines[22] == "◆ separates (1 of 1): N A×1 | S G×1"
@@ -406,12 +376,11 @@ test "both files may be in Latin-1" {
     text => text.char_list().map(char => u8(Int(char)))
   ) else panic("there are two")
 
-  expect screen(opened_with(contents, members), "")[22]
-    == "◆ separates (1 of 1): fjäll A×1 | kärr G×1"
+  expect screen(opened(contents, members), "")[22] == "◆ separates (1 of 1): fjäll A×1 | kärr G×1"
 }
 
 test "a group whose whole name is typed comes first" {
-  state = three_plants("a,subalpine\nb,fen\nc,alpine")
+  state = opened(three_plants, "a,subalpine\nb,fen\nc,alpine")
   expect listed(screen(state, "1Alpine")) == ["alpine (1 plant)", "subalpine (1 plant)"]
   expect screen(state, "1Alpine\r").has("◆ separates (1 of 1): alpine C×1 | fen A×1")
 }
@@ -471,24 +440,6 @@ test "tabs and control characters in a name don't spill past the names" {
 }
 
 // The tests from here on are about finding the plants that hide a marker, and setting them aside.
-
-// Each plant in hill is named h1, h2 and so on, and each in fen f1, f2 and so on.
-fn hill_and_fen(hill: Str, fen: Str) -> App {
-  var contents = "", members = ""
-  for (group, sequences) in [("hill", hill), ("fen", fen)] {
-    for index, letters in sequences.words().list() {
-      contents.add(">{group[..1]}{index + 1}\n{letters}\n")
-      members.add("{group[..1]}{index + 1},{group}\n")
-    }
-  }
-
-  aligned = fasta.parse(contents)
-  named = groups.parse(members, aligned)
-  App.new("test.fasta", aligned, named)
-}
-
-// h4 looks like a fen plant.
-fn mislabeled() -> App { hill_and_fen("-CGAT ACGAC ACGAT AT-GT", "ATAGC ATAGC ATARC") }
 
 test "a plant that's set aside keeps its row, but counts for nothing" {
   frame = frame_after(mislabeled(), "/h4\rxl", (80, 24))
@@ -564,9 +515,7 @@ test "setting a plant aside finds the marks afresh" {
 }
 
 test "a plant that's in both groups counts as one plant" {
-  aligned = fasta.parse(">a\nA\n>b\nA\n>c\nA\n>d\nG\n>e\nG")
-  named = groups.parse("a,hill\nb,hill\nc,hill\nc,fen\nd,fen\ne,fen", aligned)
-  state = App.new("test.fasta", aligned, named)
+  state = opened(">a\nA\n>b\nA\n>c\nA\n>d\nG\n>e\nG", "a,hill\nb,hill\nc,hill\nc,fen\nd,fen\ne,fen")
   expect screen(state, "")
     .has("◇ separates without 1 plant, 1 plant is in both: hill A×3 | fen G×2 A×1")
 
@@ -586,8 +535,6 @@ test "a column nearly separates only if at most three plants go, and most known 
   lines = screen(hill_and_fen(hill, "G G G"), typed)
   expect diamonds(lines, 1) == mark and lines[22].starts_with(verdict)
 }
-
-fn four_odd() -> App { hill_and_fen("A A A A A G G G G", "G G G") }
 
 test "t shows the limit and changes it, and 0 turns ◇ off" {
   expect screen(mislabeled(), "t")[23].contains("(0 to 99, now 3)")
@@ -609,14 +556,6 @@ test "Esc or an empty answer leaves the limit, and any other that isn't 0 to 99 
   typed = "t4\rt{each("100", "-1", "x", "1.5", "1 2", "99999999999999999999")}\r"
   expect screen(four_odd(), typed)[23] == "The limit must be from 0 to 99, so it's still 4."
   expect screen(four_odd(), "{typed}h") == screen(four_odd(), "t4\r")
-}
-
-// Six plants of 200 columns. Columns 1 and 3 nearly separate, and column 4 does.
-fn banded() -> App {
-  [usual, early, late] =
-    ["A", "GAGG", "AAAGAG"].map(start => start.pad_end(200, 'A')) else panic("there are three")
-
-  hill_and_fen("{usual} {usual} {usual}", "{early} {early} {late}")
 }
 
 test "zoomed out, a band shows ◆ if it has one, and otherwise ◇ if it has one" {
@@ -656,9 +595,9 @@ test "m scrolls" {
 
 test "long names don't push a group's counts out of m, whether or not it scrolls" {
   width = each(1, 50)
-  aligned = fasta.parse(">a\n{"A".repeat(width)}\n>b\n{"G".repeat(width)}")
-  named = groups.parse("a,{"hill".repeat(20)}\nb,{"fen".repeat(20)}", aligned)
-  line = listed_unpadded(screen(App.new("test.fasta", aligned, named), "m"))[0]
+  contents = ">a\n{"A".repeat(width)}\n>b\n{"G".repeat(width)}"
+  state = opened(contents, "a,{"hill".repeat(20)}\nb,{"fen".repeat(20)}")
+  line = listed_unpadded(screen(state, "m"))[0]
   expect line.contains("… A×1 | fen") and line.ends_with("… G×1")
 }
 
@@ -691,15 +630,16 @@ test "s scrolls" {
   expect screen(state, "t40\rs{down.repeat(30)}\r").has("G at position 1 of 1 in h72")
 }
 
-// Opens these made-up plants, and compares those tagged x with those tagged y.
-fn x_against_y(plants: [model.Sequence]) -> App {
-  aligned = fasta.parse(plants.map(plant => ">{plant.name}\n{plant.letters}\n").join(""))
-  named = ["x", "y"].map(tag => groups.search(aligned, tag))
-  App.new("test.fasta", aligned, named)
-}
+// Compares the plants tagged x with those tagged y. Returns the rows above the plants, the counts
+// below them, and the suspects.
+fn findings(plants: [model.Sequence], typed: Str) -> List<Text> {
+  rows = List<Size>.filled_by(plants.size, row => row)
+  named = ["x", "y"].map(tag => {
+    Group { name: "*{tag}*", rows: rows.filter(row => plants[row].name.contains(tag)) }
+  })
 
-// Returns the rows above the plants, the counts below them, and the suspects.
-fn findings(state: App, typed: Str) -> List<Text> {
+  contents = plants.map(plant => ">{plant.name}\n{plant.letters}\n").join("")
+  state = opened(contents, more_groups: named)
   lines = screen(state, typed, (200, 24))
   (lines[2..7] + lines[21..23]).map(line => line.words().list().join(" "))
     + listed_unpadded(screen(state, "{typed}s", (200, 80)))
@@ -710,9 +650,9 @@ test "with a plant aside, the findings are those of a file that never had it" {
   var plants = model.made_up(u16(seed))
   for edit plant in plants { plant.name = plant.name.cut(' ').0 }  // so the grid doesn't shift
   row = seed % plants.size
-  with_it_aside = findings(x_against_y(plants), "{"j".repeat(row)}xt99\r")
+  with_it_aside = findings(plants, "{"j".repeat(row)}xt99\r")
   _ = plants.remove(row)
-  expect with_it_aside == findings(x_against_y(plants), "t99\r")
+  expect with_it_aside == findings(plants, "t99\r")
 }
 
 test "an empty list says so, and stays open until Esc" {
@@ -738,10 +678,6 @@ test "where no column separates, n says how many nearly do" {
 }
 
 // The tests from here on are about the minimum of known letters.
-
-fn ragged() -> App {
-  hill_and_fen("ACACTAA -CACTAA --ATTAA --ANT-A", "GTGACCA GTGACCA G-GA?YA")
-}
 
 test "a column that falls short of the minimum doesn't separate, and the heading gives it" {
   start = screen(ragged(), "")
@@ -790,7 +726,7 @@ test "e shows the minimum, and Esc or an empty answer leaves it" {
 }
 
 test "the minimum can be set before groups are chosen, and stays when others are" {
-  state = App.new("test.fasta", copy ragged().alignment.value)
+  state = opened(ragged_fasta)
   expect screen(state, "e3\r")[0] == "7 plants × 7 columns · min 3 per group · test.fasta"
   expect diamonds(screen(state, "e3\r1h\r2f\r"), 7) == "..◆◆..."
   expect diamonds(screen(state, "e3\r1h\r2f\r2f1\r"), 7) == "......."
@@ -817,8 +753,7 @@ test "a plant that's aside doesn't help to reach the minimum" {
 }
 
 test "a plant that the groups file lists twice counts once" {
-  aligned = fasta.parse(">a\nA\n>b\nG\n>c\nG")
-  state = App.new("test.fasta", aligned, groups.parse("a,hill\na,hill\nb,fen\nc,fen", aligned))
+  state = opened(">a\nA\n>b\nG\n>c\nG", "a,hill\na,hill\nb,fen\nc,fen")
   expect diamonds(screen(state, ""), 1) == "◆" and diamonds(screen(state, "e2\r"), 1) == "."
 }
 
@@ -846,23 +781,19 @@ test "the highest minimum takes 999 known letters" {
 
 // The tests from here on are about text that has too little room.
 
-// Returns one column in which each group has these counts, such as "A×3 -×1".
-fn with_counts(hill: Str, fen: Str) -> App {
-  [one, other] = [hill, fen].map(
-    counts => counts.words()
-      .map(count => {
-        (letter, number) = count.cut_text("×")
-        "{letter} ".repeat(number?.to_int() else panic("{count} has no number"))
-      })
-      .join("")
-  ) else panic("there are two groups")
+// Turns counts such as "A×3 -×1" into the sequences "A A A - ".
+fn spelled_out(counts: Str) -> Text {
+  runs = counts.words().map(count => {
+    (letter, number) = count.cut_text("×")
+    "{letter} ".repeat(number?.to_int() else panic("{count} has no number"))
+  })
 
-  hill_and_fen(one, other)
+  runs.join("")
 }
 
 test "a count that doesn't fit is left out" {
   (hill, fen) = ("A×110 -×20 N×12 ?×10 R×2 G×1", "G×110 -×20 T×15 N×5")
-  state = with_counts(hill, fen)
+  state = hill_and_fen(spelled_out(hill), spelled_out(fen))
   expect screen(state, "")[22] == "◇ separates without 3 plants: … {hill} | … G×110 -×20 …"
   expect screen(state, "", (100, 24))[22] == "◇ separates without 3 plants: hill {hill} | fen {fen}"
 }
@@ -875,7 +806,8 @@ fn counts_in(line: Str) -> List<Text> {
 }
 
 test "at any width, a line has its first counts whole, and ends in … if it lost any" {
-  state = with_counts("A×110 -×20 N×12 ?×10 R×2 G×1", "G×110 -×20 T×15 N×5")
+  state =
+    hill_and_fen(spelled_out("A×110 -×20 N×12 ?×10 R×2 G×1"), spelled_out("G×110 -×20 T×15 N×5"))
   (wide, columns) = (screen(state, "m", (200, 24)), each(20..=100))
   narrow = screen(state, "m", (columns, 24))
   for (whole, line) in [
@@ -890,7 +822,7 @@ test "at any width, a line has its first counts whole, and ends in … if it los
 }
 
 test "in a window of any height, no dialog leaves a part of a count in sight" {
-  state = with_counts("A×11 -×12 N×13", "G×14 T×15")
+  state = hill_and_fen(spelled_out("A×11 -×12 N×13"), spelled_out("G×14 T×15"))
   size = (each(100, 160, 400), each(1..=30))
   whole = screen(state, "", (size.0, 24))
   for key in ["?", "/", "1", "s"] {
@@ -1030,12 +962,10 @@ fn six_plants(columns: [[Symbol; 6]]) -> List<Text> {
   })
 }
 
-fn opened_rows(rows: [Text]) -> App {
-  opened(
-    List
-      .filled_by(rows.size, row => ">p{row}{if row < 3 { "x" } else { "y" }}\n{rows[row]}\n")
-      .join("")
-  )
+// The first three plants' names end in x, and the others' in y.
+fn tagged_fasta(rows: [Text]) -> Text {
+  names = List.filled_by(rows.size, row => "p{row}{if row < 3 { "x" } else { "y" }}")
+  List.filled_by(rows.size, row => ">{names[row]}\n{rows[row]}\n").join("")
 }
 
 type Move = Int where 0 <= it < 18
@@ -1051,7 +981,7 @@ test "each letter is beside its plant's name and under its column" (
 ) {
   rows = six_plants(columns)
   typed = made.first_items(12).map(move => moves[move]).join("")
-  lines = screen(opened_rows(rows), "{typed}+++", (32, 12))
+  lines = screen(opened(tagged_fasta(rows)), "{typed}+++", (32, 12))
   cursor = lines[4].char_list().find('▼') else panic("there's no cursor")
   first = column_on(lines) - 1 - (cursor - 12)
   for line in lines[5..8] {
@@ -1085,8 +1015,9 @@ test "n visits every column that the spec says separates, in order" (columns: Li
   }
 
   for visited, number in expected {
-    expect column_on(screen(opened_rows(rows), "1x\r2y\r${"n".repeat(visited + 1)}", (50, 14)))
-      == number
+    expect column_on(
+      screen(opened(tagged_fasta(rows)), "1x\r2y\r${"n".repeat(visited + 1)}", (50, 14))
+    ) == number
   }
 
   ending = match nearly {
@@ -1095,7 +1026,7 @@ test "n visits every column that the spec says separates, in order" (columns: Li
     else => ", but {nearly} nearly do. Press m for the list."
   }
 
-  notice = screen(opened_rows(rows), "1x\r2y\rn", (80, 14))[13]
+  notice = screen(opened(tagged_fasta(rows)), "1x\r2y\rn", (80, 14))[13]
   expect notice.strip_prefix("No column separates these groups")
     == if expected.is_empty() { ending } else { none }
 }
@@ -1158,9 +1089,9 @@ test "1 and 2 list the whole name, then other groups, then plants, and Enter tak
   is_typed_plainly: Bool,
 ) {
   names = Map.of(drawn, name => ("{name.plain}", name)).values()
-  named = names.map(name => groups.Group { name: name.saved, rows: [0] })
+  named = names.map(name => Group { name: name.saved, rows: [0] })
   for wanted in names {
-    state = App.new("test.fasta", fasta.parse(">{wanted.saved}\nA"), named)
+    state = opened(">{wanted.saved}\nA", more_groups: named)
     typed = if is_typed_plainly { wanted.plain } else { wanted.saved }
     others = names.filter(name => name != wanted and name.plain.contains(wanted.plain))
     expected = ["{wanted.saved}"] + others.map(name => "{name.saved}") + ["*{typed}*"]
