@@ -7,12 +7,15 @@ import ./on_screen/examples {
   woodland,
 }
 import ./on_screen/user {
-  beside, column_on, diamonds, down, frame_after, listed, listed_unpadded, render,
-  says_nothing_to_list, screen, styled,
+  all_but_last_line, below_heading, beside, column_line, column_on, counts_behind_dialog, diamonds,
+  divider, down, frame_after, group_rows, groups_line, heading_line, last_line, listed,
+  listed_unpadded, plant_line, plant_rows, render, says_nothing_to_list, screen, styled,
+  summary_rows, upper_ruler,
 }
 
 test "the heading names the file and its size" {
-  expect screen(opened(">oak\nAC-T\n>ash\nACGT"), "")[0] == "2 plants × 4 columns · test.fasta"
+  expect heading_line(screen(opened(">oak\nAC-T\n>ash\nACGT"), ""))
+    == "2 plants × 4 columns · test.fasta"
 }
 
 test "the names stay pinned while the letters pan" {
@@ -54,21 +57,21 @@ test "w shows long names whole, and then puts them back" {
   state = opened(">{stem}_001\n{letters}\n>{stem}_002\n{letters}")
   to_last_letter = "l".repeat(53)
   narrow = screen(state, to_last_letter)
-  expect narrow[5..7].all(line => line == "Primula_vulgaris_subsp_s… {letters[..54]}")
+  expect plant_rows(narrow, 2).all(line => line == "Primula_vulgaris_subsp_s… {letters[..54]}")
 
   wide = screen(state, "{to_last_letter}w")
-  expect wide[5..7] == ["{stem}_001 {letters[12..54]}", "{stem}_002 {letters[12..54]}"]
-  expect wide[4].ends_with("▼") and wide.has("C at position 54 of 200 in {stem}_001")
+  expect plant_rows(wide, 2) == ["{stem}_001 {letters[12..54]}", "{stem}_002 {letters[12..54]}"]
+  expect divider(wide).ends_with("▼") and wide.has("C at position 54 of 200 in {stem}_001")
   expect column_on(screen(state, "{to_last_letter}wL")) == 96
 
   restored = screen(state, "{to_last_letter}wLw")
-  expect restored[5..7].all(line => line == "Primula_vulgaris_subsp_s… {letters[54..108]}")
+  expect plant_rows(restored, 2).all(line => line == "Primula_vulgaris_subsp_s… {letters[54..108]}")
   expect column_on(restored) == 96
 }
 
 test "w gives the names two thirds of the screen at most, and never narrows them" {
   letters = "A".repeat(200)
-  expect screen(opened(">{"x".repeat(100)}\n{letters}"), "w")[5]
+  expect plant_rows(screen(opened(">{"x".repeat(100)}\n{letters}"), "w"), 1)[0]
     == "{"x".repeat(51)}… {letters[..27]}"
   expect beside(screen(opened(">a\n{letters}"), each("", "w")), "a") == letters[..68]
 }
@@ -83,7 +86,7 @@ test "w makes room for a tab in a name, and for a group's mark before it" {
 test "after w, whatever is in a name, its end shows if there's room" (middle: Text) {
   name = "Primula vulgaris {middle.replace("\n", "\t").replace("\r", "\t")} 001"
   needed = tui.display_width(name) + 1
-  expect screen(opened(">{name}\nAC"), "w", (2 * needed, 12))[5].ends_with(" 001 AC")
+  expect plant_rows(screen(opened(">{name}\nAC"), "w", (2 * needed, 12)), 1)[0].ends_with(" 001 AC")
 }
 
 test "a tiny window says so" {
@@ -149,7 +152,7 @@ test "wherever an answer has commas, it moves the cursor just if they separate t
     typed = if after is some(rest) { "{before.replace("1", "0")}7{rest}" } else { shape }
     lines = screen(diagonal(1, 9), "{key}{typed}\r", (30, 10))
     expect (typed, column_on(lines)) == (typed, if is_valid { 7 } else { 1 })
-    expect lines[9].starts_with("There's no ") == not is_valid
+    expect last_line(lines).starts_with("There's no ") == not is_valid
   }
 }
 
@@ -233,7 +236,7 @@ test "zoomed out, a band of nothing but unknown letters isn't dimmed either" {
 
 test "zooming out stops once the whole alignment fits" {
   lines = screen(diagonal(2, 1000), "-".repeat(20))
-  expect lines[0] == "2 plants × 1,000 columns · 20 to a cell · test.fasta"
+  expect heading_line(lines) == "2 plants × 1,000 columns · 20 to a cell · test.fasta"
   expect beside(lines, "column") == "1        200       400       600       800       1000"
   expect lines.has("▇ all agree  ▆ 95%+  ▄ 85%+  ▃ 70%+  ▁ fewer  · no known letters")
 }
@@ -263,7 +266,8 @@ test "a search with no match stays open until Esc" {
 }
 
 test "the chosen groups have their own rows, and each separating column is marked" {
-  expect screen(woodland(), "", (19, 24))[4..12] == [
+  lines = screen(woodland(), "", (19, 24))
+  expect group_rows(lines) + [divider(lines)] + plant_rows(lines, 5) == [
     "1 hill      AAC-YAT",
     "2 fen       AGYAGGT",
     "────────────▼◆──◆◇─",
@@ -337,7 +341,8 @@ test "an invisible character in the groups file doesn't take a plant out of its 
 }
 
 test "an invisible character in a plant's name doesn't mislead a search" {
-  expect screen(opened(">oak_10\nA\n>oak_1\u{200b}\nC"), "/oak_1\r")[21].starts_with("C at ")
+  expect plant_line(screen(opened(">oak_10\nA\n>oak_1\u{200b}\nC"), "/oak_1\r"))
+    .starts_with("C at ")
   state = opened(">oak_1\nAA\n>oak\u{200b}_2\nAG\n>c\nCG")
   expect diamonds(screen(state, "1oak_\r2c\r"), 2) == "◆."
 }
@@ -356,7 +361,7 @@ test "an odd space or accent in a header doesn't take a read out of its plant's 
     ("\u{c5}re1 read1", "A\u{30a}re1 read2", "A\u{30a}re1"),
   )
   lines = screen(opened(">{first}\nAA\n>{second}\nAG\n>ash1\nCG", "{id},hill\nash1,fen"), "")
-  expect lines[22] == "◆ separates (1 of 1): hill A×2 | fen C×1"
+  expect groups_line(lines) == "◆ separates (1 of 1): hill A×2 | fen C×1"
 }
 
 test "in the groups file, the case of a plant's name counts" {
@@ -368,7 +373,7 @@ test "in UTF-8, NÖ is a group of its own" {
   state = opened(">a\n-A\n>b\nAG\n>c\nGG", "a,N\nc,S\nb,NÖ")
   expect listed(screen(state, "1")) == ["N (1 plant)", "S (1 plant)", "NÖ (1 plant)"]
   lines = screen(state, "n")
-  expect column_on(lines) == 2 and lines[22] == "◆ separates (1 of 1): N A×1 | S G×1"
+  expect column_on(lines) == 2 and groups_line(lines) == "◆ separates (1 of 1): N A×1 | S G×1"
 }
 
 test "both files may be in Latin-1" {
@@ -376,7 +381,8 @@ test "both files may be in Latin-1" {
     text => text.char_list().map(char => u8(Int(char)))
   ) else panic("there are two")
 
-  expect screen(opened(contents, members), "")[22] == "◆ separates (1 of 1): fjäll A×1 | kärr G×1"
+  expect groups_line(screen(opened(contents, members), ""))
+    == "◆ separates (1 of 1): fjäll A×1 | kärr G×1"
 }
 
 test "a group whose whole name is typed comes first" {
@@ -436,7 +442,8 @@ test "? lists the keys, and they all fit on a standard terminal" {
 
 test "tabs and control characters in a name don't spill past the names" {
   lines = screen(opened(">a\tb\tc\td\nA\n>{"\x07".repeat(20)}\nC"), "", (30, 12))
-  expect lines[5].ends_with(" A") and lines[6].ends_with(" C")
+  rows = plant_rows(lines, 2)
+  expect rows[0].ends_with(" A") and rows[1].ends_with(" C")
 }
 
 // The tests from here on are about finding the plants that hide a marker, and setting them aside.
@@ -444,7 +451,7 @@ test "tabs and control characters in a name don't spill past the names" {
 test "a plant that's set aside keeps its row, but counts for nothing" {
   frame = frame_after(mislabeled(), "/h4\rxl", (80, 24))
   lines = screen(mislabeled(), "/h4\rxl")
-  expect lines[0] == "7 plants × 5 columns · 1 set aside · test.fasta"
+  expect heading_line(lines) == "7 plants × 5 columns · 1 set aside · test.fasta"
   expect beside(lines, "x h4") == "AT-GT" and beside(lines, "consensus") == "AYRAC"
   expect styled(frame, "consensus", theme.tie) == ".YR.."
   expect lines.has("column 2: tie between C and T (C×3 T×3)")
@@ -469,7 +476,7 @@ test "x again, or X, brings a plant back, even to a group that was chosen withou
 
 test "a whole group may be aside" {
   lines = screen(mislabeled(), "Gxkxkx")
-  expect beside(lines, "2 fen") == "-----" and lines[6].ends_with("▼{"─".repeat(67)}")
+  expect beside(lines, "2 fen") == "-----" and divider(lines).ends_with("▼{"─".repeat(67)}")
   expect lines.has("doesn't separate (0 columns do): hill A×3 -×1 | fen no plants")
 }
 
@@ -477,7 +484,7 @@ test "every plant may be aside" {
   all_aside = "xj".repeat(7)
   lines = screen(mislabeled(), all_aside)
   expect beside(lines, "consensus") == "-----" and beside(lines, "agreement") == "·····"
-  expect lines[7..14].map(line => "{line[..2]}{line[12..]}")
+  expect plant_rows(lines, 7).map(line => "{line[..2]}{line[12..]}")
     == ["x -CGAT", "x ACGAC", "x ACGAT", "x AT-GT", "x ATAGC", "x ATAGC", "x ATARC"]
 
   expect lines.has("column 1: no known letter (no plants)")
@@ -487,7 +494,7 @@ test "every plant may be aside" {
 
 test "with no groups, a plant that's aside is marked, and dimmed by the consensus of the others" {
   state = opened(">a\nAC\n>b\nAG")
-  expect screen(state, "xd")[5..7] == ["x a         AC", "  b         AG"]
+  expect plant_rows(screen(state, "xd"), 2) == ["x a         AC", "  b         AG"]
   frame = frame_after(state, "xdj", (80, 24))
   expect beside(screen(state, "xd"), "consensus") == "AG"
   expect styled(frame, "consensus", theme.tie) == ".." and styled(frame, "x a", theme.faint) == "A."
@@ -495,7 +502,7 @@ test "with no groups, a plant that's aside is marked, and dimmed by the consensu
 
 test "x and X keep the cursor and the zoom" {
   lines = screen(diagonal(2, 1000), "jc333\r--x")
-  expect lines[0] == "2 plants × 1,000 columns · 1 set aside · 5 to a cell · test.fasta"
+  expect heading_line(lines) == "2 plants × 1,000 columns · 1 set aside · 5 to a cell · test.fasta"
   expect lines.has("A at position 333 of 1000 in p2")
   expect screen(diagonal(2, 1000), "jc333\r--xX") == screen(diagonal(2, 1000), "jc333\r--")
 }
@@ -533,12 +540,12 @@ test "a column nearly separates only if at most three plants go, and most known 
     ("A A A A A G G G G", "/h9\rx", "◇", "◇ separates without 3 plants:"),
   )
   lines = screen(hill_and_fen(hill, "G G G"), typed)
-  expect diamonds(lines, 1) == mark and lines[22].starts_with(verdict)
+  expect diamonds(lines, 1) == mark and groups_line(lines).starts_with(verdict)
 }
 
 test "t shows the limit and changes it, and 0 turns ◇ off" {
-  expect screen(mislabeled(), "t")[23].contains("(0 to 99, now 3)")
-  expect screen(mislabeled(), "t1\rt")[23].contains("(0 to 99, now 1)")
+  expect last_line(screen(mislabeled(), "t")).contains("(0 to 99, now 3)")
+  expect last_line(screen(mislabeled(), "t1\rt")).contains("(0 to 99, now 1)")
   expect diamonds(screen(mislabeled(), "t1\r")) == ".◇◆.◇"
   expect diamonds(screen(mislabeled(), "t1\r1hill\rxx")) == ".◇◆.◇"
   expect diamonds(screen(mislabeled(), "t0\r")) == "..◆.."
@@ -548,13 +555,14 @@ test "t shows the limit and changes it, and 0 turns ◇ off" {
 test "the highest limit reaches 99 plants, and no more" {
   odd = each(99, 100)
   lines = screen(hill_and_fen("A ".repeat(101) + "G ".repeat(odd), "G"), "t99\r")
-  expect lines[22].starts_with(if odd == 99 { "◇ separates without 99 " } else { "doesn't" })
+  expect groups_line(lines)
+    .starts_with(if odd == 99 { "◇ separates without 99 " } else { "doesn't" })
 }
 
 test "Esc or an empty answer leaves the limit, and any other that isn't 0 to 99 is refused" {
   expect screen(four_odd(), "t4\r{each("t\r", "t \r", "t1\x1b")}") == screen(four_odd(), "t4\r")
   typed = "t4\rt{each("100", "-1", "x", "1.5", "1 2", "99999999999999999999")}\r"
-  expect screen(four_odd(), typed)[23] == "The limit must be from 0 to 99, so it's still 4."
+  expect last_line(screen(four_odd(), typed)) == "The limit must be from 0 to 99, so it's still 4."
   expect screen(four_odd(), "{typed}h") == screen(four_odd(), "t4\r")
 }
 
@@ -562,7 +570,7 @@ test "zoomed out, a band shows ◆ if it has one, and otherwise ◇ if it has on
   expect diamonds(screen(banded(), ""), 6) == "◇.◇◆.."
   expect diamonds(screen(banded(), "-"), 3) == "◇◆."
   lines = screen(banded(), "-Gx")
-  expect diamonds(lines, 3) == "◆◆." and lines[0].contains(" · 2 to a cell")
+  expect diamonds(lines, 3) == "◆◆." and heading_line(lines).contains(" · 2 to a cell")
 }
 
 test "m lists the marked columns, with the current plant's positions and both groups' counts" {
@@ -617,7 +625,7 @@ test "Enter in s goes to the plant, and jumps to the first column where it's a s
 
 test "if either of two plants would do, both are suspects" {
   state = hill_and_fen("A A C", "G G C")
-  expect screen(state, "")[22].starts_with("◇ separates without 1 plant:")
+  expect groups_line(screen(state, "")).starts_with("◇ separates without 1 plant:")
   expect listed_unpadded(screen(state, "s")) == ["1 h3", "1 f3"]
   typed = each("jjx", "Gx")
   expect diamonds(screen(state, typed), 1) == "◆"
@@ -641,7 +649,8 @@ fn findings(plants: [model.Sequence], typed: Str) -> List<Text> {
   contents = plants.map(plant => ">{plant.name}\n{plant.letters}\n").join("")
   state = opened(contents, more_groups: named)
   lines = screen(state, typed, (200, 24))
-  (lines[2..7] + lines[21..23]).map(line => line.words().list().join(" "))
+  shown = summary_rows(lines) + [divider(lines), column_line(lines), groups_line(lines)]
+  shown.map(line => line.words().list().join(" "))
     + listed_unpadded(screen(state, "{typed}s", (200, 80)))
 }
 
@@ -663,17 +672,18 @@ test "an empty list says so, and stays open until Esc" {
 
 test "a list needs both groups" {
   typed = each("", "1a\r", "2b\r") + each("m", "s")
-  expect screen(opened(">a\nAC\n>b\nAG"), typed)[23]
+  expect last_line(screen(opened(">a\nAC\n>b\nAG"), typed))
     == "Choose two groups first, with the keys 1 and 2."
 }
 
 test "where no column separates, n says how many nearly do" {
-  expect screen(four_odd(), "n")[23] == "No column separates these groups."
-  expect screen(four_odd(), "t4\r{each("n", "N")}")[23]
+  expect last_line(screen(four_odd(), "n")) == "No column separates these groups."
+  expect last_line(screen(four_odd(), "t4\r{each("n", "N")}"))
     == "No column separates these groups, but 1 nearly does. Press m for the list."
 
   lines = screen(hill_and_fen("AAA AAA AGG", "AGG"), "n")
-  expect lines[23] == "No column separates these groups, but 2 nearly do. Press m for the list."
+  expect last_line(lines)
+    == "No column separates these groups, but 2 nearly do. Press m for the list."
   expect column_on(lines) == 1
 }
 
@@ -681,24 +691,26 @@ test "where no column separates, n says how many nearly do" {
 
 test "a column that falls short of the minimum doesn't separate, and the heading gives it" {
   start = screen(ragged(), "")
-  expect diamonds(start, 7) == "◆◆◆◆◆◆." and start[0] == "7 plants × 7 columns · test.fasta"
+  expect diamonds(start, 7) == "◆◆◆◆◆◆."
+    and heading_line(start) == "7 plants × 7 columns · test.fasta"
 
   lines = screen(ragged(), "e2\r")
   expect diamonds(lines, 7) == ".◆◆◆◆◆."
   expect column_on(lines) == 1 and lines.has("A at position 1 of 7 in h1")
-  expect lines[0] == "7 plants × 7 columns · min 2 per group · test.fasta"
-  expect lines[22] == "doesn't separate (5 columns do): hill -×3 A×1 | fen G×3"
+  expect heading_line(lines) == "7 plants × 7 columns · min 2 per group · test.fasta"
+  expect groups_line(lines) == "doesn't separate (5 columns do): hill -×3 A×1 | fen G×3"
 }
 
 test "m, n and N pass over a column that falls short, and the rows stay as they were" {
   lines = screen(ragged(), "e3\r")
   expect diamonds(lines, 7) == "..◆◆..."
   expect beside(lines, "consensus") == "GYAATAA" and beside(lines, "1 hill") == "ACACTAA"
-  expect lines[1..6] == screen(ragged(), "")[1..6]
+  start = screen(ragged(), "")
+  expect upper_ruler(lines) == upper_ruler(start) and summary_rows(lines) == summary_rows(start)
   expect listed_unpadded(screen(ragged(), "e3\rm"))
     == ["◆ 3 3 hill A×4 | fen G×3", "◆ 4 4 hill C×2 T×1 N×1 | fen A×3"]
 
-  expect screen(ragged(), "e3\rn")[22] == "◆ separates (1 of 2): hill A×4 | fen G×3"
+  expect groups_line(screen(ragged(), "e3\rn")) == "◆ separates (1 of 2): hill A×4 | fen G×3"
   expect ["n", "nn", "nnn", "N", "NN", "NNN"].map(keys => column_on(screen(ragged(), "e3\r{keys}")))
     == [3, 4, 3, 4, 3, 4]
 }
@@ -706,7 +718,7 @@ test "m, n and N pass over a column that falls short, and the rows stay as they 
 test "a minimum that no column meets leaves none marked, and 1 puts everything back" {
   typed = "e{each(4, 999)}\r"
   expect diamonds(screen(ragged(), typed), 7) == "......."
-  expect screen(ragged(), "{typed}n")[23] == "No column separates these groups."
+  expect last_line(screen(ragged(), "{typed}n")) == "No column separates these groups."
   expect frame_after(ragged(), "{typed}ne1\r", (80, 24)).runs()
     == frame_after(ragged(), "", (80, 24)).runs()
 }
@@ -714,20 +726,21 @@ test "a minimum that no column meets leaves none marked, and 1 puts everything b
 test "an answer that isn't 1 to 999 is refused, and the minimum stays" {
   typed = "e3\re{each("0", "1000", "-2", "2.5", "x", "1 2", "99999999999999999999")}\r"
   lines = screen(ragged(), typed)
-  expect lines[23] == "The minimum must be from 1 to 999, so it's still 3."
-  expect lines[..23] == screen(ragged(), "e3\r")[..23]
+  expect last_line(lines) == "The minimum must be from 1 to 999, so it's still 3."
+  expect all_but_last_line(lines) == all_but_last_line(screen(ragged(), "e3\r"))
 }
 
 test "e shows the minimum, and Esc or an empty answer leaves it" {
-  expect screen(ragged(), "e")[23].contains("(1 to 999, now 1)")
+  expect last_line(screen(ragged(), "e")).contains("(1 to 999, now 1)")
   typed = "e3\r{each("e\r", "e \r", "e2\x1b")}"
   expect screen(ragged(), typed) == screen(ragged(), "e3\r")
-  expect screen(ragged(), "{typed}e")[23].contains("(1 to 999, now 3)")
+  expect last_line(screen(ragged(), "{typed}e")).contains("(1 to 999, now 3)")
 }
 
 test "the minimum can be set before groups are chosen, and stays when others are" {
   state = opened(ragged_fasta)
-  expect screen(state, "e3\r")[0] == "7 plants × 7 columns · min 3 per group · test.fasta"
+  expect heading_line(screen(state, "e3\r"))
+    == "7 plants × 7 columns · min 3 per group · test.fasta"
   expect diamonds(screen(state, "e3\r1h\r2f\r"), 7) == "..◆◆..."
   expect diamonds(screen(state, "e3\r1h\r2f\r2f1\r"), 7) == "......."
 }
@@ -740,15 +753,21 @@ test "zoomed out, a column that falls short loses its ◆ too, and e keeps the c
   expect diamonds(screen(state, "-"), 3) == "◆◆."
   lines = screen(state, "-e2\r")
   expect diamonds(lines, 3) == ".◆."
-  expect lines[0] == "6 plants × 200 columns · 2 to a cell · min 2 per group · test.fasta"
-  expect screen(state, "-j$hhe2\r")[1..22] == screen(state, "-j$hh")[1..22]
+  expect heading_line(lines)
+    == "6 plants × 200 columns · 2 to a cell · min 2 per group · test.fasta"
+
+  // Only the heading and the groups' line change.
+  (before, after) = (screen(state, "-j$hh"), screen(state, "-j$hhe2\r"))
+  for row, line in before {
+    if line != heading_line(before) and line != groups_line(before) { expect after[row] == line }
+  }
 }
 
 test "a plant that's aside doesn't help to reach the minimum" {
   typed = each("e3\rx", "xe3\r")
   lines = screen(ragged(), typed)
   expect diamonds(lines, 7) == "..◆...."
-  expect lines[0] == "7 plants × 7 columns · 1 set aside · min 3 per group · test.fasta"
+  expect heading_line(lines) == "7 plants × 7 columns · 1 set aside · min 3 per group · test.fasta"
   expect screen(ragged(), typed + each("x", "X")) == screen(ragged(), "e3\r")
 }
 
@@ -761,16 +780,16 @@ test "a column is ◇ only if it would meet the minimum without its suspects" {
   expect diamonds(screen(mislabeled(), "e3\r")) == ".◇◆.◇"
   expect listed_unpadded(screen(mislabeled(), "e3\rs")) == ["1 h2", "1 h4"]
   expect diamonds(screen(mislabeled(), "e3\r/h4\rx")) == ".◆◆.."
-  expect screen(mislabeled(), "e4\rn")[23] == "No column separates these groups."
+  expect last_line(screen(mislabeled(), "e4\rn")) == "No column separates these groups."
 }
 
 test "a higher minimum can change a ◇'s number and its suspects" {
   state = hill_and_fen("A A C", "G G G C C")
-  expect screen(state, "")[22].starts_with("◇ separates without 1 plant:")
+  expect groups_line(screen(state, "")).starts_with("◇ separates without 1 plant:")
   expect listed_unpadded(screen(state, "s")) == ["1 h3"]
-  expect screen(state, "e3\r")[22].starts_with("◇ separates without 2 plants:")
+  expect groups_line(screen(state, "e3\r")).starts_with("◇ separates without 2 plants:")
   expect listed_unpadded(screen(state, "e3\rs")) == ["1 f4", "1 f5"]
-  expect screen(state, "e3\rGxkx")[22] == "◆ separates (1 of 1): hill A×2 C×1 | fen G×3"
+  expect groups_line(screen(state, "e3\rGxkx")) == "◆ separates (1 of 1): hill A×2 C×1 | fen G×3"
 }
 
 test "the highest minimum takes 999 known letters" {
@@ -794,8 +813,9 @@ fn spelled_out(counts: Str) -> Text {
 test "a count that doesn't fit is left out" {
   (hill, fen) = ("A×110 -×20 N×12 ?×10 R×2 G×1", "G×110 -×20 T×15 N×5")
   state = hill_and_fen(spelled_out(hill), spelled_out(fen))
-  expect screen(state, "")[22] == "◇ separates without 3 plants: … {hill} | … G×110 -×20 …"
-  expect screen(state, "", (100, 24))[22] == "◇ separates without 3 plants: hill {hill} | fen {fen}"
+  expect groups_line(screen(state, "")) == "◇ separates without 3 plants: … {hill} | … G×110 -×20 …"
+  expect groups_line(screen(state, "", (100, 24)))
+    == "◇ separates without 3 plants: hill {hill} | fen {fen}"
 }
 
 // Returns the words of a line that have a × in them, without brackets or a closing ….
@@ -810,12 +830,10 @@ test "at any width, a line has its first counts whole, and ends in … if it los
     hill_and_fen(spelled_out("A×110 -×20 N×12 ?×10 R×2 G×1"), spelled_out("G×110 -×20 T×15 N×5"))
   (wide, columns) = (screen(state, "m", (200, 24)), each(20..=100))
   narrow = screen(state, "m", (columns, 24))
-  for (whole, line) in [
-    (wide[22], narrow[22]),
-    (wide[23], narrow[23]),
-    (listed(wide)[0], listed(narrow)[0]),
-  ] {
-    (all, shown) = (counts_in(whole), counts_in(line))
+  whole_lines = counts_behind_dialog(wide) + [listed(wide)[0]]
+  cut_lines = counts_behind_dialog(narrow) + [listed(narrow)[0]]
+  for index, line in cut_lines {
+    (all, shown) = (counts_in(whole_lines[index]), counts_in(line))
     expect all.size >= 7 and shown == all.first_items(shown.size)
     expect line.ends_with("…") == (shown.size < all.size)
   }
@@ -826,7 +844,7 @@ test "in a window of any height, no dialog leaves a part of a count in sight" {
   size = (each(100, 160, 400), each(1..=30))
   whole = screen(state, "", (size.0, 24))
   for key in ["?", "/", "1", "s"] {
-    for line in screen(state, key, size)[1..] {
+    for line in below_heading(screen(state, key, size)) {
       if line.contains("×") { expect whole.has(line) }
     }
   }
@@ -836,7 +854,7 @@ test "in a short window, m's counts are whole too, whether or not it scrolls" {
   (width, rows) = (each(1, 9), each(1..=10))
   state = hill_and_fen("{"A".repeat(width)} ".repeat(11), "{"G".repeat(width)} ".repeat(12))
   for columns in 30..=44 {
-    for line in screen(state, "m", (columns, rows))[1..] {
+    for line in below_heading(screen(state, "m", (columns, rows))) {
       expect counts_in(line.replace("┃", "")).all(count => count is "A×11" | "G×12")
     }
   }
@@ -844,11 +862,13 @@ test "in a short window, m's counts are whole too, whether or not it scrolls" {
 
 test "the help leaves the counts in sight if the window is tall enough" {
   rows = each(27..=31)
-  expect screen(mislabeled(), "?", (80, rows))[rows - 2..] == screen(mislabeled(), "")[21..23]
+  usual = screen(mislabeled(), "")
+  expect counts_behind_dialog(screen(mislabeled(), "?", (80, rows)))
+    == [column_line(usual), groups_line(usual)]
 }
 
 test "a tab in a name shows as one space, and a name that's cut ends in …" {
-  expect screen(opened(">abcdefghi\tk\nA\n>a\tbcdefghijklmnop\nA"), "", (40, 14))[5..7]
+  expect plant_rows(screen(opened(">abcdefghi\tk\nA\n>a\tbcdefghijklmnop\nA"), "", (40, 14)), 2)
     == ["abcdefghi k  A", "a bcdefghij… A"]
 }
 
@@ -868,7 +888,7 @@ test "in the grid, any name is whole, or else has as much as fits and then …" 
 ) {
   name = "a{glyphs.map(glyph => glyph.saved).join("")}z"
   (typed, tag) = each(("", ""), ("w", ""), ("x", "x "))
-  line = screen(opened(">{name}\nC"), typed, (24 + Int(extra_columns) % 60, 14))[5]
+  line = plant_rows(screen(opened(">{name}\nC"), typed, (24 + Int(extra_columns) % 60, 14)), 1)[0]
   room = tui.display_width(line) - " C".size
   var pieces: List<Text> = ["{tag}a"] + glyphs.map(glyph => "{glyph.shown}") + ["z"]
   if tui.display_width(pieces.join("")) > room {
@@ -894,20 +914,21 @@ test "a tab in the text that chose a group is one space in its name" {
   state = opened(">b\tKew\nA\n>c\nG")
   expect listed(screen(state, typed)) == ["*b Kew* (1 plant)"]
   lines = screen(state, "{typed}\r2c\r")
-  expect beside(lines, "1 *b Kew*") == "A" and lines[22].contains(": *b Kew* A×1")
+  expect beside(lines, "1 *b Kew*") == "A" and groups_line(lines).contains(": *b Kew* A×1")
 }
 
 test "in a narrow window, e and t show the present value and the answer" {
   size = (each(40, 48, 52, 54), 16)
-  expect screen(ragged(), "e25\re123", size)[15] == "Minimum (1 to 999, now 25): 123"
-  expect screen(ragged(), "e25\re123\x1bt12", size)[15] == "Limit for a ◇ (0 to 99, now 3): 12"
+  expect last_line(screen(ragged(), "e25\re123", size)) == "Minimum (1 to 999, now 25): 123"
+  expect last_line(screen(ragged(), "e25\re123\x1bt12", size))
+    == "Limit for a ◇ (0 to 99, now 3): 12"
 }
 
 test "on 80 columns, e and t ask in full" {
-  expect screen(ragged(), "e123", (80, 16))[15]
+  expect last_line(screen(ragged(), "e123", (80, 16)))
     == "Minimum known letters per group (1 to 999, now 1): 123"
 
-  expect screen(ragged(), "t12", (80, 16))[15]
+  expect last_line(screen(ragged(), "t12", (80, 16)))
     == "Most plants to set aside for a ◇ (0 to 99, now 3): 12"
 }
 
@@ -930,7 +951,7 @@ test "from 40 columns up, a question shows which it is, its value and each digit
   asked = each(Asked.all)
   for columns in 40..=81 {
     for answer in ["", "1", "12", "123"] {
-      line = screen(ragged(), "{asked.before}{asked.key}{answer}", (columns, 16))[15]
+      line = last_line(screen(ragged(), "{asked.before}{asked.key}{answer}", (columns, 16)))
       expect (columns, line, asked.shows(line, answer)) == (columns, line, true)
     }
   }
@@ -982,16 +1003,17 @@ test "each letter is beside its plant's name and under its column" (
   rows = six_plants(columns)
   typed = made.first_items(12).map(move => moves[move]).join("")
   lines = screen(opened(tagged_fasta(rows)), "{typed}+++", (32, 12))
-  cursor = lines[4].char_list().find('▼') else panic("there's no cursor")
+  cursor = divider(lines).char_list().find('▼') else panic("there's no cursor")
   first = column_on(lines) - 1 - (cursor - 12)
-  for line in lines[5..8] {
+  for line in plant_rows(lines, 3) {
     whole = rows[Int(line[1] - '0')]
     expect line[12..] == whole[first..min(first + 20, whole.size)]
   }
 
-  for x in 12..lines[1].size {
-    if lines[1][x - 1] == ' ' and lines[1][x] != ' ' {
-      expect lines[1][x..].cut(' ').0 == "{first + x - 12 + 1}"
+  ruler = upper_ruler(lines)
+  for x in 12..ruler.size {
+    if ruler[x - 1] == ' ' and ruler[x] != ' ' {
+      expect ruler[x..].cut(' ').0 == "{first + x - 12 + 1}"
     }
   }
 }
@@ -1026,7 +1048,7 @@ test "n visits every column that the spec says separates, in order" (columns: Li
     else => ", but {nearly} nearly do. Press m for the list."
   }
 
-  notice = screen(opened(tagged_fasta(rows)), "1x\r2y\rn", (80, 14))[13]
+  notice = last_line(screen(opened(tagged_fasta(rows)), "1x\r2y\rn", (80, 14)))
   expect notice.strip_prefix("No column separates these groups")
     == if expected.is_empty() { ending } else { none }
 }
@@ -1097,8 +1119,8 @@ test "1 and 2 list the whole name, then other groups, then plants, and Enter tak
     expected = ["{wanted.saved}"] + others.map(name => "{name.saved}") + ["*{typed}*"]
     expect listed(screen(state, side.tag + typed)) == expected.map(name => "{name} (1 plant)")
 
-    group_rows = screen(state, "{side.tag}{typed}\r")[4..6]
-    expect beside(group_rows, "{side.tag} {wanted.saved}") == "A"
+    lines = screen(state, "{side.tag}{typed}\r")
+    expect beside(group_rows(lines), "{side.tag} {wanted.saved}") == "A"
   }
 }
 
@@ -1107,7 +1129,7 @@ test "whichever key is in a plant's name, typing the name goes to that plant" {
     key = Char(u8(code))
     if not key is '\t' | ' '..='~' { continue }
     state = opened(">ab\nT\n>a{key}bc\nA\n>a{key}b\nC")
-    expect (code, screen(state, "/a{key}b\r", (40, 14))[11][..1]) == (code, "C")
+    expect (code, plant_line(screen(state, "/a{key}b\r", (40, 14)))[..1]) == (code, "C")
   }
 }
 
