@@ -3,48 +3,18 @@ import ./comparison { Side }
 import ./groups { Group }
 import ./model
 import ./on_screen/examples {
-  banded, diagonal, four_odd, gappy, hill_and_fen, mislabeled, opened, ragged, ragged_fasta, tied,
-  woodland,
+  Symbol, banded, diagonal, four_odd, gappy, hill_and_fen, mislabeled, opened, ragged, ragged_fasta,
+  six_plants, tagged_fasta, tied, woodland,
 }
 import ./on_screen/user {
-  all_but_last_line, below_heading, beside, column_line, column_on, counts_behind_dialog, diamonds,
-  divider, down, frame_after, group_rows, groups_line, heading_line, last_line, listed,
-  listed_unpadded, plant_line, plant_rows, render, says_nothing_to_list, screen, styled,
-  summary_rows, upper_ruler,
+  below_heading, beside, column_line, column_on, counts_behind_dialog, diamonds, divider, down,
+  frame_after, group_rows, groups_line, heading_line, last_line, listed, listed_unpadded,
+  plant_line, plant_rows, says_nothing_to_list, screen, styled, summary_rows, upper_ruler,
 }
 
 test "the heading names the file and its size" {
   expect heading_line(screen(opened(">oak\nAC-T\n>ash\nACGT"), ""))
     == "2 plants × 4 columns · test.fasta"
-}
-
-test "the names stay pinned while the letters pan" {
-  lines = screen(diagonal(30, 40), "L{"j".repeat(19)}", (24, 12))
-  expect beside(lines, "column") == "20" and beside(lines, "p20") == "AAAAAAAGAAAA"
-  expect not lines.any(line => line.starts_with("p1 "))
-}
-
-test "the cursor stops at each edge" {
-  expect ui.highlighted_text(frame_after(diagonal(30, 40), "hkHK", (40, 12))).starts_with("p1")
-  expect beside(screen(diagonal(40, 40), "G$ljLJ", (24, 12)), "p40") == "AAAAAAAAAAAG"
-  expect screen(diagonal(30, 40), "G$g0", (40, 12)) == screen(diagonal(30, 40), "", (40, 12))
-}
-
-test "the arrows do what the letter keys do" {
-  (arrow, letter) = each(
-    ("\x1b[A", "k"),
-    ("\x1b[B", "j"),
-    ("\x1b[C", "l"),
-    ("\x1b[D", "h"),
-    ("\x1b[1;2C", "L"),
-    ("\x1b[1;2D", "H"),
-    ("\x1b[5~", "K"),
-    ("\x1b[6~", "J"),
-    ("\x1b[H", "0"),
-    ("\x1b[F", "$"),
-  )
-  by_arrow = frame_after(diagonal(30, 40), "LJ{arrow}", (24, 12))
-  expect by_arrow.runs() == frame_after(diagonal(30, 40), "LJ{letter}", (24, 12)).runs()
 }
 
 test "a long name is cut short, and leaves the letters lined up" {
@@ -91,164 +61,6 @@ test "after w, whatever is in a name, its end shows if there's room" (middle: Te
 
 test "a tiny window says so" {
   expect screen(diagonal(3, 3), "lj", (12, 12)).join(" ").contains("The window is too small.")
-}
-
-test "the cursor's place is given in the plant's own numbering" {
-  (typed, line) = each(
-    ("", "dash before position 1 in oak"),
-    ("ll", "A at position 1 of 12 in oak"),
-    ("llll", "dash after position 2 of 12 in oak"),
-    ("llllj", "A at position 5 of 18 in ash"),
-    ("$", "dash after position 12 of 12 in oak"),
-    ("G", "only dashes in elm"),
-  )
-  expect screen(opened(gappy), typed).has(line)
-}
-
-test "p goes to a position of the current plant, and c to a column" {
-  expect screen(opened(gappy), "p3\r").has("G at position 3 of 12 in oak")
-  expect screen(opened(gappy), "p3\rj").has("G at position 7 of 18 in ash")
-  expect screen(opened(gappy), "c3\r").has("A at position 1 of 12 in oak")
-  expect screen(diagonal(1, 2000), "p 1,500 \r").has("A at position 1500 of 2000 in p1")
-}
-
-test "a jump puts the cursor in the middle" {
-  expect beside(screen(diagonal(50, 90), "Gc50\r", (23, 12)), "p50") == "AAAAAGAAAAA"
-}
-
-test "a position that the plant lacks is refused, and the cursor stays" {
-  answer = each("0", "13", "-1", "q", "99999999999999999999")
-  lines = screen(opened(gappy), "llp{answer}\r")
-  expect lines.has("There's no position {answer}. This plant has 12.")
-  expect lines.has("A at position 1 of 12 in oak")
-}
-
-test "a comma that doesn't separate thousands is refused, and the cursor stays" {
-  (typed, notice) = each(
-    ("p1,5", "There's no position 1,5. This plant has 2000."),
-    ("p,150", "There's no position ,150. This plant has 2000."),
-    ("p1,,500", "There's no position 1,,500. This plant has 2000."),
-    ("p15,00", "There's no position 15,00. This plant has 2000."),
-    ("p+1,500", "There's no position +1,500. This plant has 2000."),
-    ("c15,", "There's no column 15,. The alignment has 2000."),
-  )
-  lines = screen(opened(">oak\n{"ACGT".repeat(500)}"), "{typed}\r")
-  expect column_on(lines) == 1 and lines.has(notice)
-}
-
-test "a comma may separate thousands" {
-  typed = each("p1,500", "p1500", "p+1500", "c1,500")
-  expect column_on(screen(opened(">oak\n{"ACGT".repeat(500)}"), "{typed}\r")) == 1500
-}
-
-test "wherever an answer has commas, it moves the cursor just if they separate thousands" {
-  (key, size) = (each("p", "c"), each(1..=9))
-  for commas in 0..(1 << size) {
-    shape = List.filled_by(size, at => ["1", ","][(commas >> at) & 1]).join("")
-    is_valid = not shape.has(',') or shape.replace(",", "").to_int()?.with_commas() == shape
-
-    // With zeros before it, the number is 7 however many digits it has.
-    (before, after) = shape.cut_last('1')
-    typed = if after is some(rest) { "{before.replace("1", "0")}7{rest}" } else { shape }
-    lines = screen(diagonal(1, 9), "{key}{typed}\r", (30, 10))
-    expect (typed, column_on(lines)) == (typed, if is_valid { 7 } else { 1 })
-    expect last_line(lines).starts_with("There's no ") == not is_valid
-  }
-}
-
-test "a column past the end is refused, and the next key clears the notice" {
-  expect screen(opened(gappy), "c19\r").has("There's no column 19. The alignment has 18.")
-  expect screen(opened(gappy), "c19\rh") == screen(opened(gappy), "")
-}
-
-test "Esc or an empty answer drops the question" {
-  expect screen(opened(gappy), each("p5\x1b", "p\r")) == screen(opened(gappy), "")
-}
-
-test "the lower ruler skips the current plant's dashes" {
-  expect screen(opened(gappy), "", (32, 14)).has("position ─────1──────────10─────")
-  expect screen(opened(gappy), "j", (32, 14)).has("position ───1────────10─────────")
-}
-
-test "the consensus row marks a tie, and the column's line spells it out" {
-  expect beside(screen(opened(tied), ""), "consensus") == "ARC-T"
-  expect styled(frame_after(opened(tied), "", (80, 24)), "consensus", theme.tie) == ".R..."
-  (typed, line) = each(
-    ("", "column 1: 100% agree on A (A×4)"),
-    ("l", "column 2: tie between A and G (A×2 G×2)"),
-    ("ll", "column 3: 75% agree on C (C×3 T×1)"),
-    ("lll", "column 4: no known letter (-×3 N×1)"),
-  )
-  expect screen(opened(tied), typed).has(line)
-}
-
-test "a tie names every tied letter, as the plants spell it" {
-  (letters, line) = each(
-    ("TGA", "column 1: tie between A and G and T (A×1 G×1 T×1)"),
-    ("ACGT", "column 1: tie between A and C and G and T (A×1 C×1 G×1 T×1)"),
-    ("AU", "column 1: tie between A and U (A×1 U×1)"),
-    ("AATU", "column 1: tie between A and T (A×2 T×1 U×1)"),
-  )
-  expect screen(opened(letters.char_list().map(letter => ">p\n{letter}\n").join("")), "").has(line)
-}
-
-test "one odd plant in 300 isn't rounded away" {
-  expect screen(diagonal(300, 300), "").has("column 1: 99% agree on A (A×299 G×1)")
-}
-
-test "d dims the letters that match the consensus, and no others" {
-  frame = frame_after(opened(tied), "d", (80, 24))
-  expect styled(frame, "ash", theme.faint) == "A.C.T"
-  expect styled(frame, "elm", theme.faint) == "A...."
-  expect styled(frame_after(opened(tied), each("", "dd"), (80, 24)), "ash", theme.faint) == "....."
-}
-
-test "each column has a bar for how well it agrees" {
-  expect beside(screen(opened(tied), ""), "agreement") == "▇▁▃·▇"
-}
-
-fn patchy() -> App {
-  usual = "A".repeat(45)
-  odd = "{"A".repeat(10)}AAGAAAAGGA{"-".repeat(10)}{"A".repeat(14)}G"
-  opened(">oak\n{usual}\n>ash\n{usual}\n>elm\n{odd}")
-}
-
-test "zoomed out, the bands show where a plant differs and where it has no letters" {
-  lines = screen(patchy(), "--", (24, 16))
-  expect beside(lines, "oak") == "▇▇▇▇▇▇▇▇▇"
-  expect beside(lines, "elm") == "▇▇▃▁··▇▇▃"
-  expect beside(lines, "agreement") == "▇▇▄▄▇▇▇▇▄"
-  expect beside(lines, "coverage") == "▇▇▇▇▁▁▇▇▇"
-  expect styled(frame_after(patchy(), "--d", (24, 16)), "elm", theme.faint) == "▇▇..··▇▇."
-}
-
-test "zoomed out, a band with an unknown letter isn't dimmed, but one with a dash may be" {
-  usual = "A".repeat(20)
-  state = opened(">oak\n{usual}\n>ash\n{usual}\n>elm\nAYANA?A-{"A".repeat(12)}")
-  expect styled(frame_after(state, "-d", (24, 16)), "elm", theme.faint) == "...▇▇▇▇▇▇▇"
-}
-
-test "zoomed out, a band of nothing but unknown letters isn't dimmed either" {
-  usual = "A".repeat(20)
-  state = opened(">oak\n{usual}\n>ash\n{usual}\n>elm\nYYNN?---{"A".repeat(12)}")
-  expect styled(frame_after(state, "-d", (24, 16)), "elm", theme.faint) == "...·▇▇▇▇▇▇"
-}
-
-test "zooming out stops once the whole alignment fits" {
-  lines = screen(diagonal(2, 1000), "-".repeat(20))
-  expect heading_line(lines) == "2 plants × 1,000 columns · 20 to a cell · test.fasta"
-  expect beside(lines, "column") == "1        200       400       600       800       1000"
-  expect lines.has("▇ all agree  ▆ 95%+  ▄ 85%+  ▃ 70%+  ▁ fewer  · no known letters")
-}
-
-test "zooming keeps the cursor's column, and a step moves by a band" {
-  expect screen(diagonal(2, 1000), "c333\r----++++++") == screen(diagonal(2, 1000), "c333\r")
-  expect screen(diagonal(2, 1000), "---ll").has("A at position 21 of 1000 in p1")
-  expect screen(diagonal(2, 1000), "---$").has("A at position 1000 of 1000 in p1")
-}
-
-test "a jump zooms in to the letters" {
-  expect screen(diagonal(2, 1000), "---p333\r") == screen(diagonal(2, 1000), "p333\r")
 }
 
 test "/ finds a plant by part of its name, and p then uses that plant's numbering" {
@@ -446,8 +258,6 @@ test "tabs and control characters in a name don't spill past the names" {
   expect rows[0].ends_with(" A") and rows[1].ends_with(" C")
 }
 
-// The tests from here on are about finding the plants that hide a marker, and setting them aside.
-
 test "a plant that's set aside keeps its row, but counts for nothing" {
   frame = frame_after(mislabeled(), "/h4\rxl", (80, 24))
   lines = screen(mislabeled(), "/h4\rxl")
@@ -557,13 +367,6 @@ test "the highest limit reaches 99 plants, and no more" {
   lines = screen(hill_and_fen("A ".repeat(101) + "G ".repeat(odd), "G"), "t99\r")
   expect groups_line(lines)
     .starts_with(if odd == 99 { "◇ separates without 99 " } else { "doesn't" })
-}
-
-test "Esc or an empty answer leaves the limit, and any other that isn't 0 to 99 is refused" {
-  expect screen(four_odd(), "t4\r{each("t\r", "t \r", "t1\x1b")}") == screen(four_odd(), "t4\r")
-  typed = "t4\rt{each("100", "-1", "x", "1.5", "1 2", "99999999999999999999")}\r"
-  expect last_line(screen(four_odd(), typed)) == "The limit must be from 0 to 99, so it's still 4."
-  expect screen(four_odd(), "{typed}h") == screen(four_odd(), "t4\r")
 }
 
 test "zoomed out, a band shows ◆ if it has one, and otherwise ◇ if it has one" {
@@ -687,8 +490,6 @@ test "where no column separates, n says how many nearly do" {
   expect column_on(lines) == 1
 }
 
-// The tests from here on are about the minimum of known letters.
-
 test "a column that falls short of the minimum doesn't separate, and the heading gives it" {
   start = screen(ragged(), "")
   expect diamonds(start, 7) == "◆◆◆◆◆◆."
@@ -721,20 +522,6 @@ test "a minimum that no column meets leaves none marked, and 1 puts everything b
   expect last_line(screen(ragged(), "{typed}n")) == "No column separates these groups."
   expect frame_after(ragged(), "{typed}ne1\r", (80, 24)).runs()
     == frame_after(ragged(), "", (80, 24)).runs()
-}
-
-test "an answer that isn't 1 to 999 is refused, and the minimum stays" {
-  typed = "e3\re{each("0", "1000", "-2", "2.5", "x", "1 2", "99999999999999999999")}\r"
-  lines = screen(ragged(), typed)
-  expect last_line(lines) == "The minimum must be from 1 to 999, so it's still 3."
-  expect all_but_last_line(lines) == all_but_last_line(screen(ragged(), "e3\r"))
-}
-
-test "e shows the minimum, and Esc or an empty answer leaves it" {
-  expect last_line(screen(ragged(), "e")).contains("(1 to 999, now 1)")
-  typed = "e3\r{each("e\r", "e \r", "e2\x1b")}"
-  expect screen(ragged(), typed) == screen(ragged(), "e3\r")
-  expect last_line(screen(ragged(), "{typed}e")).contains("(1 to 999, now 3)")
 }
 
 test "the minimum can be set before groups are chosen, and stays when others are" {
@@ -797,8 +584,6 @@ test "the highest minimum takes 999 known letters" {
   lines = screen(hill_and_fen("A ".repeat(999), "G ".repeat(count)), "e999\r")
   expect diamonds(lines, 1) == if count == 999 { "◆" } else { "." }
 }
-
-// The tests from here on are about text that has too little room.
 
 // Turns counts such as "A×3 -×1" into the sequences "A A A - ".
 fn spelled_out(counts: Str) -> Text {
@@ -915,107 +700,6 @@ test "a tab in the text that chose a group is one space in its name" {
   expect listed(screen(state, typed)) == ["*b Kew* (1 plant)"]
   lines = screen(state, "{typed}\r2c\r")
   expect beside(lines, "1 *b Kew*") == "A" and groups_line(lines).contains(": *b Kew* A×1")
-}
-
-test "in a narrow window, e and t show the present value and the answer" {
-  size = (each(40, 48, 52, 54), 16)
-  expect last_line(screen(ragged(), "e25\re123", size)) == "Minimum (1 to 999, now 25): 123"
-  expect last_line(screen(ragged(), "e25\re123\x1bt12", size))
-    == "Limit for a ◇ (0 to 99, now 3): 12"
-}
-
-test "on 80 columns, e and t ask in full" {
-  expect last_line(screen(ragged(), "e123", (80, 16)))
-    == "Minimum known letters per group (1 to 999, now 1): 123"
-
-  expect last_line(screen(ragged(), "t12", (80, 16)))
-    == "Most plants to set aside for a ◇ (0 to 99, now 3): 12"
-}
-
-// Each question that takes a number: its key, a word that tells it from the others, and what it
-// says after the keys in `before`.
-table Asked | key: Str | before: Str | word: Str  | value: Str {
-  minimum   | "e"      | ""          | "Minimum"  | "now 1)"
-  highest   | "e"      | "e999\r"    | "Minimum"  | "now 999)"
-  limit     | "t"      | ""          | "◇"        | "now 3)"
-  most      | "t"      | "t99\r"     | "◇"        | "now 99)"
-  position  | "p"      | ""          | "position" | "to 7)"
-  column    | "c"      | ""          | "column"   | "to 7)"
-}
-
-fn Asked.shows(self, line: Str, answer: Str) -> Bool {
-  line.contains(@word) and line.trim_end().ends_with("{@value}: {answer}".trim_end())
-}
-
-test "from 40 columns up, a question shows which it is, its value and each digit of the answer" {
-  asked = each(Asked.all)
-  for columns in 40..=81 {
-    for answer in ["", "1", "12", "123"] {
-      line = last_line(screen(ragged(), "{asked.before}{asked.key}{answer}", (columns, 16)))
-      expect (columns, line, asked.shows(line, answer)) == (columns, line, true)
-    }
-  }
-}
-
-test "a question shows its value and its answer after any resize, however short the window" (
-  asked: Asked,
-  sizes: List<(u8, u8)>,
-) {
-  var current = Screen { state: ragged() }, session = ui.Session.new((80, 24))
-  session.send_keys("{asked.before}{asked.key}123", uses_alt: false)
-  for (extra_columns, extra_rows) in sizes + [(0, 0)] {
-    session.resize((40 + Int(extra_columns) % 40, 1 + Int(extra_rows) % 12))
-    frame = render(edit session, edit current)
-    expect frame.text().lines().any(line => asked.shows(line, "123"))
-  }
-}
-
-// The tests from here on read the screen as a user would, and check it against the file's own text.
-
-type Symbol = Int where 0 <= it < 8
-
-// Returns the letters of six plants, p0 to p5. A long stretch is shared, so that there's room to
-// pan.
-fn six_plants(columns: [[Symbol; 6]]) -> List<Text> {
-  List.filled_by(6, row => {
-    own = columns.first_items(30).map(column => "{Char("AG-CTNAG"[column[row]])}").join("")
-    "{own}ACGTTGCAAC-GGTCA{own}"
-  })
-}
-
-// The first three plants' names end in x, and the others' in y.
-fn tagged_fasta(rows: [Text]) -> Text {
-  names = List.filled_by(rows.size, row => "p{row}{if row < 3 { "x" } else { "y" }}")
-  List.filled_by(rows.size, row => ">{names[row]}\n{rows[row]}\n").join("")
-}
-
-type Move = Int where 0 <= it < 18
-
-const moves = [
-  "h", "j", "k", "l", "H", "J", "K", "L", "0", "$", "g", "G", "d", "-", "+", "p17\r", "c9\r",
-  "/4\r",
-]
-
-test "each letter is beside its plant's name and under its column" (
-  columns: List<[Symbol; 6]>,
-  made: List<Move>,
-) {
-  rows = six_plants(columns)
-  typed = made.first_items(12).map(move => moves[move]).join("")
-  lines = screen(opened(tagged_fasta(rows)), "{typed}+++", (32, 12))
-  cursor = divider(lines).char_list().find('▼') else panic("there's no cursor")
-  first = column_on(lines) - 1 - (cursor - 12)
-  for line in plant_rows(lines, 3) {
-    whole = rows[Int(line[1] - '0')]
-    expect line[12..] == whole[first..min(first + 20, whole.size)]
-  }
-
-  ruler = upper_ruler(lines)
-  for x in 12..ruler.size {
-    if ruler[x - 1] == ' ' and ruler[x] != ' ' {
-      expect ruler[x..].cut(' ').0 == "{first + x - 12 + 1}"
-    }
-  }
 }
 
 test "n visits every column that the spec says separates, in order" (columns: List<[Symbol; 6]>) {

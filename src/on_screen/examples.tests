@@ -69,3 +69,20 @@ pub const ragged_fasta =
 pub fn ragged() -> App {
   opened(ragged_fasta, "h1,hill\nh2,hill\nh3,hill\nh4,hill\nf1,fen\nf2,fen\nf3,fen")
 }
+
+pub type Symbol = Int where 0 <= it < 8
+
+// Returns the letters of six plants, p0 to p5. A long stretch is shared, so that there's room to
+// pan.
+pub fn six_plants(columns: [[Symbol; 6]]) -> List<Text> {
+  List.filled_by(6, row => {
+    own = columns.first_items(30).map(column => "{Char("AG-CTNAG"[column[row]])}").join("")
+    "{own}ACGTTGCAAC-GGTCA{own}"
+  })
+}
+
+// The first three plants' names end in x, and the others' in y.
+pub fn tagged_fasta(rows: [Text]) -> Text {
+  names = List.filled_by(rows.size, row => "p{row}{if row < 3 { "x" } else { "y" }}")
+  List.filled_by(rows.size, row => ">{names[row]}\n{rows[row]}\n").join("")
+}
