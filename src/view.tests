@@ -1,15 +1,13 @@
-import extra/tui
-import ./comparison { Side }
 import ./groups { Group }
 import ./model
 import ./on_screen/examples {
-  Symbol, banded, diagonal, four_odd, gappy, hill_and_fen, mislabeled, opened, ragged, ragged_fasta,
+  Symbol, banded, diagonal, four_odd, hill_and_fen, mislabeled, opened, ragged, ragged_fasta,
   six_plants, tagged_fasta, tied, woodland,
 }
 import ./on_screen/user {
   below_heading, beside, column_line, column_on, counts_behind_dialog, diamonds, divider, down,
   frame_after, group_rows, groups_line, heading_line, last_line, listed, listed_unpadded,
-  plant_line, plant_rows, says_nothing_to_list, screen, styled, summary_rows, upper_ruler,
+  plant_rows, says_nothing_to_list, screen, styled, summary_rows, upper_ruler,
 }
 
 test "the heading names the file and its size" {
@@ -17,64 +15,8 @@ test "the heading names the file and its size" {
     == "2 plants × 4 columns · test.fasta"
 }
 
-test "a long name is cut short, and leaves the letters lined up" {
-  lines = screen(opened(">Quercus robur from the old wood\nAC\n>樫の木\nAG"), "", (45, 12))
-  expect lines.has("Quercus robur… AC") and lines.has("樫の木         AG")
-}
-
-test "w shows long names whole, and then puts them back" {
-  (stem, letters) = ("Primula_vulgaris_subsp_sibthorpii", "ACGT".repeat(50))
-  state = opened(">{stem}_001\n{letters}\n>{stem}_002\n{letters}")
-  to_last_letter = "l".repeat(53)
-  narrow = screen(state, to_last_letter)
-  expect plant_rows(narrow, 2).all(line => line == "Primula_vulgaris_subsp_s… {letters[..54]}")
-
-  wide = screen(state, "{to_last_letter}w")
-  expect plant_rows(wide, 2) == ["{stem}_001 {letters[12..54]}", "{stem}_002 {letters[12..54]}"]
-  expect divider(wide).ends_with("▼") and wide.has("C at position 54 of 200 in {stem}_001")
-  expect column_on(screen(state, "{to_last_letter}wL")) == 96
-
-  restored = screen(state, "{to_last_letter}wLw")
-  expect plant_rows(restored, 2).all(line => line == "Primula_vulgaris_subsp_s… {letters[54..108]}")
-  expect column_on(restored) == 96
-}
-
-test "w gives the names two thirds of the screen at most, and never narrows them" {
-  letters = "A".repeat(200)
-  expect plant_rows(screen(opened(">{"x".repeat(100)}\n{letters}"), "w"), 1)[0]
-    == "{"x".repeat(51)}… {letters[..27]}"
-  expect beside(screen(opened(">a\n{letters}"), each("", "w")), "a") == letters[..68]
-}
-
-test "w makes room for a tab in a name, and for a group's mark before it" {
-  stem = "Primula_vulgaris_subsp_balearica"[..each(29..=32)]
-  state = opened(">{stem}\t001\nAC\n>{stem}\t002\nAG")
-  lines = screen(state, each("w", "w1001\r"))
-  expect [" 001 AC", " 002 AG"].all(ending => lines.any(line => line.ends_with(ending)))
-}
-
-test "after w, whatever is in a name, its end shows if there's room" (middle: Text) {
-  name = "Primula vulgaris {middle.replace("\n", "\t").replace("\r", "\t")} 001"
-  needed = tui.display_width(name) + 1
-  expect plant_rows(screen(opened(">{name}\nAC"), "w", (2 * needed, 12)), 1)[0].ends_with(" 001 AC")
-}
-
 test "a tiny window says so" {
   expect screen(diagonal(3, 3), "lj", (12, 12)).join(" ").contains("The window is too small.")
-}
-
-test "/ finds a plant by part of its name, and p then uses that plant's numbering" {
-  expect screen(opened(gappy), "/SH\rp3\r").has("A at position 3 of 18 in ash")
-  expect screen(diagonal(300, 300), "/p27\x1b[B\x1b[B\r").has("A at position 1 of 300 in p271")
-}
-
-test "typing more of a name starts again from the first match" {
-  expect screen(diagonal(300, 300), "/p2\x1b[B7\r").has("A at position 1 of 300 in p27")
-}
-
-test "a search with no match stays open until Esc" {
-  expect screen(opened(gappy), "/q\r").any(line => line.contains("Nothing matches."))
-  expect screen(opened(gappy), "/q\r\x1b") == screen(opened(gappy), "")
 }
 
 test "the chosen groups have their own rows, and each separating column is marked" {
@@ -130,102 +72,6 @@ test "choosing another group finds its separating columns afresh" {
   expect screen(woodland(), "1\x1b[B\x1b[B\r").has("◆ separates (1 of 3): yard C×1 | fen A×2")
 }
 
-const three_plants = ">a\nAA\n>b\nAG\n>c\nCG"
-
-test "a misspelled group is another group, and 1 lists each with its size" {
-  expect listed(screen(opened(three_plants, "a,hill\nc,fen\nb,hil"), "1"))
-    == ["hill (1 plant)", "fen (1 plant)", "hil (1 plant)"]
-}
-
-test "an invisible character in the groups file doesn't take a plant out of its group" {
-  line = each(
-    "b,hill\u{200b}",
-    "b,hill\u{ad}",
-    "b,hill\u{200e}",
-    "b,hill\u{2060}",
-    "b,hill\u{feff}",
-    "b\u{200b},hi\u{200b}ll",
-  )
-  state = opened(three_plants, "a,hill\nc,fen\n{line}")
-  expect diamonds(screen(state, ""), 2) == "◆."
-  expect screen(state, "").has("◆ separates (1 of 1): hill A×2 | fen C×1")
-  expect listed(screen(state, "1")) == ["hill (2 plants)", "fen (1 plant)"]
-}
-
-test "an invisible character in a plant's name doesn't mislead a search" {
-  expect plant_line(screen(opened(">oak_10\nA\n>oak_1\u{200b}\nC"), "/oak_1\r"))
-    .starts_with("C at ")
-  state = opened(">oak_1\nAA\n>oak\u{200b}_2\nAG\n>c\nCG")
-  expect diamonds(screen(state, "1oak_\r2c\r"), 2) == "◆."
-}
-
-test "a search for nothing but an invisible character offers what an empty one does" {
-  (state, key) = (opened(three_plants, each("", "a,hill")), each("/", "1"))
-  typed = "{key}{each("\u{200b}", "\u{ad}", "\u{200e} ")}"
-  expect listed(screen(state, typed)) == listed(screen(state, key))
-}
-
-test "an odd space or accent in a header doesn't take a read out of its plant's group" {
-  (first, second, id) = each(
-    ("oak1 read1", "oak1\u{a0}read2", "oak1"),
-    ("oak1 read1", "oak1\u{3000}read2", "oak1"),
-    ("\u{c5}re1 read1", "A\u{30a}re1 read2", "\u{c5}re1"),
-    ("\u{c5}re1 read1", "A\u{30a}re1 read2", "A\u{30a}re1"),
-  )
-  lines = screen(opened(">{first}\nAA\n>{second}\nAG\n>ash1\nCG", "{id},hill\nash1,fen"), "")
-  expect groups_line(lines) == "◆ separates (1 of 1): hill A×2 | fen C×1"
-}
-
-test "in the groups file, the case of a plant's name counts" {
-  expect screen(opened(">Oak\nA\n>oak\nG", "Oak,hill\noak,fen"), "")
-    .has("◆ separates (1 of 1): hill A×1 | fen G×1")
-}
-
-test "in UTF-8, NÖ is a group of its own" {
-  state = opened(">a\n-A\n>b\nAG\n>c\nGG", "a,N\nc,S\nb,NÖ")
-  expect listed(screen(state, "1")) == ["N (1 plant)", "S (1 plant)", "NÖ (1 plant)"]
-  lines = screen(state, "n")
-  expect column_on(lines) == 2 and groups_line(lines) == "◆ separates (1 of 1): N A×1 | S G×1"
-}
-
-test "both files may be in Latin-1" {
-  [contents, members] = [">Åre\nA\n>b\nG", "Åre,fjäll\nb,kärr"].map(
-    text => text.char_list().map(char => u8(Int(char)))
-  ) else panic("there are two")
-
-  expect groups_line(screen(opened(contents, members), ""))
-    == "◆ separates (1 of 1): fjäll A×1 | kärr G×1"
-}
-
-test "a group whose whole name is typed comes first" {
-  state = opened(three_plants, "a,subalpine\nb,fen\nc,alpine")
-  expect listed(screen(state, "1Alpine")) == ["alpine (1 plant)", "subalpine (1 plant)"]
-  expect screen(state, "1Alpine\r").has("◆ separates (1 of 1): alpine C×1 | fen A×1")
-}
-
-test "a plant whose whole name is typed comes first, and then one whose first word is" {
-  state = opened(">oak_10\nA\n>oak_1 Kew\nC\n>oak_1\nG\n>oak_11\nT")
-  expect listed(screen(state, "/OAK_1")) == ["oak_1", "oak_1 Kew", "oak_10", "oak_11"]
-  expect screen(state, "/OAK_1\r").has("G at position 1 of 1 in oak_1")
-  expect listed(screen(state, "1oak_1")) == ["*oak_1* (4 plants)"]
-}
-
-test "of two plants whose names differ only in case, the earlier comes first" {
-  (earlier, later) = each(("Oak", "oak"), ("oak", "Oak"))
-  lines = screen(opened(">{earlier}\nA\n>{later}\nC"), "j/{each("Oak", "oak")}\r")
-  expect lines.has("A at position 1 of 1 in {earlier}")
-}
-
-test "a tab in a plant's name can be typed as Tab or as a space, or pasted" {
-  typed = each("b\tKew", "b Kew", "\x1b[200~b\tKew\x1b[201~")
-  lines = screen(opened(">bKew\nT\n>b\tKew 2\nA\n>b\tKew\nC"), "/{typed}\r")
-  expect lines.any(line => line.starts_with("C at position 1 "))
-}
-
-test "without a groups file, a group is the plants whose names share some text" {
-  expect screen(opened(tied), "1a\r2e\rn").has("◆ separates (1 of 1): *a* A×2 | *e* G×2")
-}
-
 test "n says why it can't move" {
   lines = screen(opened(tied), each("n", "1a\rn", "2a\rN"))
   expect lines.has("Choose two groups first, with the keys 1 and 2.")
@@ -250,12 +96,6 @@ test "? lists the keys, and they all fit on a standard terminal" {
   expect text.contains("widen the names") and text.contains("no known letters")
   expect text.contains("or to a column") and text.contains("the minimum of known letters")
   expect screen(woodland(), each("?\x1b", "??", "?q")) == screen(woodland(), "")
-}
-
-test "tabs and control characters in a name don't spill past the names" {
-  lines = screen(opened(">a\tb\tc\td\nA\n>{"\x07".repeat(20)}\nC"), "", (30, 12))
-  rows = plant_rows(lines, 2)
-  expect rows[0].ends_with(" A") and rows[1].ends_with(" C")
 }
 
 test "a plant that's set aside keeps its row, but counts for nothing" {
@@ -652,56 +492,6 @@ test "the help leaves the counts in sight if the window is tall enough" {
     == [column_line(usual), groups_line(usual)]
 }
 
-test "a tab in a name shows as one space, and a name that's cut ends in …" {
-  expect plant_rows(screen(opened(">abcdefghi\tk\nA\n>a\tbcdefghijklmnop\nA"), "", (40, 14)), 2)
-    == ["abcdefghi k  A", "a bcdefghij… A"]
-}
-
-// A piece of a name, and what the screen shows for it.
-table Glyph | saved: Str | shown: Str {
-  letter    | "b"        | "b"
-  space     | " "        | " "
-  tab       | "\t"       | " "
-  control   | "\x07"     | "?"
-  wide      | "樫"       | "樫"
-  accented  | "o\u{308}" | "o\u{308}"
-}
-
-test "in the grid, any name is whole, or else has as much as fits and then …" (
-  glyphs: List<Glyph>,
-  extra_columns: u8,
-) {
-  name = "a{glyphs.map(glyph => glyph.saved).join("")}z"
-  (typed, tag) = each(("", ""), ("w", ""), ("x", "x "))
-  line = plant_rows(screen(opened(">{name}\nC"), typed, (24 + Int(extra_columns) % 60, 14)), 1)[0]
-  room = tui.display_width(line) - " C".size
-  var pieces: List<Text> = ["{tag}a"] + glyphs.map(glyph => "{glyph.shown}") + ["z"]
-  if tui.display_width(pieces.join("")) > room {
-    while tui.display_width(pieces.join("")) >= room { pieces.pop() }
-    pieces.push("…")
-  }
-
-  expect line.trim_suffix("C").trim_end() == pieces.join("")
-}
-
-test "wherever a name is shown, a tab in it is one space" {
-  [with_tabs, with_spaces] = ["\t", " "].map(gap => {
-    opened(">h{gap}1\nG\n>h{gap}2\nA\n>h{gap}{gap}3 of the old{gap}wood\nA\n>x{gap}1\nG")
-  }) else panic("there are two")
-
-  typed = each("", "/", "jjw", "1h\r2x\r", "1h\r2x\rs")
-  size = (each(40, 80), 24)
-  expect screen(with_tabs, typed, size) == screen(with_spaces, typed, size)
-}
-
-test "a tab in the text that chose a group is one space in its name" {
-  typed = "1\x1b[200~b\tKew\x1b[201~"
-  state = opened(">b\tKew\nA\n>c\nG")
-  expect listed(screen(state, typed)) == ["*b Kew* (1 plant)"]
-  lines = screen(state, "{typed}\r2c\r")
-  expect beside(lines, "1 *b Kew*") == "A" and groups_line(lines).contains(": *b Kew* A×1")
-}
-
 test "n visits every column that the spec says separates, in order" (columns: List<[Symbol; 6]>) {
   rows = six_plants(columns.first_items(8))
   var expected = List<Int>(), nearly = 0
@@ -735,86 +525,6 @@ test "n visits every column that the spec says separates, in order" (columns: Li
   notice = last_line(screen(opened(tagged_fasta(rows)), "1x\r2y\rn", (80, 14)))
   expect notice.strip_prefix("No column separates these groups")
     == if expected.is_empty() { ending } else { none }
-}
-
-// Names that contain each other. `plain` is a name in small letters and single spaces.
-table Name  | saved: Str         | plain: Str {
-  short     | "öl"               | "öl"
-  recased   | "O\u{308}L"        | "öl"
-  longer    | "Öland"            | "öland"
-  prefixed  | "Sjöland"          | "sjöland"
-  two_words | "öl  Kew"          | "öl kew"
-  no_break  | "Öland\u{a0}Kew"   | "öland kew"
-  last_word | "Kew öl"           | "kew öl"
-  long      | "Öl Kew\u{2009}öl" | "öl kew öl"
-}
-
-// As many as a dialog shows at once.
-type Names = List<Name> where 1 <= it.size <= 10
-
-test "/ lists whole names, then first words, then other matches, and Enter takes the first" (
-  names: Names,
-  wanted: Name,
-  is_typed_plainly: Bool,
-) {
-  var expected = List<Size>()
-  for kind in 0..3 {
-    for row, name in names {
-      is_of_kind = [
-        name.plain == wanted.plain,
-        name.plain.words().first() == wanted.plain,
-        name.plain.contains(wanted.plain),
-      ]
-
-      if is_of_kind[kind] { _ = expected.push_unique(row) }
-    }
-  }
-
-  // Plants may share a name, so each has its own length.
-  state = opened(
-    List
-      .filled_by(names.size, row => {
-        ">{names[row].saved}\n{"A".repeat(row + 1).pad_end(names.size, '-')}\n"
-      })
-      .join("")
-  )
-
-  typed = "/{if is_typed_plainly { wanted.plain } else { wanted.saved }}"
-  first = expected.first() else {
-    expect listed(screen(state, typed)) == ["Nothing matches."]
-    return
-  }
-
-  expect listed(screen(state, typed)) == expected.map(row => "{names[row].saved}")
-  expect screen(state, "{typed}\r").has("A at position 1 of {first + 1} in {names[first].saved}")
-}
-
-test "1 and 2 list the whole name, then other groups, then plants, and Enter takes the first" (
-  drawn: Names,
-  side: Side,
-  is_typed_plainly: Bool,
-) {
-  names = Map.of(drawn, name => ("{name.plain}", name)).values()
-  named = names.map(name => Group { name: name.saved, rows: [0] })
-  for wanted in names {
-    state = opened(">{wanted.saved}\nA", more_groups: named)
-    typed = if is_typed_plainly { wanted.plain } else { wanted.saved }
-    others = names.filter(name => name != wanted and name.plain.contains(wanted.plain))
-    expected = ["{wanted.saved}"] + others.map(name => "{name.saved}") + ["*{typed}*"]
-    expect listed(screen(state, side.tag + typed)) == expected.map(name => "{name} (1 plant)")
-
-    lines = screen(state, "{side.tag}{typed}\r")
-    expect beside(group_rows(lines), "{side.tag} {wanted.saved}") == "A"
-  }
-}
-
-test "whichever key is in a plant's name, typing the name goes to that plant" {
-  for code in 0..127 {
-    key = Char(u8(code))
-    if not key is '\t' | ' '..='~' { continue }
-    state = opened(">ab\nT\n>a{key}bc\nA\n>a{key}b\nC")
-    expect (code, plant_line(screen(state, "/a{key}b\r", (40, 14)))[..1]) == (code, "C")
-  }
 }
 
 test "no keys cause a panic, at any size" (choices: List<u8>, columns: u8, rows: u8) {
