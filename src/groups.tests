@@ -4,6 +4,10 @@ fn trees() -> Alignment {
   fasta.parse(">oak\nA\n>oak 2\nA\n>MK12.1 Ash, partial cds\nA\n>elm 1\nA\n>elm 2\nA\n>Érable\nA")
 }
 
+fn named_plants(names: [Text]) -> Alignment {
+  fasta.parse(names.map(name => ">{name}\nA\n").join(""))
+}
+
 fn read_groups(contents: Str) -> List<Text> {
   parse(contents, trees()).map(group => "{group.name} {group.rows}")
 }
@@ -80,7 +84,7 @@ test "whatever is in a plant's name, its line puts it in its group" (
     "{lines[row].0.map(part => "{Char(name_parts[part])}").join("").trim_start()}{row}"
   })
 
-  aligned = fasta.parse(names.map(name => ">{name}\nA\n").join(""))
+  aligned = named_plants(names)
   separator = if uses_tabs { "\t" } else { "," }
   listed = List.filled_by(lines.size, row => "{names[row]}{separator}{lines[row].1.name}\n")
   expect parse(listed.join(""), aligned)
@@ -136,24 +140,36 @@ test "a search finds an accent whether it was saved as one character or two" {
 }
 
 // A piece of a name, and another way to save it that looks the same.
-table Piece | plain: Str | twin: Str {
-  letter    | "o"        | "o"
-  umlaut    | "\u{f6}"   | "o\u{308}"
-  ring      | "\u{c5}"   | "\u{212b}"
-  space     | " x"       | "\u{a0}x"
-  spaces    | " y"       | " \u{2009}y"
+table Piece | plain: Str  | twin: Str {
+  letter    | "o"         | "o"
+  umlaut    | "\u{f6}"    | "o\u{308}"
+  ring      | "\u{c5}re"  | "A\u{30a}re"
+  recased   | "\u{e5}re"  | "a\u{30a}re"
+  longer    | "\u{c5}re1" | "\u{212b}r\u{200b}e1"
+  space     | " x"        | "\u{a0}x"
+  spaces    | " y"        | " \u{2009}y"
 }
 
+fn Piece.saved(self, is_twin: Bool) -> Str {
+  if is_twin { @twin } else { @plain }
+}
+
+// Names that differ only in case are refused as groups, which has its own test.
+type GroupPiece = Piece where not it is :recased
+
+// With only three, the words of two names often match.
+type Word = Piece where it is :ring | :recased | :longer
+
 // Returns a name as it's usually typed, and then as it may have been saved.
-fn spellings(pieces: [(Piece, Bool)]) -> (Text, Text) {
+fn spellings(pieces: [(GroupPiece, Bool)]) -> (Text, Text) {
   typed = pieces.map(((piece, _)) => piece.plain).join("")
-  saved = pieces.map(((piece, is_twin)) => if is_twin { piece.twin } else { piece.plain }).join("")
+  saved = pieces.map(((piece, is_twin)) => piece.saved(is_twin)).join("")
   ("H{typed}", "H{saved}")
 }
 
 test "names that read the same are one group, in a file or a search, and others aren't" (
-  pieces: List<(Piece, Bool)>,
-  other_pieces: List<(Piece, Bool)>,
+  pieces: List<(GroupPiece, Bool)>,
+  other_pieces: List<(GroupPiece, Bool)>,
 ) {
   (typed, saved) = spellings(pieces)
   (other_typed, other_saved) = spellings(other_pieces)
@@ -168,13 +184,6 @@ test "names that read the same are one group, in a file or a search, and others 
   aligned = fasta.parse(">{typed}\nA\n>{saved}\nA\n>{other_saved}\nA")
   expect search(aligned, each(typed, saved)).rows
     == if other_typed.contains(typed) { [0, 1, 2] } else { [0, 1] }
-}
-
-// A word of a plant's name, and another way to save it that looks the same.
-table Word | plain: Str  | twin: Str {
-  ring     | "\u{c5}re"  | "A\u{30a}re"
-  recased  | "\u{e5}re"  | "a\u{30a}re"
-  longer   | "\u{c5}re1" | "\u{212b}r\u{200b}e1"
 }
 
 table Gap     | text: Str {
@@ -192,12 +201,7 @@ type SavedName = List<SavedWord> where 1 <= it.size <= 3
 fn words_of(name: SavedName) -> List<Word> { name.map(saved => saved.word) }
 
 fn text_of(name: SavedName) -> Text {
-  name
-    .map(
-      saved => (if saved.is_twin { saved.word.twin } else { saved.word.plain })
-        + saved.gap_after.text
-    )
-    .join("")
+  name.map(part => part.word.saved(part.is_twin) + part.gap_after.text).join("")
 }
 
 test "however their words are saved, a line means the plants with its name, or else its first word" (
@@ -227,7 +231,7 @@ test "however its words are saved, a tab is inside a name just if the plant has 
   }) else panic("there are four")
 
   aligned = named_plants(["{id}{if is_tab_in_plant { "\t" } else { " " }}{rest}Kew"])
-  name = if is_tab_in_plant { "hill" } else { "{Word.ring.plain} Kew,hill" }
+  name = if is_tab_in_plant { "hill" } else { "{Piece.ring.plain} Kew,hill" }
   expect parse("{listed_id}\t{listed_rest}Kew,hill", aligned) == [Group { name, rows: [0] }]
   expect parse("{listed_id}{listed_rest}Kew,hill", aligned) == [Group { name: "hill", rows: [0] }]
 }
@@ -319,16 +323,6 @@ fn speckled(text: Str, specks: [Speck]) -> Text {
   Text.from_chars(chars)
 }
 
-fn named_plants(names: [Text]) -> Alignment {
-  fasta.parse(names.map(name => ">{name}\nA\n").join(""))
-}
-
-// Returns a file's groups, or else the message that it's refused with.
-fn outcome(contents: Str, aligned: Alignment) -> Text {
-  found = parse(contents, aligned) catch e { return e.message() }
-  "{found}"
-}
-
 test "invisible characters anywhere in a groups file or a plant's name change nothing" (
   lines: List<(Line, List<Speck>)>,
   in_names: [[Speck; 2]; 5],
@@ -341,13 +335,16 @@ test "invisible characters anywhere in a groups file or a plant's name change no
     "c, wild",
     if has_comments { "d" } else { "# plant" },
   ]
-  odd_names = List.filled_by(names.size, row => speckled(names[row], in_names[row]))
+  usual_plants = named_plants(names)
+  odd_plants = named_plants(List.filled_by(names.size, row => speckled(names[row], in_names[row])))
 
   // Most long files are refused, so each line is tried alone too.
   for some_lines in lines.chunks(each(1, max(lines.size, 1))) {
     plain = some_lines.map(((line, _)) => line.text).join("\n")
     odd = some_lines.map(((line, specks)) => speckled(line.text, specks)).join("\n")
-    expect outcome(odd, named_plants(odd_names)) == outcome(plain, named_plants(names))
+    message = refusal(plain, usual_plants)
+    expect refusal(odd, odd_plants) == message
+    if message.is_empty() { expect parse(odd, odd_plants) == parse(plain, usual_plants) }
   }
 }
 
