@@ -126,6 +126,17 @@ test "a file opens just if all of its lines are split the same way" (lines: List
 expect read_groups("oak,old\noka,old") fails BadLine.no_such_plant(2, "oka")
 expect read_groups(each("oak", "oak,", ",old", "oak\t")) fails BadLine.not_a_pair(1)
 
+test "only a file's first fault is reported" {
+  aligned = fasta.parse(">a\nAC\n>b\nAG")
+  expect refusal("a,hill\nzz,fen\nb,Hill", aligned) == "line 2: the alignment has no plant named zz"
+  expect refusal("a,hill\nb,Hill\nzz,fen", aligned)
+    == "the groups hill on line 1 and Hill on line 2 differ only in case"
+
+  mixed = refusal("a,hill\nzz\tfen", aligned)
+  expect mixed.starts_with("line 1 is split at a comma, but line 2 at a tab")
+    and not mixed.contains("zz")
+}
+
 expect search(trees(), "OAK") == Group { name: "*OAK*", rows: [0, 1] }
 expect search(trees(), "éra").rows == [5]
 expect search(trees(), each("yew", "era", "rablé")).rows.is_empty()

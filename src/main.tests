@@ -57,6 +57,24 @@ test "a missing file is reported" {
   expect main() == 1 and Log.lines == ["seqview: shrubs.fasta: no such file or folder"]
 }
 
+test "a file that isn't aligned FASTA is refused, with the reason" {
+  run_as_written()
+  (contents, message) = each(
+    ("", "it has no sequences"),
+    ("CLUSTAL W\n", "line 1: expected > and a name, as in aligned FASTA"),
+    (">a\nAé\n", "line 2: the byte 195 isn't a DNA or RNA letter, or a dash"),
+  )
+  Fs.files["a.fa"] = copy contents.bytes
+  Env.arguments = ["a.fa"]
+  expect main() == 1 and Log.lines == ["seqview: a.fa: {message}"]
+}
+
+test "a missing groups file is reported" {
+  run_as_written()
+  Env.arguments = ["trees.fasta", "none.csv"]
+  expect main() == 1 and Log.lines == ["seqview: none.csv: no such file or folder"]
+}
+
 test "the groups in a file are compared from the start" {
   run_as_written()
   Fs.files["groups.csv"] = copy "oak,old\nash,young\n".bytes

@@ -55,6 +55,27 @@ test "a count that doesn't fit is left out" {
     == "◇ separates without 3 plants: hill {hill} | fen {fen}"
 }
 
+test "the × in a hybrid's name isn't a count" {
+  state = opened(">q\nA\n".repeat(12) + ">r\nG\n".repeat(11), "q,Quercus ×rosacea\nr,robur")
+  expect groups_line(screen(state, "", (50, 24)))
+    == "◆ separates (1 of 1): Quercus ×… A×12 | robur G×11"
+  expect groups_line(screen(state, "", (44, 24))) == "◆ separates (1 of 1): Quer… A×12 | rob… G×11"
+}
+
+test "the column's line loses a bracket with its count, but other words just lose their ends" {
+  state = hill_and_fen(spelled_out("A×11"), spelled_out("G×10"))
+  (columns, typed, line) = each(
+    (36, "", "column 1: 52% agree on A (A×11 G×10)"),
+    (35, "", "column 1: 52% agree on A (A×11 …"),
+    (31, "", "column 1: 52% agree on A (A×11…"),
+    (30, "", "column 1: 52% agree on A …"),
+    (27, "", "column 1: 52% agree on A …"),
+    (18, "", "column 1: 52% agr…"),
+    (33, "xj".repeat(21), "column 1: no known letter (no pl…"),
+  )
+  expect column_line(screen(state, typed, (columns, 24))) == line
+}
+
 // Returns the words of a line that have a × in them, without brackets or a closing ….
 fn counts_in(line: Str) -> List<Text> {
   line.words()

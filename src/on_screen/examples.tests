@@ -6,10 +6,15 @@ import ../groups { Group }
 
 // Takes what's in the two files. `more_groups` is for groups that no file could give, such as one
 // with no plants, or with a line break in its name.
-pub fn opened(contents: [u8], groups_file: [u8] = "", more_groups: [Group] = []) -> App {
+pub fn opened(
+  contents: [u8],
+  groups_file: [u8] = "",
+  more_groups: [Group] = [],
+  title: Str = "test.fasta",
+) -> App {
   aligned = fasta.parse(contents)
   named = groups.parse(groups_file, aligned) + more_groups
-  App.new("test.fasta", aligned, named)
+  App.new(title, aligned, named)
 }
 
 // Takes each group's sequences, with spaces between them. The plants in hill are named h1, h2 and
@@ -35,6 +40,8 @@ pub fn diagonal(plants: Size, width: Size) -> App {
 
   opened(contents)
 }
+
+pub fn long_plant() -> App { opened(">a\n{"ACGT".repeat(500)}", title: "a.fa") }
 
 pub const gappy = ">oak\n--AC--GTACGTACGT--\n>ash\nTTACAAGTACGTACGTCC\n>elm\n------------------"
 

@@ -23,6 +23,15 @@ test "the chosen groups have their own rows, and each separating column is marke
   ]
 }
 
+test "a file with one group chooses it, and compares nothing" {
+  state = opened(">a\nAC\n>b\nAG", "a,hill")
+  lines = screen(state, "")
+  expect group_rows(lines) == ["1 hill      AC"]
+  expect plant_rows(lines, 2) == ["1 a         AC", "  b         AG"]
+  expect not lines.any(line => line.contains(" | "))
+  expect last_line(screen(state, "n")) == "Choose two groups first, with the keys 1 and 2."
+}
+
 test "choosing another group finds its separating columns afresh" {
   expect screen(woodland(), "2yar\r").has("◆ separates (1 of 1): hill A×2 | yard C×1")
   expect screen(woodland(), "1\x1b[B\x1b[B\r").has("◆ separates (1 of 3): yard C×1 | fen A×2")

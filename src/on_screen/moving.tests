@@ -1,8 +1,9 @@
 // Moving, jumping and zooming, and where the screen says that the cursor is.
 import extra/term_ui as ui
-import ./examples { Symbol, diagonal, gappy, opened, six_plants, tagged_fasta }
+import ./examples { Symbol, diagonal, gappy, long_plant, opened, six_plants, tagged_fasta }
 import ./user {
-  beside, column_on, divider, frame_after, heading_line, plant_rows, screen, upper_ruler,
+  beside, column_on, divider, frame_after, heading_line, plant_line, plant_rows, screen,
+  upper_ruler,
 }
 
 test "the names stay pinned while the letters pan" {
@@ -32,6 +33,12 @@ test "the arrows do what the letter keys do" {
   )
   by_arrow = frame_after(diagonal(30, 40), "LJ{arrow}", (24, 12))
   expect by_arrow.runs() == frame_after(diagonal(30, 40), "LJ{letter}", (24, 12)).runs()
+}
+
+test "Shift-Down and Shift-Up move by a screenful" {
+  state = opened(List.filled_by(60, row => ">p{row + 1}\nA\n").join(""))
+  expect plant_line(screen(state, "\x1b[1;2B")) == "A at position 1 of 1 in p16"
+  expect plant_line(screen(state, "G\x1b[1;2A")) == "A at position 1 of 1 in p45"
 }
 
 type Move = Int where 0 <= it < 18
@@ -96,6 +103,11 @@ test "zooming out stops once the whole alignment fits" {
   expect heading_line(lines) == "2 plants × 1,000 columns · 20 to a cell · test.fasta"
   expect beside(lines, "column") == "1        200       400       600       800       1000"
   expect lines.has("▇ all agree  ▆ 95%+  ▄ 85%+  ▃ 70%+  ▁ fewer  · no known letters")
+}
+
+test "= zooms in, as + does" {
+  lines = screen(long_plant(), each("---=", "---+"))
+  expect heading_line(lines) == "1 plant × 2,000 columns · 5 to a cell · a.fa"
 }
 
 test "zooming keeps the cursor's column, and a step moves by a band" {

@@ -156,6 +156,11 @@ test "without a groups file, a group is the plants whose names share some text" 
   expect screen(opened(tied), "1a\r2e\rn").has("◆ separates (1 of 1): *a* A×2 | *e* G×2")
 }
 
+test "a search drops a space at its end" {
+  lines = screen(opened(">site 1 a\nA\n>site 10 c\nG\n>x\nC"), "1site 1 \r2x\r")
+  expect groups_line(lines) == "◆ separates (1 of 1): *site 1* A×1 G×1 | *x* C×1"
+}
+
 test "a group whose whole name is typed comes first" {
   state = opened(three_plants, "a,subalpine\nb,fen\nc,alpine")
   expect listed(screen(state, "1Alpine")) == ["alpine (1 plant)", "subalpine (1 plant)"]

@@ -1,7 +1,7 @@
 // The questions that take a number: what they show, and which answers they refuse.
 import extra/term_ui as ui
 import ../view { Screen }
-import ./examples { diagonal, four_odd, gappy, opened, ragged }
+import ./examples { diagonal, four_odd, gappy, long_plant, opened, ragged }
 import ./user { all_but_last_line, column_on, last_line, render, screen }
 
 test "a position that the plant lacks is refused, and the cursor stays" {
@@ -25,13 +25,13 @@ test "a comma that doesn't separate thousands is refused, and the cursor stays" 
     ("p+1,500", "There's no position +1,500. This plant has 2000."),
     ("c15,", "There's no column 15,. The alignment has 2000."),
   )
-  lines = screen(opened(">oak\n{"ACGT".repeat(500)}"), "{typed}\r")
+  lines = screen(long_plant(), "{typed}\r")
   expect column_on(lines) == 1 and lines.has(notice)
 }
 
 test "a comma may separate thousands" {
   typed = each("p1,500", "p1500", "p+1500", "c1,500")
-  expect column_on(screen(opened(">oak\n{"ACGT".repeat(500)}"), "{typed}\r")) == 1500
+  expect column_on(screen(long_plant(), "{typed}\r")) == 1500
 }
 
 test "wherever an answer has commas, it moves the cursor just if they separate thousands" {
@@ -74,12 +74,37 @@ test "an answer that isn't 1 to 999 is refused, and the minimum stays" {
   expect all_but_last_line(lines) == all_but_last_line(screen(ragged(), "e3\r"))
 }
 
+test "an answer may start with + or with zeros" {
+  expect last_line(screen(long_plant(), "e+5\re")).ends_with("now 5):")
+  expect last_line(screen(long_plant(), "e007\re")).ends_with("now 7):")
+  expect last_line(screen(long_plant(), "t+5\rt")).ends_with("now 5):")
+  expect column_on(screen(long_plant(), "c0,005\r")) == 5
+}
+
+test "e and t take no commas" {
+  expect last_line(screen(long_plant(), "e0,005\r"))
+    == "The minimum must be from 1 to 999, so it's still 1."
+  expect last_line(screen(long_plant(), "t0,005\r"))
+    == "The limit must be from 0 to 99, so it's still 3."
+}
+
 test "on 80 columns, e and t ask in full" {
   expect last_line(screen(ragged(), "e123", (80, 16)))
     == "Minimum known letters per group (1 to 999, now 1): 123"
 
   expect last_line(screen(ragged(), "t12", (80, 16)))
     == "Most plants to set aside for a ◇ (0 to 99, now 3): 12"
+}
+
+test "a question is shortened just when it would crowd out its answer" {
+  (columns, typed, line) = each(
+    (58, "e12", "Minimum known letters per group (1 to 999, now 1): 12"),
+    (58, "t12", "Most plants to set aside for a ◇ (0 to 99, now 3): 12"),
+    (57, "e12", "Minimum (1 to 999, now 1): 12"),
+    (57, "t12", "Limit for a ◇ (0 to 99, now 3): 12"),
+    (40, "p1,500", "Go to position (1 to 2000): 1,500"),
+  )
+  expect last_line(screen(long_plant(), typed, (columns, 24))) == line
 }
 
 test "in a narrow window, e and t show the present value and the answer" {
