@@ -25,7 +25,9 @@ pub type Action =
   | bring_all_back
 
 // The most plants that a column may have to lose, and still be said to nearly separate.
-pub type Limit = Int where 0 <= it <= 99
+pub type Limit = Int where lowest_limit <= it <= highest_limit
+pub const lowest_limit = 0
+pub const highest_limit = 99
 
 // The state is copied for every key, so whatever is large is Frozen.
 pub type App {

@@ -2,24 +2,29 @@
 import extra/term_ui as ui
 import extra/tui
 import ./alignment
-import ./app { App, Limit }
+import ./app { App, Limit, highest_limit, lowest_limit }
 import ./comparison { Side }
 import ./details
 import ./groups
 import ./help
 import ./numbering
-import ./separation { Minimum }
+import ./separation { Minimum, highest_minimum, lowest_minimum }
 import ./suspects { Suspect }
 import ./theme
 
 pub type Numbering = position | column
 
+// The two numbers that the user can set, each with its question and its range.
+pub table Threshold | full: Str                          | short: Str      | lowest: Int    | highest: Int {
+  limit             | "Most plants to set aside for a ◇" | "Limit for a ◇" | lowest_limit   | highest_limit
+  minimum           | "Minimum known letters per group"  | "Minimum"       | lowest_minimum | highest_minimum
+}
+
 pub type Question =
-  | number(Numbering)
+  | place(Numbering)
+  | threshold(Threshold)
   | plant
   | group(Side)
-  | limit
-  | minimum
   | marked
   | suspects(List<Suspect>)
   | help
@@ -38,10 +43,9 @@ pub fn Prompt.close(edit self, notice: Str = "") { self = Prompt { notice } }
 // Shows the question, and acts on the answer when Enter is pressed.
 pub fn show(edit prompt: Prompt, edit state: App, question: Question, columns: Size) {
   match question {
-    :number(kind) => ask_number(edit prompt, edit state, kind)
+    :place(kind) => ask_place(edit prompt, edit state, kind)
+    :threshold(threshold) => ask_threshold(edit prompt, edit state, threshold, columns)
     :group(side) => ask_group(edit prompt, edit state, side)
-    :limit => ask_limit(edit prompt, edit state, columns)
-    :minimum => ask_minimum(edit prompt, edit state, columns)
     :marked => list_marked(edit prompt, edit state)
     :suspects(ranked) => list_suspects(edit prompt, edit state, ranked)
     :help => show_help(edit prompt)
@@ -58,37 +62,41 @@ fn show_help(edit prompt: Prompt) {
   })
 }
 
-fn ask_number(edit prompt: Prompt, edit state: App, kind: Numbering) {
-  last = match kind {
-    :position => numbering.length(state.plant().letters)
-    :column => state.alignment.width
-  }
-
+// Asks on the last line, and closes the question at Enter or Esc. Returns the answer at Enter,
+// unless it's empty.
+fn ask_number(edit prompt: Prompt, question: Str) -> Text? {
+  var answer = ""
   ui.row(gap: 1, () => {
-    ui.label("Go to {kind.name} (1 to {last}):", style: theme.strong)
+    ui.label(question, style: theme.strong)
     if ui.text_input("number", edit prompt.typed) {
-      prompt.close(go_to(edit state, kind, prompt.typed.trim(), last))
+      answer = prompt.typed.trim()
+      prompt.close()
     }
   })
 
   if ui.is_pressed(:escape) { prompt.close() }
+  if answer.is_empty() { none } else { answer }
 }
 
-// Returns a notice, which is empty unless the answer is refused.
-fn go_to(edit state: App, kind: Numbering, typed: Str, last: Size) -> Text {
-  if typed.is_empty() { return "" }
-  has_moved = parse_number(typed) is some(number) and match kind {
+fn ask_place(edit prompt: Prompt, edit state: App, kind: Numbering) {
+  (owner, last) = match kind {
+    :position => ("This plant", numbering.length(state.plant().letters))
+    :column => ("The alignment", state.alignment.width)
+  }
+
+  answer = ask_number(edit prompt, "Go to {kind.name} (1 to {last}):") else return
+  has_moved = parse_place(answer) is some(number) and match kind {
     :position => state.go_to_position(number)
     :column => state.go_to_column_number(number)
   }
 
-  if has_moved { return "" }
-  owner = if kind is :position { "This plant" } else { "The alignment" }
-  "There's no {kind.name} {typed}. {owner} has {last}."
+  if not has_moved {
+    prompt.close("There's no {kind.name} {answer}. {owner} has {last}.")
+  }
 }
 
 // Commas may only separate thousands, so that a slip such as 1,5 isn't taken for 15.
-fn parse_number(typed: Str) -> Int? {
+fn parse_place(typed: Str) -> Int? {
   (leading, some(rest)) = typed.cut(',') else return typed.to_int()
   is_grouped = 1 <= leading.size <= 3
     and leading.bytes.all(byte => byte.is_digit())
@@ -97,66 +105,39 @@ fn parse_number(typed: Str) -> Int? {
   if is_grouped { typed.replace(",", "").to_int() } else { none }
 }
 
+fn ask_threshold(edit prompt: Prompt, edit state: App, threshold: Threshold, columns: Size) {
+  range = "{threshold.lowest} to {threshold.highest}"
+  present: Int = match threshold {
+    :limit => state.limit
+    :minimum => state.minimum
+  }
+
+  question = threshold.question("{range}, now {present}", columns)
+  answer = ask_number(edit prompt, question) else return
+  is_set = answer.to_int() is some(number) and threshold.set(edit state, number)
+  if not is_set {
+    prompt.close("The {threshold.name} must be from {range}, so it's still {present}.")
+  }
+}
+
+// Returns false if the number is out of range.
+fn Threshold.set(self, edit state: App, number: Int) -> Bool {
+  match self {
+    :limit => state.set_limit(Limit.of(number) else return false)
+    :minimum => state.set_minimum(Minimum.of(number) else return false)
+  }
+
+  true
+}
+
 // The columns that a question leaves for a gap, three digits, the cursor and a few stray spaces.
 // The short wordings leave this many on a screen of 40.
 const answer_room = 8
 
 // Words a question in full, unless that would crowd out its answer.
-fn wording(full: Str, short: Str, values: Str, columns: Size) -> Text {
-  question = "{full} ({values}):"
-  if tui.display_width(question) + answer_room <= columns {
-    question
-  } else {
-    "{short} ({values}):"
-  }
-}
-
-fn ask_limit(edit prompt: Prompt, edit state: App, columns: Size) {
-  values = "0 to 99, now {state.limit}"
-  question = wording("Most plants to set aside for a ◇", "Limit for a ◇", values, columns)
-  ui.row(gap: 1, () => {
-    ui.label(question, style: theme.strong)
-    if ui.text_input("limit", edit prompt.typed) {
-      prompt.close(change_limit(edit state, prompt.typed.trim()))
-    }
-  })
-
-  if ui.is_pressed(:escape) { prompt.close() }
-}
-
-// Returns a notice, which is empty unless the answer is refused.
-fn change_limit(edit state: App, typed: Str) -> Text {
-  if typed.is_empty() { return "" }
-  if typed.to_int() is some(number) and Limit.of(number) is some(limit) {
-    state.set_limit(limit)
-    return ""
-  }
-
-  "The limit must be from 0 to 99, so it's still {state.limit}."
-}
-
-fn ask_minimum(edit prompt: Prompt, edit state: App, columns: Size) {
-  values = "1 to 999, now {state.minimum}"
-  question = wording("Minimum known letters per group", "Minimum", values, columns)
-  ui.row(gap: 1, () => {
-    ui.label(question, style: theme.strong)
-    if ui.text_input("minimum", edit prompt.typed) {
-      prompt.close(change_minimum(edit state, prompt.typed.trim()))
-    }
-  })
-
-  if ui.is_pressed(:escape) { prompt.close() }
-}
-
-// Returns a notice, which is empty unless the answer is refused.
-fn change_minimum(edit state: App, typed: Str) -> Text {
-  if typed.is_empty() { return "" }
-  if typed.to_int() is some(number) and Minimum.of(number) is some(minimum) {
-    state.set_minimum(minimum)
-    return ""
-  }
-
-  "The minimum must be from 1 to 999, so it's still {state.minimum}."
+fn Threshold.question(self, values: Str, columns: Size) -> Text {
+  in_full = "{@full} ({values}):"
+  if tui.display_width(in_full) + answer_room <= columns { in_full } else { "{@short} ({values}):" }
 }
 
 fn ask_plant(edit prompt: Prompt, edit state: App) {

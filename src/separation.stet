@@ -3,7 +3,9 @@ import ./alignment { Alignment }
 import ./letters { Base, Letter }
 
 // The fewest known letters that each group must have in a column, for it to separate them.
-pub type Minimum = Int where 1 <= it <= 999
+pub type Minimum = Int where lowest_minimum <= it <= highest_minimum
+pub const lowest_minimum = 1
+pub const highest_minimum = 999
 
 pub spec fn has_known(cells: [Letter]) -> Bool {
   any cell in cells { cell.base is not none }

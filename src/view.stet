@@ -73,8 +73,8 @@ fn handle_keys(edit screen: Screen, room: Room) {
     if not mods is :plain | :shift { return false }
     screen.prompt.close()
     match key {
-      :char('p') => screen.prompt.ask(:number(:position))
-      :char('c') => screen.prompt.ask(:number(:column))
+      :char('p') => screen.prompt.ask(:place(:position))
+      :char('c') => screen.prompt.ask(:place(:column))
       :char('/') => screen.prompt.ask(:plant)
       :char('1') => screen.prompt.ask(:group(:first))
       :char('2') => screen.prompt.ask(:group(:second))
@@ -84,8 +84,8 @@ fn handle_keys(edit screen: Screen, room: Room) {
       :char('s') => screen.prompt.ask(:suspects(screen.state.suspects()))
       :char('n') => screen.prompt.close(seek(edit screen.state, :forward))
       :char('N') => screen.prompt.close(seek(edit screen.state, :backward))
-      :char('t') => screen.prompt.ask(:limit)
-      :char('e') => screen.prompt.ask(:minimum)
+      :char('t') => screen.prompt.ask(:threshold(:limit))
+      :char('e') => screen.prompt.ask(:threshold(:minimum))
       :char('?') => screen.prompt.ask(:help)
       :char('q') => ui.quit()
       else => if keys.action_for(key, mods.has_shift) is some(action) {
