@@ -217,7 +217,7 @@ pub fn App.go_to_position(edit self, position: Int) -> Bool {
   }
 
   column = numbering.column_of(@plant().letters, position) else return false
-  @jump(column)
+  @go_to_column(column)
   true
 }
 
@@ -227,7 +227,7 @@ pub fn App.go_to_column_number(edit self, number: Int) -> Bool {
   claim @row == old @row and @column == if result { number - 1 } else { old @column }
 
   if not 1 <= number <= @alignment.width { return false }
-  @jump(number - 1)
+  @go_to_column(number - 1)
   true
 }
 
@@ -276,7 +276,7 @@ pub fn App.go_to_separating(edit self, heading: Heading) -> Bool {
   }
 
   column = separation.next(@comparison.separating, @column, heading) else return false
-  @jump(column)
+  @go_to_column(column)
   true
 }
 
@@ -287,8 +287,9 @@ pub fn App.go_to_row(edit self, row: Size) {
 }
 
 // A jump is to one column, so it zooms in to the letters.
-fn App.jump(edit self, column: Size) {
+pub fn App.go_to_column(edit self, column: Size) {
   require column < @alignment.width
+  claim @column == column and @row == old @row
 
   (@column, @left, @scale) = (column, none, 1)
 }

@@ -143,7 +143,7 @@ fn Threshold.question(self, values: Str, columns: Size) -> Text {
 fn ask_plant(edit prompt: Prompt, edit state: App) {
   rows = groups.ranked_rows(state.alignment, prompt.typed.trim())
   names = rows.map(row => state.alignment.plants[row].name)
-  if pick(edit prompt, "Find a plant", "part of its name", names) is some(index) {
+  if pick_by_search(edit prompt, "Find a plant", "part of its name", names) is some(index) {
     state.go_to_row(rows[index])
     prompt.close()
   }
@@ -162,14 +162,14 @@ fn ask_group(edit prompt: Prompt, edit state: App, side: Side) {
   })
 
   placeholder = "a group's name, or text that its plants' names share"
-  if pick(edit prompt, "Choose group {side.tag}", placeholder, labels) is some(index) {
+  if pick_by_search(edit prompt, "Choose group {side.tag}", placeholder, labels) is some(index) {
     state.choose(side, offered[index])
     prompt.close()
   }
 }
 
 // Shows an input over the choices that it has narrowed down. Returns the selected one at Enter.
-fn pick(edit prompt: Prompt, title: Str, placeholder: Str, choices: [Text]) -> Size? {
+fn pick_by_search(edit prompt: Prompt, title: Str, placeholder: Str, choices: [Text]) -> Size? {
   var picked: Size? = none
   ui.dialog("picker", title, width: :percent(80), height: :percent(70), () => {
     is_entered = ui.text_input("search", edit prompt.typed, placeholder: placeholder)
@@ -199,7 +199,7 @@ fn pick(edit prompt: Prompt, title: Str, placeholder: Str, choices: [Text]) -> S
 
 fn list_marked(edit prompt: Prompt, edit state: App) {
   marked = state.marked_columns()
-  picked = pick_line(
+  picked = pick_from_list(
     edit prompt,
     "Columns that separate, or nearly do",
     details.marked_headings,
@@ -208,13 +208,13 @@ fn list_marked(edit prompt: Prompt, edit state: App) {
   )
 
   if picked is some(index) {
-    _ = state.go_to_column_number(marked[index] + 1)
+    state.go_to_column(marked[index])
     prompt.close()
   }
 }
 
 fn list_suspects(edit prompt: Prompt, edit state: App, ranked: [Suspect]) {
-  picked = pick_line(
+  picked = pick_from_list(
     edit prompt,
     "Suspects",
     details.suspect_headings,
@@ -224,16 +224,17 @@ fn list_suspects(edit prompt: Prompt, edit state: App, ranked: [Suspect]) {
 
   if picked is some(index) {
     state.go_to_row(ranked[index].row)
-    _ = state.go_to_column_number(ranked[index].first_column + 1)
+    state.go_to_column(ranked[index].first_column)
     prompt.close()
   }
 }
 
 const scroll_bar_width = 1
 
-// Shows a list, and returns the selected line at Enter. `line_at` is given an index and the list's
-// width, and only for the lines in view, since there may be one for every column.
-fn pick_line(
+// Shows a list under its headings, with no input, and returns the selected line at Enter. `line_at`
+// is given an index and the list's width, and only for the lines in view, since there may be one
+// for every column.
+fn pick_from_list(
   edit prompt: Prompt,
   title: Str,
   headings: Str,
