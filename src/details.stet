@@ -4,12 +4,10 @@ import ./app { App }
 import ./bands { Grade }
 import ./consensus
 import ./letters { Letter }
+import ./naming
 import ./numbering
 import ./suspects { Suspect }
 import ./theme
-
-// A name as the screen shows it. A tab's own width would depend on where it falls.
-pub fn shown_name(name: Str) -> Text { name.replace("\t", " ") }
 
 // Where the cursor is, in the current plant's own numbering. The name is last, as it may be long.
 pub fn plant_line(state: App) -> Text {
@@ -26,7 +24,7 @@ pub fn plant_line(state: App) -> Text {
     "dash after position {before} of {length}"
   }
 
-  "{place} in {shown_name(plant.name)}"
+  "{place} in {naming.as_shown(plant.name)}"
 }
 
 pub fn column_line(state: App, columns: Size) -> Text {
@@ -81,7 +79,7 @@ pub const suspect_headings = "◇ columns  plant"
 
 // One line of the list of suspects. The name is last, as it may be long.
 pub fn suspect_line(state: App, suspect: Suspect) -> Text {
-  "{"{suspect.count}".pad_start(9)}  {shown_name(state.alignment.plants[suspect.row].name)}"
+  "{"{suspect.count}".pad_start(9)}  {naming.as_shown(state.alignment.plants[suspect.row].name)}"
 }
 
 // Ends a line with both groups' counts in a column. If the line is too long, the names give way,
@@ -111,7 +109,7 @@ fn cut_between_counts(line: Str, columns: Size) -> Text {
 
 // Each name gets half of the columns, and whatever the other doesn't need, but at least one.
 fn fit_names(first: Str, second: Str, columns: Int) -> (Text, Text) {
-  (one, other) = (shown_name(first), shown_name(second))
+  (one, other) = (naming.as_shown(first), naming.as_shown(second))
   half = max(columns / 2, 1)
   shortened = tui.truncate(other, max(columns - tui.display_width(one), half))
   (tui.truncate(one, max(columns - tui.display_width(shortened), 1)), shortened)

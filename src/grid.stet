@@ -2,8 +2,8 @@
 import extra/tui { Frame, Style }
 import ./app { App }
 import ./comparison { Side }
-import ./details
 import ./marks
+import ./naming
 import ./rulers
 import ./theme { Mark }
 import ./window { Count, Room, Span }
@@ -29,7 +29,7 @@ pub fn lay_out(state: App, columns: Size, rows: Size) -> Layout? {
 // How many of the screen's columns go to the names, with the tags before them and a space after.
 fn names_width(state: App, columns: Size) -> Size {
   tag = if has_tags(state) { "  " } else { "" }
-  widths = state.alignment.plants.map(plant => tui.display_width(details.shown_name(plant.name)))
+  widths = state.alignment.plants.map(plant => tui.display_width(naming.as_shown(plant.name)))
   needed = tag.size + (widths.max() else panic("an alignment has plants")) + 1
   most = if state.has_wide_names { columns * 2 / 3 } else { columns / 3 }
   max(min(needed, most), narrowest_names)
@@ -57,7 +57,7 @@ pub fn draw(edit frame: Frame, state: App, layout: Layout) {
 // differently.
 fn Strip.put_name(self, edit frame: Frame, y: Int, name: Str, style: Style) {
   var box = Frame.new((@left - 1, 1))
-  box.put(0, 0, tui.truncate(details.shown_name(name), box.columns), style)
+  box.put(0, 0, tui.truncate(naming.as_shown(name), box.columns), style)
   frame.put_frame(0, y, box)
 }
 

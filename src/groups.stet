@@ -1,6 +1,6 @@
 // Named groups of plants, which come from a file or from a search of the plants' names.
-import unicode
 import ./alignment { Alignment }
+import ./naming { as_read, search_key }
 import ./text_file
 
 pub data Group { name: Text, rows: List<Size> }
@@ -55,7 +55,7 @@ pub fn parse(contents: [u8], aligned: Alignment) -> List<Group> {
       fail BadLine.not_utf8(index + 1)
     }
 
-    line = visible(decoded)
+    line = naming.without_invisible(decoded)
     if line.is_blank() or (has_comments and line.starts_with("#")) { continue }
     separator: Ascii = if is_tab_separated(line.trim(), aligned, names) { '\t' } else { ',' }
     (plant, group) = split_pair(line.trim(), separator) else fail BadLine.not_a_pair(index + 1)
@@ -90,11 +90,7 @@ fn is_tab_separated(line: Str, aligned: Alignment, names: [Text]) -> Bool {
   (name, some(rest)) = line.cut_last(',') else return true
   if rest.has('\t') { return true }
   rows = rows_with_name(aligned, names, name)
-  not rows.any(row => between_tabs(aligned.plants[row].name) == between_tabs(name))
-}
-
-fn between_tabs(name: Str) -> List<Text> {
-  name.split('\t').map(part => as_read(part)).filter(part => not part.is_empty())
+  not rows.any(row => naming.have_same_tabs(aligned.plants[row].name, name))
 }
 
 // A plant goes by its whole name or, if none has that name, by the first word, which is FASTA's id.
@@ -110,18 +106,6 @@ fn rows_with_name(aligned: Alignment, names: [Text], name: Str) -> List<Size> {
   wanted = as_read(name)
   aligned.all_rows().filter(row => names[row] == wanted)
 }
-
-// Leaves out the characters that don't show, such as a zero-width space or a soft hyphen.
-pub fn visible(text: Str) -> Text {
-  unicode.split_where(text, char => unicode.is_default_ignorable(char)).join("")
-}
-
-// Evens out what a reader can't tell apart: invisible characters, kinds of spacing, and the ways to
-// save an accent. The invisible ones go first, as one may stand between a letter and its accent.
-fn as_read(name: Str) -> Text { unicode.nfc(unicode.words(visible(name)).join(" ")) }
-
-// A name as a search sees it, which evens out its case too.
-fn search_key(name: Str) -> Text { unicode.name_key(as_read(name)) }
 
 // Whether a name has this text in it, in any case.
 pub fn is_found(name: Str, text: Str) -> Bool { search_key(name).contains(search_key(text)) }

@@ -7,6 +7,7 @@ import ./comparison { Side }
 import ./details
 import ./groups
 import ./help
+import ./naming
 import ./numbering
 import ./separation { Minimum, highest_minimum, lowest_minimum }
 import ./suspects { Suspect }
@@ -154,7 +155,7 @@ fn ask_group(edit prompt: Prompt, edit state: App, side: Side) {
   typed = prompt.typed.trim()
   var offered = groups.ranked_groups(state.groups.value, typed)
   found = groups.search(state.alignment, typed)
-  if not groups.visible(typed).is_blank() and not found.rows.is_empty() { offered.push(found) }
+  if not naming.is_blank(typed) and not found.rows.is_empty() { offered.push(found) }
 
   labels = offered.map(group => {
     size = alignment.without(group.rows, state.aside).size
@@ -178,7 +179,7 @@ fn pick_by_search(edit prompt: Prompt, title: Str, placeholder: Str, choices: [T
     if ui.is_pressed(:tab) { prompt.typed.add(" ") }
     if ui.has_changed("typed", prompt.typed) { prompt.selected = 0 }
     ui.separator()
-    if choices.is_empty() and not groups.visible(prompt.typed).is_blank() {
+    if choices.is_empty() and not naming.is_blank(prompt.typed) {
       ui.label("Nothing matches.", style: theme.faint)
     }
 
@@ -187,7 +188,7 @@ fn pick_by_search(edit prompt: Prompt, title: Str, placeholder: Str, choices: [T
       choices.size,
       prompt.selected,
       takes_focus: false,
-      index => { ui.label(details.shown_name(choices[index])) },
+      index => { ui.label(naming.as_shown(choices[index])) },
     )
 
     if is_entered and not choices.is_empty() { picked = prompt.selected }
