@@ -3,6 +3,7 @@ import random
 import ./alignment { Alignment, Plant }
 import ./groups { Group }
 import ./letters { Letter }
+import ./search
 
 const width = 1400
 const plants_per_species = 50
@@ -39,7 +40,7 @@ pub fn primroses() -> (Alignment, List<Group>) {
 fn named_groups(aligned: Alignment) -> List<Group> {
   var by_habitat = List<Group>(), by_species = List<Group>()
   for (habitat, species_names) in habitats {
-    members = species_names.map(name => Group { name, rows: groups.search(aligned, name).rows })
+    members = species_names.map(name => Group { name, rows: search.as_group(aligned, name).rows })
     by_habitat.push(Group { name: habitat, rows: members.flat_map(group => group.rows) })
     by_species.append(members)
   }

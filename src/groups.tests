@@ -1,4 +1,6 @@
+// Reading the groups file, and that a file and a search agree on which names are the same.
 import ./fasta
+import ./search
 
 fn trees() -> Alignment {
   fasta.parse(">oak\nA\n>oak 2\nA\n>MK12.1 Ash, partial cds\nA\n>elm 1\nA\n>elm 2\nA\n>Érable\nA")
@@ -137,17 +139,8 @@ test "only a file's first fault is reported" {
     and not mixed.contains("zz")
 }
 
-expect search(trees(), "OAK") == Group { name: "*OAK*", rows: [0, 1] }
-expect search(trees(), "éra").rows == [5]
-expect search(trees(), each("yew", "era", "rablé")).rows.is_empty()
-expect search(fasta.parse(">Ho\u{308}he\nA"), "ho").rows.is_empty()
-
 test "a no-break space after a group's name doesn't make another group" {
   expect read_groups("oak,hill\nelm 1,hill\u{a0}") == ["hill [0, 3]"]
-}
-
-test "a search finds an accent whether it was saved as one character or two" {
-  expect search(fasta.parse(">H\u{f6}he 1\nA\n>Ho\u{308}he 2\nG"), "h\u{f6}he").rows == [0, 1]
 }
 
 // A piece of a name, and another way to save it that looks the same.
@@ -193,7 +186,7 @@ test "names that read the same are one group, in a file or a search, and others 
     }
 
   aligned = fasta.parse(">{typed}\nA\n>{saved}\nA\n>{other_saved}\nA")
-  expect search(aligned, each(typed, saved)).rows
+  expect search.as_group(aligned, each(typed, saved)).rows
     == if other_typed.contains(typed) { [0, 1, 2] } else { [0, 1] }
 }
 
@@ -289,7 +282,7 @@ test "a file opens just if a search can tell all of its groups apart" (
   found = parse(contents, trees()).map(group => group.name)
   expect found == Set.of(names).keys()
   for name in found {
-    expect found.count(other => is_found(name, other) and is_found(other, name)) == 1
+    expect found.count(other => search.is_found(name, other) and search.is_found(other, name)) == 1
   }
 }
 
@@ -368,9 +361,9 @@ test "invisible characters in a name or in what's typed don't change what a sear
   aligned = named_plants(odd_names)
   named = List.filled_by(names.size, row => Group { name: odd_names[row], rows: [row] })
   typed = speckled(each("öl", "O\u{308}L"), in_typed)
-  expect search(aligned, typed).rows == [0, 1, 2, 3]
-  expect ranked_rows(aligned, typed) == [3, 2, 0, 1]
-  expect ranked_groups(named, typed).map(group => group.rows[0]) == [3, 0, 1, 2]
+  expect search.as_group(aligned, typed).rows == [0, 1, 2, 3]
+  expect search.ranked_rows(aligned, typed) == [3, 2, 0, 1]
+  expect search.ranked_groups(named, typed).map(group => group.rows[0]) == [3, 0, 1, 2]
 }
 
 // In an old encoding, any byte from 0x80 up may be a letter.

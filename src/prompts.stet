@@ -5,10 +5,10 @@ import ./alignment
 import ./app { App, Limit, highest_limit, lowest_limit }
 import ./comparison { Side }
 import ./details
-import ./groups
 import ./help
 import ./naming
 import ./numbering
+import ./search
 import ./separation { Minimum, highest_minimum, lowest_minimum }
 import ./suspects { Suspect }
 import ./theme
@@ -142,7 +142,7 @@ fn Threshold.question(self, values: Str, columns: Size) -> Text {
 }
 
 fn ask_plant(edit prompt: Prompt, edit state: App) {
-  rows = groups.ranked_rows(state.alignment, prompt.typed.trim())
+  rows = search.ranked_rows(state.alignment, prompt.typed.trim())
   names = rows.map(row => state.alignment.plants[row].name)
   if pick_by_search(edit prompt, "Find a plant", "part of its name", names) is some(index) {
     state.go_to_row(rows[index])
@@ -153,8 +153,8 @@ fn ask_plant(edit prompt: Prompt, edit state: App) {
 // Offers the named groups that match what's typed, and then the plants whose names do.
 fn ask_group(edit prompt: Prompt, edit state: App, side: Side) {
   typed = prompt.typed.trim()
-  var offered = groups.ranked_groups(state.groups.value, typed)
-  found = groups.search(state.alignment, typed)
+  var offered = search.ranked_groups(state.groups.value, typed)
+  found = search.as_group(state.alignment, typed)
   if not naming.is_blank(typed) and not found.rows.is_empty() { offered.push(found) }
 
   labels = offered.map(group => {
