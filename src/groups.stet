@@ -41,68 +41,99 @@ pub fn parse(contents: [u8], aligned: Alignment) -> List<Group> {
     }
   }
 
-  var rows_by_group = Map<Text, Set<Size>>(), first_mentions = Map<Text, Mention>()
-  var first_splits = Map<Ascii, Int>()  // the line where each separator was first used
-  names = aligned.plants.map(plant => as_read(plant.name))
-  has_comments = not names.any(name => name.starts_with("#"))
+  roster = Roster.of(aligned)
+  has_comments = not roster.names.any(name => name.starts_with("#"))
+  var separators = Separators {}, listing = Listing {}
   for index, bytes in text_file.lines(contents) {
-    invariant every name, _ in rows_by_group {
-      first_mentions.get(search_key(name)) is some(known) and known.name == name
-    }
-
-    decoded = text_file.decode(bytes) else {
-      if has_comments and bytes.starts_with("#") { continue }
-      fail BadLine.not_utf8(index + 1)
-    }
-
-    line = naming.without_invisible(decoded)
-    if line.is_blank() or (has_comments and line.starts_with("#")) { continue }
-    separator: Ascii = if is_tab_separated(line.trim(), aligned, names) { '\t' } else { ',' }
-    (plant, group) = split_pair(line.trim(), separator) else fail BadLine.not_a_pair(index + 1)
-    _ = first_splits.get_or_insert(separator, index + 1)
-    if first_splits.get(',') is some(comma_line) and first_splits.get('\t') is some(tab_line) {
-      fail BadLine.mixed_separators(comma_line, tab_line)
-    }
-
-    rows = rows_named(aligned, names, plant)
-    if rows.is_empty() { fail BadLine.no_such_plant(index + 1, plant) }
-
-    mention = Mention { name: group, line: index + 1 }
-    first = first_mentions.get_or_insert(search_key(group), mention)
-    if first.name != group { fail BadLine.mixed_case(first, mention) }
-    rows_by_group.get_or_insert(group, Set()).extend(rows)
+    line = index + 1
+    text = entry_text(bytes, line, has_comments) else continue
+    separator = separator_in(text, roster)
+    (plant, group) = split_pair(text, separator) else fail BadLine.not_a_pair(line)
+    separators.add(separator, line)
+    rows = roster.rows_meant_by(plant)
+    if rows.is_empty() { fail BadLine.no_such_plant(line, plant) }
+    listing.add(Mention { name: group, line }, rows)
   }
 
-  rows_by_group.map((name, rows) => Group { name, rows: rows.keys().sorted() })
+  listing.rows_by_group.map((name, rows) => Group { name, rows: rows.keys().sorted() })
+}
+
+// Returns what a line says, or none if it's blank or a comment. A comment needn't be readable.
+fn entry_text(bytes: [u8], line: Int, has_comments: Bool) -> Text? {
+  decoded = text_file.decode(bytes).map(text => naming.without_invisible(text))
+  seen: [u8] = if decoded is some(text) { text.bytes } else { bytes }
+  if has_comments and seen.starts_with("#") { return none }
+  text = decoded else fail BadLine.not_utf8(line)
+  if text.is_blank() { none } else { "{text.trim()}" }
+}
+
+// A line is split at a tab if it has one outside a plant's whole name, and otherwise at a comma.
+fn separator_in(text: Str, roster: Roster) -> Ascii {
+  outside_name = match text.cut_last(',') {
+    (name, some(rest)) if roster.has_name_with_tabs(name) => rest
+    else => text
+  }
+
+  if outside_name.has('\t') { '\t' } else { ',' }
 }
 
 // The last separator counts, since names from GenBank often have commas.
-fn split_pair(line: Str, separator: Ascii) -> (Str, Text)? {
-  (before, after) = line.cut_last(separator)
+fn split_pair(text: Str, separator: Ascii) -> (Str, Text)? {
+  (before, after) = text.cut_last(separator)
   (plant, group) = (before.trim(), as_read(try after))
   if plant.is_empty() or group.is_empty() { none } else { (plant, group) }
 }
 
-// A tab comes before the group, unless it's inside a plant's whole name, which a comma follows.
-// That plant must have its tabs between the same words.
-fn is_tab_separated(line: Str, aligned: Alignment, names: [Text]) -> Bool {
-  if not line.has('\t') { return false }
-  (name, some(rest)) = line.cut_last(',') else return true
-  if rest.has('\t') { return true }
-  rows = rows_with_name(aligned, names, name)
-  not rows.any(row => naming.have_same_tabs(aligned.plants[row].name, name))
+// The line where each separator was first used.
+type Separators { first_lines: Map<Ascii, Int> = Map() }
+
+// Fails once the file has used both.
+fn Separators.add(edit self, separator: Ascii, line: Int) {
+  _ = @first_lines.get_or_insert(separator, line)
+  if @first_lines.get(',') is some(comma_line) and @first_lines.get('\t') is some(tab_line) {
+    fail BadLine.mixed_separators(comma_line, tab_line)
+  }
+}
+
+// The groups so far. `first_mentions` goes by their names as a search sees them.
+type Listing {
+  rows_by_group: Map<Text, Set<Size>> = Map(),
+  first_mentions: Map<Text, Mention> = Map(),
+}
+  claim every name, _ in @rows_by_group {
+    @first_mentions.get(search_key(name)) is some(first) and first.name == name
+  }
+
+// Fails if an earlier line gave the group's name in another case.
+fn Listing.add(edit self, group: Mention, rows: [Size]) {
+  first = @first_mentions.get_or_insert(search_key(group.name), group)
+  if first.name != group.name { fail BadLine.mixed_case(first, group) }
+  @rows_by_group.get_or_insert(group.name, Set()).extend(rows)
+}
+
+// The plants that a line can name. `names` has each one's name as it's read, which is too slow to
+// work out again for every line.
+type Roster { aligned: read Alignment, names: List<Text> }
+
+fn Roster.of(aligned: Alignment) -> Roster {
+  Roster { aligned, names: aligned.plants.map(plant => as_read(plant.name)) }
 }
 
 // A plant goes by its whole name or, if none has that name, by the first word, which is FASTA's id.
-fn rows_named(aligned: Alignment, names: [Text], name: Str) -> List<Size> {
-  exact = rows_with_name(aligned, names, name)
+fn Roster.rows_meant_by(self, name: Str) -> List<Size> {
+  exact = @rows_with_whole_name(name)
   if not exact.is_empty() { return exact }
   id = as_read(name)
-  aligned.all_rows().filter(row => names[row].words().first() == id)
+  @aligned.all_rows().filter(row => @names[row].words().first() == id)
 }
 
-// `names` has each plant's name as it's read, which is too slow to work out again for every line.
-fn rows_with_name(aligned: Alignment, names: [Text], name: Str) -> List<Size> {
+fn Roster.rows_with_whole_name(self, name: Str) -> List<Size> {
   wanted = as_read(name)
-  aligned.all_rows().filter(row => names[row] == wanted)
+  @aligned.all_rows().filter(row => @names[row] == wanted)
+}
+
+// Whether this has tabs, and is the whole name of a plant that has them between the same words.
+fn Roster.has_name_with_tabs(self, name: Str) -> Bool {
+  name.has('\t') and @rows_with_whole_name(name)
+    .any(row => { naming.have_same_tabs(@aligned.plants[row].name, name) })
 }
