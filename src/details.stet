@@ -3,7 +3,7 @@ import extra/tui { Run }
 import ./app { App }
 import ./bands { Grade }
 import ./consensus
-import ./letters { Letter }
+import ./counts
 import ./naming
 import ./numbering
 import ./suspects { Suspect }
@@ -38,7 +38,7 @@ pub fn column_line(state: App, columns: Size) -> Text {
     "{summary.percent()}% agree on {summary.letter.symbol}"
   }
 
-  cut_between_counts("column {state.column + 1}: {verdict} ({census(cells)})", columns)
+  counts.in_brackets("column {state.column + 1}: {verdict}", cells, columns)
 }
 
 // Says whether this column separates the groups. Returns none until both are chosen.
@@ -57,7 +57,7 @@ pub fn groups_line(state: App, columns: Size) -> Text? {
   }
 
   overlap = if shared > 0 { ", {shared.with_noun("plant is", "plants are")} in both" } else { "" }
-  with_counts("{verdict}{overlap}:", state, state.column, columns)
+  counts.of_both_groups("{verdict}{overlap}:", state, state.column, columns)
 }
 
 // The headings of the lines that `marked_line` makes.
@@ -67,7 +67,7 @@ pub const marked_headings = "  column  position"
 pub fn marked_line(state: App, column: Size, columns: Size) -> Text {
   mark = if state.comparison.separating[column] { "◆" } else { "◇" }
   position = numbering.position_at(state.plant().letters, column).map(own => "{own}") else "-"
-  with_counts(
+  counts.of_both_groups(
     "{mark} {"{column + 1}".pad_start(6)}  {position.pad_start(8)} ",
     state,
     column,
@@ -80,50 +80,6 @@ pub const suspect_headings = "◇ columns  plant"
 // One line of the list of suspects. The name is last, as it may be long.
 pub fn suspect_line(state: App, suspect: Suspect) -> Text {
   "{"{suspect.count}".pad_start(9)}  {naming.as_shown(state.alignment.plants[suspect.row].name)}"
-}
-
-// Ends a line with both groups' counts in a column. If the line is too long, the names give way,
-// since the counts say how much a marker rests on.
-fn with_counts(start: Str, state: App, column: Size, columns: Size) -> Text {
-  first = state.comparison.on(:first) else panic("both groups are chosen")
-  second = state.comparison.on(:second) else panic("both groups are chosen")
-  (one, other) = (
-    census(state.alignment.cells(first.counted, column)),
-    census(state.alignment.cells(second.counted, column)),
-  )
-  spare = columns - tui.display_width("{start}  {one} |  {other}")
-  (first_name, second_name) = fit_names(first.group.name, second.group.name, spare)
-  cut_between_counts("{start} {first_name} {one} | {second_name} {other}", columns)
-}
-
-// Cuts a line that's too long, and ends it with …. A count that doesn't fit whole is left out,
-// since a part of T×15 would read as T×1.
-fn cut_between_counts(line: Str, columns: Size) -> Text {
-  if tui.display_width(line) <= columns { return line }
-  kept = tui.truncate(line, columns).trim_suffix("…").size
-  word_start = line[..kept].find_last(' ').map(space => space + 1) else 0
-  word = line[word_start..].cut(' ').0
-  is_count_split = word.contains("×") and kept < word_start + word.size
-  "{line[..if is_count_split { word_start } else { kept }]}…"
-}
-
-// Each name gets half of the columns, and whatever the other doesn't need, but at least one.
-fn fit_names(first: Str, second: Str, columns: Int) -> (Text, Text) {
-  (one, other) = (naming.as_shown(first), naming.as_shown(second))
-  half = max(columns / 2, 1)
-  shortened = tui.truncate(other, max(columns - tui.display_width(one), half))
-  (tui.truncate(one, max(columns - tui.display_width(shortened), 1)), shortened)
-}
-
-// Counts each kind of letter, with the commonest first.
-fn census(cells: [Letter]) -> Text {
-  if cells.is_empty() { return "no plants" }
-  Letter.all
-    .map(letter => (letter, cells.count(cell => cell == letter)))
-    .filter(((_, count)) => count > 0)
-    .sorted_by(((_, count)) => -count)
-    .map(((letter, count)) => "{letter.symbol}×{count}")
-    .join(" ")
 }
 
 // Says what the bars mean.
