@@ -4,8 +4,8 @@ import extra/tui
 import ./alignment
 import ./app { App, Limit, highest_limit, lowest_limit }
 import ./comparison { Side }
-import ./details
 import ./help
+import ./lists
 import ./naming
 import ./numbering
 import ./search
@@ -203,9 +203,9 @@ fn list_marked(edit prompt: Prompt, edit state: App) {
   picked = pick_from_list(
     edit prompt,
     "Columns that separate, or nearly do",
-    details.marked_headings,
+    lists.marked_headings,
     marked.size,
-    (index, columns) => details.marked_line(state, marked[index], columns),
+    (index, columns) => lists.marked_line(state, marked[index], columns),
   )
 
   if picked is some(index) {
@@ -218,9 +218,9 @@ fn list_suspects(edit prompt: Prompt, edit state: App, ranked: [Suspect]) {
   picked = pick_from_list(
     edit prompt,
     "Suspects",
-    details.suspect_headings,
+    lists.suspect_headings,
     ranked.size,
-    (index, _) => details.suspect_line(state, ranked[index]),
+    (index, _) => lists.suspect_line(state, ranked[index]),
   )
 
   if picked is some(index) {
