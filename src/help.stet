@@ -25,6 +25,14 @@ const entries = [
 
 const ties = "A tied consensus is highlighted, and shown as the code for the tied letters: R=AG Y=CT S=CG W=AT K=GT M=AC B=CGT D=AGT H=ACT V=ACG N=ACGT."
 
+pub const width = 76
+
+// The rows of the help's dialog: one for each entry, five for the rest of `show` and two for the
+// border. The view goes by this to keep the help clear of the counts, so a new entry means that
+// they need a taller window. README.md gives that window's height, and the help has to fit in 24
+// rows.
+pub const height = entries.size + 5 + 2
+
 pub fn show() {
   for (typed, effect) in entries {
     ui.row(() => {

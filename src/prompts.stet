@@ -55,7 +55,7 @@ pub fn show(edit prompt: Prompt, edit state: App, question: Question, columns: S
 }
 
 fn show_help(edit prompt: Prompt) {
-  ui.dialog("help", "Keys (Esc closes this)", width: :at_most(76), () => {
+  ui.dialog("help", "Keys (Esc closes this)", width: :at_most(help.width), () => {
     help.show()
     if ui.is_pressed(:escape) or ui.is_pressed(:char('?')) or ui.is_pressed(:char('q')) {
       prompt.close()

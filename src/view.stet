@@ -3,6 +3,7 @@ import extra/term_ui as ui
 import ./app { App }
 import ./details
 import ./grid
+import ./help
 import ./keys
 import ./prompts { Prompt }
 import ./separation { Heading }
@@ -44,10 +45,18 @@ fn show_grid(edit screen: Screen) {
   })
 }
 
+// The heading, one row for the grid, the four lines under it and the last line. From this height
+// up, the dialogs that take 70% of the window also leave its last two rows clear.
+const rows_for_details = 7
+
+// The help is centered, with any odd row below it. So it needs one row above it to have two below.
+const rows_for_details_behind_help = 1 + help.height + 2
+
 // Whether the window is tall enough for the two lines of counts to be clear of its edge, and of a
-// dialog in its middle. Either could hide a part of a count. The help is the tallest dialog.
+// dialog in its middle. Either could hide a part of a count.
 fn has_room_for_details(prompt: Prompt, rows: Size) -> Bool {
-  rows >= if prompt.question is some(:help) { 27 } else { 7 }
+  rows
+    >= if prompt.question is some(:help) { rows_for_details_behind_help } else { rows_for_details }
 }
 
 fn show_details(state: App, columns: Size) {

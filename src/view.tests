@@ -21,6 +21,10 @@ test "? lists the keys, and they all fit on a standard terminal" {
   expect screen(woodland(), each("?\x1b", "??", "?q")) == screen(woodland(), "")
 }
 
+test "the help is as tall as it says" {
+  expect screen(woodland(), "?", (80, 40)).count(line => line.contains("│")) + 2 == help.height
+}
+
 test "no keys cause a panic, at any size" (choices: List<u8>, columns: u8, rows: u8) {
   offered = "hjklHJKL0$gGdwxXtems-+/pc12nN?ao9\r\r\r\x1b\x7f\t"
   typed = choices.first_items(25).map(choice => "{Char(offered[choice % offered.size])}").join("")

@@ -124,3 +124,9 @@ test "the help leaves the counts in sight if the window is tall enough" {
   expect counts_behind_dialog(screen(mislabeled(), "?", (80, rows)))
     == [column_line(usual), groups_line(usual)]
 }
+
+test "the counts are left out of a window that's one row too short for them" {
+  (typed, rows) = each(("", 7), ("?", 27))
+  expect screen(mislabeled(), typed, (100, rows)).any(line => line.starts_with("column 1:"))
+  expect not screen(mislabeled(), typed, (100, rows - 1)).any(line => line.starts_with("column 1:"))
+}
