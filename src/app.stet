@@ -249,9 +249,7 @@ pub fn App.set_minimum(edit self, minimum: Minimum) {
   claim identical(self, App { ..old self, minimum, comparison: @comparison })
   claim every side: Side { @comparison.on(side) == (old @comparison).on(side) }
 
-  @comparison = Frozen.of(
-    Comparison.new(@alignment, @aside, minimum, copy @comparison.first, copy @comparison.second)
-  )
+  @comparison = Frozen.of(@comparison.with_minimum(@alignment, @aside, minimum))
   @minimum = minimum
 }
 

@@ -117,6 +117,21 @@ pub fn Comparison.recounting(
   Comparison.new(aligned, aside, minimum, first, second)
 }
 
+// Compares the same groups afresh, with this minimum. Their profiles don't depend on it.
+pub fn Comparison.with_minimum(
+  self,
+  aligned: Alignment,
+  aside: [Size],
+  minimum: Minimum,
+) -> Comparison {
+  proved require has_own_profile(@first, aligned, aside)
+    and has_own_profile(@second, aligned, aside)
+  claim result.is_up_to_date(aligned, aside, minimum)
+  claim every side: Side { result.on(side) == @on(side) }
+
+  Comparison.new(aligned, aside, minimum, copy @first, copy @second)
+}
+
 pub fn Comparison.on(self, side: Side) -> read Chosen? {
   match side {
     :first => @first
