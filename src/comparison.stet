@@ -18,6 +18,8 @@ pub data Chosen { group: Group, counted: List<Size>, profile: List<Summary> }
 pub data Comparison {
   first: Chosen?,
   second: Chosen?,
+  // Which columns are ◆. They're just those whose `fewest` is 0, as `is_up_to_date` says. But every
+  // key counts them across the whole alignment, and a list of Bools is far less to go through.
   separating: List<Bool>,
   // For each column, the fewest plants that it separates without, however many that is.
   fewest: List<Size?>,

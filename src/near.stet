@@ -1,5 +1,6 @@
-// Finds the columns that would separate two groups but for a few plants, and which plants those
+// Finds the fewest plants that each column separates two groups without, and which plants those
 // are.
+// Both marks come from here: a column is ◆ if that's 0, and ◇ if it's from 1 to the limit.
 //
 // A column separates when the four bases can be split between the groups, so that no plant shows a
 // sign of a base that belongs to the other side. Each split thus has its misfits, and all of them
@@ -49,7 +50,9 @@ pub spec fn is_smallest_set(column: [Sample], gone: [Int], minimum: Minimum) -> 
 // A split is written as the code for the first group's bases. The second group gets the rest.
 const splits: List<Letter> = [:a, :c, :g, :t, :r, :y, :s, :w, :k, :m, :b, :d, :h, :v]
 
-// The bases that a letter is a sign of, as a bit each for A, C, G and T.
+// The bases that a letter is a sign of, as a bit each for A, C, G and T. This repeats
+// `Letter.may_be` for speed: `is_misfit` is in the search's innermost loop, and with bits it tests
+// all four bases at once. `misfit_has_foreign_base` proves that the two tables agree.
 table signs(letter: Letter) -> u8 {
   :a                      => 0b1000
   :c                      => 0b0100

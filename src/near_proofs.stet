@@ -1,6 +1,12 @@
 // Why a search of the 14 splits finds what a search of every set of plants would.
 part of near
 
+// The most items that a list in a running program can have, so it rules out no real column. A
+// proof's lists have no such limit, but `separates_without` passes them to `separation.separates`,
+// which is ordinary code. Unless a lemma requires this, the prover takes minutes to get past that
+// call.
+const longest_list = 1 << 48
+
 spec fn is_sign_of(letter: Letter, base: Base) -> Bool {
   letter.may_be(base) and not letter is :n | :missing
 }
@@ -64,7 +70,7 @@ proof fn carries_by_letters(column: [Sample], side: Side, gone: [Int]) {
 }
 
 proof fn rule_by_bases(column: [Sample], gone: [Int], minimum: Minimum) {
-  require column.size <= 1 << 48
+  require column.size <= longest_list
   claim separates_without(column, gone, minimum)
     == (keeps_most(column, :first, gone)
       and keeps_most(column, :second, gone)
@@ -79,7 +85,7 @@ proof fn rule_by_bases(column: [Sample], gone: [Int], minimum: Minimum) {
 }
 
 proof fn misfits_are_enough(column: [Sample], split: Letter, minimum: Minimum) {
-  require column.size <= 1 << 48
+  require column.size <= longest_list
   require splits.has(split) and is_affordable(column, split, minimum)
   claim separates_without(column, misfits(column, split), minimum)
 
@@ -120,7 +126,7 @@ spec fn split_left(column: [Sample], gone: [Int]) -> Letter {
 
 // Any set that will do has all of one split's misfits, and those alone would do.
 proof fn misfits_must_go(column: [Sample], gone: [Int], minimum: Minimum) {
-  require column.size <= 1 << 48
+  require column.size <= longest_list
   require separates_without(column, gone, minimum)
 
   spec split = split_left(column, gone)
@@ -161,7 +167,7 @@ spec fn is_cheapest(column: [Sample], split: Letter, minimum: Minimum) -> Bool {
 }
 
 proof fn cheapest_is_smallest(column: [Sample], split: Letter, minimum: Minimum) {
-  require column.size <= 1 << 48
+  require column.size <= longest_list
   require splits.has(split) and is_cheapest(column, split, minimum)
   claim is_smallest_set(column, misfits(column, split), minimum)
 
@@ -174,7 +180,7 @@ proof fn cheapest_is_smallest(column: [Sample], split: Letter, minimum: Minimum)
 }
 
 proof fn smallest_is_cheapest(column: [Sample], gone: [Int], minimum: Minimum) {
-  require column.size <= 1 << 48
+  require column.size <= longest_list
   require is_smallest_set(column, gone, minimum)
 
   spec split = split_left(column, gone)
@@ -190,7 +196,7 @@ proof fn smallest_is_cheapest(column: [Sample], gone: [Int], minimum: Minimum) {
 }
 
 proof fn smallest_sets_are_misfits(column: [Sample], row: Int, minimum: Minimum) {
-  require column.size <= 1 << 48
+  require column.size <= longest_list
   claim (any gone: List<Int> { is_smallest_set(column, gone, minimum) and gone.has(row) })
     == any split in splits {
       is_cheapest(column, split, minimum) and misfits(column, split).has(row)

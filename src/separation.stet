@@ -1,4 +1,8 @@
-// Finds the columns that tell two groups apart.
+// The rule for when a column separates two groups, and the way from one such column to the next.
+//
+// The program never runs the rule. A ◆ comes from `near.by_column`, which finds the fewest plants
+// that each column separates without. It's proved to find 0 just where `separates_at` holds.
+// `Comparison` keeps the answers, and `marks.for_separation` shows them.
 import ./alignment { Alignment }
 import ./letters { Base, Letter }
 
@@ -35,7 +39,8 @@ fn may_carry(cells: [Letter], base: Base) -> Bool {
   cells.any(cell => cell.may_be(base) and not cell is :n | :missing)
 }
 
-// Takes what each group has in one column. The column has to meet the minimum as well.
+// Takes what each group has in one column. The column has to meet the minimum as well. This is a
+// part of the rule, and is ordinary code only so that tests can run it.
 pub fn separates(first: [Letter], second: [Letter]) -> Bool {
   claim if result { known_letters_differ(first, second) }
 
