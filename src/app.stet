@@ -7,7 +7,7 @@ import ./groups { Group }
 import ./near
 import ./numbering
 import ./samples
-import ./separation { Heading, Minimum }
+import ./separation { SeekDirection, Minimum }
 import ./suspects { Suspect }
 import ./window { Count, Room, Span, Window }
 
@@ -139,8 +139,8 @@ fn App.band_count(self) -> Size { @alignment.width.ceil_div(@scale) }
 
 pub fn App.window(self, room: Room) -> Window {
   Window {
-    bands: window.visible(@left, @column / @scale, room.columns, @band_count()),
-    rows: window.visible(@top, @row, room.rows, @alignment.plants.size),
+    bands: window.span_in_view(@left, @column / @scale, room.columns, @band_count()),
+    rows: window.span_in_view(@top, @row, room.rows, @alignment.plants.size),
   }
 }
 
@@ -266,14 +266,14 @@ pub proof fn markers_rest_on_enough_plants(state: App, column: Size, side: Side)
 }
 
 // Returns false if no column separates the groups.
-pub fn App.go_to_separating(edit self, heading: Heading) -> Bool {
+pub fn App.go_to_separating(edit self, direction: SeekDirection) -> Bool {
   claim identical(@comparison, old @comparison) and identical(@alignment, old @alignment)
   claim result == @comparison.separating.has(true)
   claim if result {
-    @column == separation.next(@comparison.separating, old @column, heading)
+    @column == separation.next(@comparison.separating, old @column, direction)
   }
 
-  column = separation.next(@comparison.separating, @column, heading) else return false
+  column = separation.next(@comparison.separating, @column, direction) else return false
   @go_to_column(column)
   true
 }

@@ -92,29 +92,29 @@ pub spec fn separates_at(
     and known_in(aligned, second, column) >= minimum
 }
 
-pub type Heading = forward | backward
+pub type SeekDirection = forward | backward
 
 // How many steps it takes to get from one column to another, going round at the alignment's end.
 // Getting back to the start takes a whole lap.
-pub spec fn steps(from: Int, to: Int, heading: Heading, width: Int) -> Int {
-  ahead = if heading is :forward { to - from } else { from - to }
+pub spec fn steps(from: Int, to: Int, direction: SeekDirection, width: Int) -> Int {
+  ahead = if direction is :forward { to - from } else { from - to }
   if ahead > 0 { ahead } else { ahead + width }
 }
 
 // Returns the first separating column that's met on leaving `from`, or none if there isn't any.
-pub fn next(separating: [Bool], from: Size, heading: Heading) -> Size? {
+pub fn next(separating: [Bool], from: Size, direction: SeekDirection) -> Size? {
   require from < separating.size
   claim (result is none) == not separating.has(true)
   claim if result is some(found) {
     found < separating.size and separating[found] and every column, is_separating in separating {
       if is_separating {
-        steps(from, found, heading, separating.size)
-          <= steps(from, column, heading, separating.size)
+        steps(from, found, direction, separating.size)
+          <= steps(from, column, direction, separating.size)
       }
     }
   }
 
-  match heading {
+  match direction {
     :forward =>
       separating[from + 1..].find(true).map(offset => from + 1 + offset) else separating.find(true)
     :backward =>

@@ -30,5 +30,5 @@ test "the search leaves the current column, and goes round at either end" {
   expect List.filled_by(6, from => next(separating, from, :backward)) == [4, 4, 1, 1, 3, 4]
 }
 
-expect next([true], 0, each(Heading.all)) == 0
-expect next([false, false], 0, each(Heading.all)) is none
+expect next([true], 0, each(SeekDirection.all)) == 0
+expect next([false, false], 0, each(SeekDirection.all)) is none

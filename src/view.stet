@@ -6,7 +6,7 @@ import ./grid
 import ./help
 import ./keys
 import ./prompts { Prompt }
-import ./separation { Heading }
+import ./separation { SeekDirection }
 import ./theme
 import ./window { Room }
 
@@ -107,16 +107,16 @@ fn handle_keys(edit screen: Screen, room: Room) {
 }
 
 // Goes to the next separating column, and returns a notice, which is usually empty.
-fn seek(edit state: App, heading: Heading) -> Text {
+fn seek(edit state: App, direction: SeekDirection) -> Text {
   from = state.column
-  if not state.go_to_separating(heading) {
+  if not state.go_to_separating(direction) {
     count = state.near_columns().size
     if count == 0 { return "No column separates these groups." }
     nearly = count.with_noun("nearly does", "nearly do")
     return "No column separates these groups, but {nearly}. Press m for the list."
   }
 
-  match heading {
+  match direction {
     :forward if state.column <= from => "There are no more, so this is the first one again."
     :backward if state.column >= from => "There are none before that, so this is the last one."
     else => ""

@@ -22,7 +22,7 @@ pub data Window { bands: Span, rows: Span }
 
 // Returns the items to show out of `total`, starting as near to `wanted` as the cursor allows. If
 // nothing is wanted, the cursor goes in the middle.
-pub fn visible(wanted: Int?, cursor: Size, room: Count, total: Size) -> Span {
+pub fn span_in_view(wanted: Int?, cursor: Size, room: Count, total: Size) -> Span {
   require cursor < total
 
   // The cursor is in view, and no room is wasted.
@@ -35,12 +35,12 @@ pub fn visible(wanted: Int?, cursor: Size, room: Count, total: Size) -> Span {
   Span { first, end: first + size }
 }
 
-expect visible(none, 50, 10, 100) == Span { first: 45, end: 55 }
+expect span_in_view(none, 50, 10, 100) == Span { first: 45, end: 55 }
 
 test "the window moves only as far as it has to" {
-  expect visible(20, 25, 10, 100) == Span { first: 20, end: 30 }
-  expect visible(20, 30, 10, 100) == Span { first: 21, end: 31 }
-  expect visible(20, 19, 10, 100) == Span { first: 19, end: 29 }
-  expect visible(98, 99, 10, 100) == Span { first: 90, end: 100 }
-  expect visible(-4, 1, 10, 3) == Span { first: 0, end: 3 }
+  expect span_in_view(20, 25, 10, 100) == Span { first: 20, end: 30 }
+  expect span_in_view(20, 30, 10, 100) == Span { first: 21, end: 31 }
+  expect span_in_view(20, 19, 10, 100) == Span { first: 19, end: 29 }
+  expect span_in_view(98, 99, 10, 100) == Span { first: 90, end: 100 }
+  expect span_in_view(-4, 1, 10, 3) == Span { first: 0, end: 3 }
 }
