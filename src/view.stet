@@ -6,7 +6,6 @@ import ./grid
 import ./help
 import ./keys
 import ./prompts { Prompt }
-import ./separation { SeekDirection }
 import ./theme
 import ./window { Room }
 
@@ -41,7 +40,7 @@ fn show_grid(edit screen: Screen) {
     }
 
     room = layout?.room else Room { columns: 1, rows: 1 }
-    if screen.prompt.question is none { handle_keys(edit screen, room) }
+    if screen.prompt.question is none { keys.handle(edit screen.prompt, edit screen.state, room) }
   })
 }
 
@@ -74,51 +73,4 @@ fn heading(state: App) -> Text {
   zoom = if state.scale > 1 { " · {state.scale} to a cell" } else { "" }
   minimum = if state.minimum > 1 { " · min {state.minimum} per group" } else { "" }
   "{plants} × {columns}{aside}{zoom}{minimum} · {state.title}"
-}
-
-fn handle_keys(edit screen: Screen, room: Room) {
-  ui.on_event(event => {
-    :key(key, mods) = event else return false
-    if not mods is :plain | :shift { return false }
-    screen.prompt.close()
-    match key {
-      :char('p') => screen.prompt.ask(:place(:position))
-      :char('c') => screen.prompt.ask(:place(:column))
-      :char('/') => screen.prompt.ask(:plant)
-      :char('1') => screen.prompt.ask(:group(:first))
-      :char('2') => screen.prompt.ask(:group(:second))
-      :char('n' | 'N' | 'm' | 's') if not screen.state.comparison.has_both() =>
-        screen.prompt.close("Choose two groups first, with the keys 1 and 2.")
-      :char('m') => screen.prompt.ask(:marked)
-      :char('s') => screen.prompt.ask(:suspects(screen.state.suspects()))
-      :char('n') => screen.prompt.close(seek(edit screen.state, :forward))
-      :char('N') => screen.prompt.close(seek(edit screen.state, :backward))
-      :char('t') => screen.prompt.ask(:threshold(:limit))
-      :char('e') => screen.prompt.ask(:threshold(:minimum))
-      :char('?') => screen.prompt.ask(:help)
-      :char('q') => ui.quit()
-      else => if keys.action_for(key, mods.has_shift) is some(action) {
-        screen.state.apply(action, room)
-      }
-    }
-
-    true
-  })
-}
-
-// Goes to the next separating column, and returns a notice, which is usually empty.
-fn seek(edit state: App, direction: SeekDirection) -> Text {
-  from = state.column
-  if not state.go_to_separating(direction) {
-    count = state.near_columns().size
-    if count == 0 { return "No column separates these groups." }
-    nearly = count.with_noun("nearly does", "nearly do")
-    return "No column separates these groups, but {nearly}. Press m for the list."
-  }
-
-  match direction {
-    :forward if state.column <= from => "There are no more, so this is the first one again."
-    :backward if state.column >= from => "There are none before that, so this is the last one."
-    else => ""
-  }
 }
