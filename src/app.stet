@@ -7,7 +7,7 @@ import ./groups { Group }
 import ./near
 import ./numbering
 import ./samples
-import ./separation { SeekDirection, Minimum }
+import ./separation { Minimum, SeekDirection }
 import ./suspects { Suspect }
 import ./window { Count, Room, Span, Window }
 

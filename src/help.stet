@@ -28,9 +28,8 @@ const ties = "A tied consensus is highlighted, and shown as the code for the tie
 pub const width = 76
 
 // The rows of the help's dialog: one for each entry, five for the rest of `show` and two for the
-// border. The view goes by this to keep the help clear of the counts, so a new entry means that
-// they need a taller window. README.md gives that window's height, and the help has to fit in 24
-// rows.
+// border. The view goes by this to keep the help clear of the counts. So a new entry raises the 27
+// rows that NOTES.md gives for that, and the help already fills a standard terminal's 24.
 pub const height = entries.size + 5 + 2
 
 pub fn show() {

@@ -33,8 +33,8 @@ pub fn show(edit screen: Screen) {
 fn show_grid(edit screen: Screen) {
   ui.with_size((columns, rows) => {
     layout = grid.lay_out(screen.state, columns, rows)
-    if layout is some(fitting) {
-      ui.canvas((edit frame) => grid.draw(edit frame, screen.state, fitting))
+    if layout is some(places) {
+      ui.canvas((edit frame) => grid.draw(edit frame, screen.state, places))
     } else {
       ui.text("The window is too small.")
     }
@@ -54,8 +54,8 @@ const rows_for_details_behind_help = 1 + help.height + 2
 // Whether the window is tall enough for the two lines of counts to be clear of its edge, and of a
 // dialog in its middle. Either could hide a part of a count.
 fn has_room_for_details(prompt: Prompt, rows: Size) -> Bool {
-  rows
-    >= if prompt.question is some(:help) { rows_for_details_behind_help } else { rows_for_details }
+  is_help_open = prompt.question is some(:help)
+  rows >= if is_help_open { rows_for_details_behind_help } else { rows_for_details }
 }
 
 fn show_details(state: App, columns: Size) {
