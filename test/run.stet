@@ -19,6 +19,8 @@ fn browse_trees() {
   driver.play(open(fasta, "oak_1,hill\noak_2,hill\nash_1,fen\nash_2,fen\n"), [
     ("", "4 plants × 8 columns"),
     ("n", "T at position 4 of 6 in oak_1"),
+    ("", "column 6: tie between C and T (C×2 T×2)"),
+    ("", "◆ separates (1 of 1): hill T×2 | fen C×2"),
     ("/ash_2\rp4\r", "column 4: 100% agree on T"),
   ])
 }
